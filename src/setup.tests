@@ -1,0 +1,55 @@
+// Returns the complaint about the example, with one piece of its text replaced.
+fn complaint(before: Str, after: Str) -> Text {
+  _ = parse(example.replace(before, after)) catch e { return e.message }
+  "accepted"
+}
+
+test "the example is read" {
+  setup = parse(example)
+  expect setup.pace_of(0) == 32 and setup.pace_of(2) == 26
+  expect setup.materials[2].bale == Terms { kg: 80, price: 3.2, limit_percent: 4, lower_price: 1.6 }
+
+  // 16% of 10 kg a minute is 40 bottles of 40 g.
+  expect setup.items_per_minute(setup.materials[2]).to_fixed(3) == "40.000"
+}
+
+test "a bad value is reported with its line" {
+  expect complaint(`"reach_cm": 60`, `"reach_cm": 0`)
+    == `line 36: "sorters[0].reach_cm": must be 1 to 500`
+  expect complaint(`1.60`, `3.21`).ends_with("lower_price can't be above price")
+  expect complaint(`"Ana"`, each(`" "`, `"A\u001b"`, `"A\nB"`)).ends_with("control characters")
+  expect complaint(`"picks_per_minute": 26`, `"pace": 26`)
+    == `"sorters[2]": line 38: the name at column 39 isn't allowed here`
+}
+
+test "values that don't fit together are refused" {
+  expect complaint(`"percent": 30`, `"percent": 29.5`)
+    == "the materials add up to 99.50%, and not to 100%"
+  expect complaint(`"PEAD"`, `"pet"`) == "two materials are named pet"
+  expect complaint(`"Edna"`, `"JOÃO"`) == "two sorters are named João"
+  expect complaint(`[6, 10, 14, 18, 24]`, `[]`) == "the belt needs at least one speed"
+  expect complaint(`[6, 10,`, `[6, 6.0,`) == "the speed 6.0 is listed twice"
+  expect complaint(`650`, `801`) == "station 6 is past the end of the belt"
+  expect complaint(`650`, `800`) == "accepted"
+  expect complaint(`: 26`, `: 33`) == "Cida's pace is above the agreed 32"
+  expect complaint(`: 600`, `: 600000`).starts_with("that's over 5000 items a minute")
+  expect complaint(`{ "at_cm": 150, "side": "left", "bins": 3 },`, "")
+    == "there are more sorters than stations"
+}
+
+test "a cooperative needs sorters, and something to sell" {
+  var setup = parse(example)
+  setup.sorters.clear()
+  for edit material in setup.materials { material.bale = none }
+  expect setup.check_sorters() fails Invalid { message: "there are no sorters" }
+  expect setup.check_materials() fails Invalid {
+    message: "no material has a bale, so there's nothing to sell",
+  }
+}
+
+test "a damaged file is read or refused, and never crashes the reader" (position: u16, byte: u8?) {
+  var source = copy example.bytes
+  index = Int(position) % source.size
+  if byte is some(changed) { source[index] = changed } else { source.truncate(index) }
+  _ = parse(source.utf8_lossy()) catch e { expect not e.message.is_empty() }
+}
