@@ -39,5 +39,15 @@
     { "name": "Davi", "reach_cm": 65 },
     { "name": "Edna", "reach_cm": 55 },
     { "name": "João", "reach_cm": 65 }
+  ],
+  "assignments": [
+    { "name": "usual", "posts": [
+      { "station": 1, "sorter": "Ana", "picks": ["papelão"] },
+      { "station": 2, "sorter": "Bruno", "picks": ["papelão", "papel"] },
+      { "station": 3, "sorter": "Cida", "picks": ["PEAD"] },
+      { "station": 4, "sorter": "Davi", "picks": ["PET"] },
+      { "station": 5, "sorter": "Edna", "picks": ["filme"] },
+      { "station": 6, "sorter": "João", "picks": ["latinha"] }
+    ] }
   ]
 }

@@ -32,6 +32,7 @@ pub data Setup {
   belt: Layout,
   materials: List<Material>,
   sorters: List<Sorter>,
+  assignments: List<Roster> = [],
 }
 
 pub data Layout {
@@ -59,6 +60,10 @@ pub data Terms { kg: Weight, price: Price, limit_percent: Percent, lower_price: 
 
 pub data Sorter { name: Name, reach_cm: Span, picks_per_minute: Pace? = none }
 
+// An assignment as the members write it, by names. Stations are numbered from 1.
+pub data Roster { name: Name, posts: List<RosterLine> }
+pub data RosterLine { station: Int, sorter: Name, picks: List<Name> }
+
 Setup is Json
 Layout is Json { speeds as "meters_per_minute" }
 
@@ -73,6 +78,7 @@ pub fn parse(source: Str) -> Setup {
   setup.check_materials()
   setup.check_belt()
   setup.check_sorters()
+  check_names("assignments", setup.assignments.map(roster => roster.name))
   setup
 }
 

@@ -1,0 +1,69 @@
+// Who stands at which station, and which materials they pick there.
+import unicode
+import ./setup { Invalid, Name, Roster, Setup }
+
+// Its numbers are positions in the setup's lists.
+pub data Post { station: Size, materials: List<Size> }
+
+// There's a post for each sorter, in the setup's order.
+pub data Assignment { posts: List<Post> }
+
+table Fault      | message: Str {
+  shared_station | "shares a station"
+  idle           | "picks nothing"
+  too_few_bins   | "picks more materials than the station has bins"
+  repeated       | "picks the same material twice"
+  unsold         | "picks a material that has no bale"
+}
+
+fn Assignment.fault_of(self, sorter: Size, setup: Setup) -> Fault? {
+  post = @posts[sorter]
+  if @posts.count(other => other.station == post.station) > 1 { return :shared_station }
+  if post.materials.is_empty() { return :idle }
+  if post.materials.size > setup.belt.stations[post.station].bins { return :too_few_bins }
+  if Set.of(post.materials).size < post.materials.size { return :repeated }
+  if post.materials.any(material => setup.materials[material].bale is none) { return :unsold }
+  none
+}
+
+// Looks up a roster's names, and fails if the members couldn't work that way.
+pub fn from_roster(roster: Roster, setup: Setup) -> Assignment {
+  resolve(roster, setup) catch e {
+    fail Invalid { message: "assignment {roster.name}: {e.message}" }
+  }
+}
+
+fn resolve(roster: Roster, setup: Setup) -> Assignment {
+  sorter_names = setup.sorters.map(sorter => sorter.name)
+  material_names = setup.materials.map(material => material.name)
+  var by_sorter = Map<Size, Post>()
+  for line in roster.posts {
+    sorter = find_name("sorter", sorter_names, line.sorter)
+    if by_sorter.has(sorter) { fail Invalid { message: "{line.sorter} has two stations" } }
+    if not (1 <= line.station <= setup.belt.stations.size) {
+      fail Invalid { message: "there's no station {line.station}" }
+    }
+
+    materials = line.picks.map(name => find_name("material", material_names, name))
+    by_sorter[sorter] = Post { station: line.station - 1, materials: materials.sorted() }
+  }
+
+  var assignment = Assignment { posts: [] }
+  for sorter, name in sorter_names {
+    assignment.posts.push(by_sorter.get(sorter)
+      else fail Invalid { message: "{name} has no station" })
+  }
+
+  for sorter, name in sorter_names {
+    if assignment.fault_of(sorter, setup) is some(fault) {
+      fail Invalid { message: "{name} {fault.message}" }
+    }
+  }
+
+  assignment
+}
+
+fn find_name(what: Str, names: [Name], wanted: Str) -> Size {
+  names.find_where(name => unicode.name_key(name) == unicode.name_key(wanted))
+    else fail Invalid { message: "there's no {what} named {wanted}" }
+}
