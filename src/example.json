@@ -1,6 +1,7 @@
 {
   "shift_minutes": 240,
   "picks_per_minute": 32,
+  "seconds_per_pick": 1,
   "mistake_percent": 2,
   "income_for_evenness_percent": 2,
   "belt": {

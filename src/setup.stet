@@ -15,8 +15,9 @@ pub type Reais = Decimal(2)
 pub type Tenths = Decimal(1)
 pub type Price = Reais where 0 <= it <= 10_000  // for a kilogram
 pub type Percent = Decimal(2) where 0 <= it <= 100
-pub type Speed = Tenths where 0.1 <= it <= 200  // in meters a minute
-pub type Pace = Int where 1 <= it <= 1000       // in picks a minute
+pub type Speed = Tenths where 0.1 <= it <= 200    // in meters a minute
+pub type Pace = Int where 1 <= it <= 1000         // in picks a minute
+pub type HandTime = Tenths where 0.1 <= it <= 60  // in seconds
 pub type Minutes = Int where 1 <= it <= 1440
 pub type Span = Int where 1 <= it <= 500        // in centimeters
 pub type Length = Int where 1 <= it <= 100_000  // in centimeters
@@ -27,7 +28,8 @@ pub type Name = Text where is_name(it), "can't be blank or have control characte
 pub data Setup {
   shift_minutes: Minutes,
   picks_per_minute: Pace,
-  mistake_percent: Percent = 2,  // of the items, at 10 meters a minute
+  seconds_per_pick: HandTime = 1,  // how quick a hand can be, comfortable or not
+  mistake_percent: Percent = 2,    // of the items, at 10 meters a minute
   income_for_evenness_percent: Percent = 2,
   belt: Layout,
   materials: List<Material>,

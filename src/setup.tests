@@ -15,11 +15,11 @@ test "the example is read" {
 
 test "a bad value is reported with its line" {
   expect complaint(`"reach_cm": 60`, `"reach_cm": 0`)
-    == `line 36: "sorters[0].reach_cm": must be 1 to 500`
+    == `line 37: "sorters[0].reach_cm": must be 1 to 500`
   expect complaint(`1.60`, `3.21`).ends_with("lower_price can't be above price")
   expect complaint(`"Ana"`, each(`" "`, `"A\u001b"`, `"A\nB"`)).ends_with("control characters")
   expect complaint(`"picks_per_minute": 26`, `"pace": 26`)
-    == `"sorters[2]": line 38: the name at column 39 isn't allowed here`
+    == `"sorters[2]": line 39: the name at column 39 isn't allowed here`
 }
 
 test "values that don't fit together are refused" {
