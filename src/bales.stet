@@ -1,0 +1,65 @@
+// Presses what was binned into bales, and prices them.
+import ./setup { Reais, Terms }
+
+// `foreign_grams` is the part of the weight that's some other material.
+pub data Bale { grams: Size = 0, foreign_grams: Size = 0 }
+
+pub fn Bale.is_over_limit(self, terms: Terms) -> Bool {
+  // A clean bale is never marked down, and a limit of 0% lets nothing through.
+  claim if @foreign_grams == 0 { not result }
+  claim if @foreign_grams > 0 and terms.limit_percent == 0 { result }
+
+  @foreign_grams * 10_000 > terms.limit_percent.units * @grams
+}
+
+// A bale is paid by its weight, rounded down to the centavo.
+pub fn Bale.value(self, terms: Terms) -> Reais {
+  claim if @foreign_grams > terms.limit_percent.units * @grams / 10_000 {
+    result.units == terms.lower_price.units * @grams / 1000
+  } else {
+    result.units == terms.price.units * @grams / 1000
+  }
+
+  // No bale costs money, and contamination never makes one worth more.
+  claim 0 <= result.units * 1000 <= terms.price.units * @grams
+
+  value_of(@grams, if @is_over_limit(terms) { terms.lower_price } else { terms.price })
+}
+
+pub fn value_of(grams: Size, price_per_kg: Reais) -> Reais {
+  Reais.units(price_per_kg.units * grams / 1000)
+}
+
+// All that went into one material's bins, whoever picked it.
+pub type Stock {
+  pub readonly terms: Terms,
+  pub readonly finished: List<Bale> = [],
+  pub readonly started: Bale = Bale {},
+}
+  claim every bale in @finished { bale.grams >= @terms.kg * 1000 }
+  claim @started.grams < @terms.kg * 1000
+
+pub fn Stock.new(terms: Terms) -> Stock { Stock { terms } }
+
+// The item that brings a bale up to weight finishes it.
+pub fn Stock.add(edit self, grams: Size, is_foreign: Bool) {
+  // Baling neither makes nor loses weight, and hides no contamination.
+  claim @total_grams() == (old self).total_grams() + grams
+  claim @total_foreign() == (old self).total_foreign() + (if is_foreign { grams } else { 0 })
+
+  @started.grams += grams
+  if is_foreign { @started.foreign_grams += grams }
+  if @started.grams >= @terms.kg * 1000 { @finished.push(replace(edit @started, Bale {})) }
+}
+
+spec fn Stock.total_grams(self) -> Int { @finished.sum(bale => bale.grams) + @started.grams }
+
+spec fn Stock.total_foreign(self) -> Int {
+  @finished.sum(bale => bale.foreign_grams) + @started.foreign_grams
+}
+
+pub fn Stock.finished_value(self) -> Reais { @finished.sum(bale => bale.value(@terms)) }
+
+pub fn Stock.started_value(self) -> Reais { @started.value(@terms) }
+
+pub fn Stock.over_limit_count(self) -> Size { @finished.count(bale => bale.is_over_limit(@terms)) }
