@@ -26,6 +26,10 @@ fn Assignment.fault_of(self, sorter: Size, setup: Setup) -> Fault? {
   none
 }
 
+pub fn find_roster(setup: Setup, name: Str) -> Roster {
+  setup.assignments[find_name("assignment", setup.assignments.map(roster => roster.name), name)]
+}
+
 // Looks up a roster's names, and fails if the members couldn't work that way.
 pub fn from_roster(roster: Roster, setup: Setup) -> Assignment {
   resolve(roster, setup) catch e {

@@ -1,0 +1,89 @@
+// Words and tables for the members.
+import unicode { Align }
+import ./outcome { Outcome }
+import ./setup { Reais, Setup, Speed }
+
+// Describes one plan in full: its work, its bales, and where every item ended.
+pub fn details(setup: Setup, outcome: Outcome) -> Text {
+  takings = outcome.takings
+  totals =
+    "Income: {money(outcome.income())}, of which {money(takings.finished)} is in finished bales.\n"
+      + "Each sorter's equal share: {money(outcome.income().div(setup.sorters.size, :down))}.\n"
+      + "Missed in the rejects: {money(outcome.missed)}.\n"
+  [work_table(setup, outcome), bale_table(setup, outcome), item_table(setup, outcome), totals].join(
+    "\n"
+  )
+}
+
+pub fn title(name: Str, speed: Speed) -> Text { "{name} at {speed_text(speed)} m/min" }
+
+fn work_table(setup: Setup, outcome: Outcome) -> Text {
+  var rows = List<List<Text>>()
+  posts = outcome.plan.assignment.posts
+  for station in 0..setup.belt.stations.size {
+    sorter = posts.find_where(post => post.station == station) else continue
+    work = outcome.workloads[sorter]
+    rows.push([
+      "{station + 1}",
+      setup.sorters[sorter].name,
+      posts[sorter].materials.map(material => setup.materials[material].name).join(", "),
+      "{work.picks}",
+      "{work.load_percent(setup.shift_minutes)}%",
+      "{if work.excess() > 0 { "OVER " } else { "" }}{work.peak} of {work.pace}",
+    ])
+  }
+
+  tabulate(["Station", "Sorter", "Materials"], ["Picks", "Load", "Busiest minute"], rows)
+}
+
+fn bale_table(setup: Setup, outcome: Outcome) -> Text {
+  var rows = List<List<Text>>()
+  for index, material in setup.materials {
+    stock = outcome.stocks[index] else continue
+    rows.push([
+      material.name,
+      "{stock.finished.size}",
+      "{stock.over_limit_count()}",
+      "{stock.finished_value()}",
+      "{stock.started.grams / 1000} of {stock.terms.kg}",
+      "{stock.started_value()}",
+    ])
+  }
+
+  tabulate(["Material"], ["Bales", "Over limit", "Bales R$", "Started kg", "Started R$"], rows)
+}
+
+fn item_table(setup: Setup, outcome: Outcome) -> Text {
+  var rows = List<List<Text>>()
+  for index, flow in outcome.flows {
+    rows.push([
+      setup.materials[index].name,
+      "{flow.fed()}",
+      "{flow.right_bin}",
+      "{flow.wrong_bin}",
+      "{flow.rejected_in_view}",
+      "{flow.rejected_covered}",
+      "{flow.on_belt}",
+    ])
+  }
+
+  tabulate(
+    ["Items"],
+    ["Fed", "Right bin", "Wrong bin", "Rejects: in view", "covered", "On belt"],
+    rows,
+  )
+}
+
+// The columns of words come first, and those of numbers are aligned to the right.
+fn tabulate(words: List<Text>, numbers: List<Text>, rows: [List<Text>]) -> Text {
+  var lines: List<List<Text>> = [words + numbers]
+  lines.extend(rows)
+  unicode.format_table(
+    lines,
+    List.filled(words.size, Align.left) + List.filled(numbers.size, Align.right),
+  )
+}
+
+fn money(amount: Reais) -> Text { "R$ {amount}" }
+
+fn speed_text(speed: Speed) -> Text { speed.text().without_trailing_zeros() }
