@@ -29,7 +29,8 @@ pub data Outcome {
   load_gap: Int,  // between the busiest sorter and the least busy, in percentage points
 }
 
-pub data Takings { bales: Int, over_limit: Int, finished: Reais, started: Reais }
+pub type Earned = Reais where it >= 0
+pub data Takings { bales: Int, over_limit: Int, finished: Earned, started: Earned }
 
 pub fn Outcome.income(self) -> Reais { @takings.finished + @takings.started }
 
