@@ -3,6 +3,7 @@ import cli
 import io
 import system
 import ./assignment
+import ./comparison
 import ./feed
 import ./outcome
 import ./report
@@ -11,8 +12,13 @@ import ./shift { Plan }
 
 // Compares belt speeds and station assignments for a cooperative's sorting belt.
 type Command =
-  | example                     // print a setup file to start from
-  | show(file: cli.File, Show)  // describe one of the file's assignments at one speed
+  | example                           // print a setup file to start from
+  | compare(file: cli.File, Compare)  // compare plans, and recommend one
+  | show(file: cli.File, Show)        // describe one of the file's assignments at one speed
+
+data Compare {
+  seed: Int = 1,  // which day's items to draw
+}
 
 data Show {
   assignment: Text,  // its name in the file
@@ -23,7 +29,17 @@ data Show {
 Command is cli.Cli
 Show is cli.Cli { assignment as "--assignment NAME" }
 
+data Answer { text: Text, exit_code: u8 = 0 }
+
 fn load(file: cli.File) -> Setup { setup.parse(io.read_text(file.path())) }
+
+fn compare(cooperative: Setup, options: Compare) -> Answer {
+  compared = comparison.compare(cooperative, options.seed)
+  Answer {
+    text: report.overview(cooperative, compared),
+    exit_code: if compared.recommended is none { 1 } else { 0 },
+  }
+}
 
 fn show(cooperative: Setup, options: Show) -> Text {
   roster = assignment.find_roster(cooperative, options.assignment)
@@ -32,22 +48,26 @@ fn show(cooperative: Setup, options: Show) -> Text {
   "{report.title(roster.name, plan.speed)}\n\n{report.details(cooperative, shown)}"
 }
 
-fn run(command: Command) -> Text {
+fn run(command: Command) -> Answer {
   match command {
-    :example => setup.example
-    :show(file, options) => show(load(file), options)
+    :example => Answer { text: setup.example }
+    :compare(file, options) => compare(load(file), options)
+    :show(file, options) => Answer { text: show(load(file), options) }
   }
 }
 
 fn main() -> u8 {
   command = cli.read<Command>("belt") catch e { return cli.report(e) }
-  output = run(command) catch e {
+  answer = run(command) catch e {
     return match e {
       Invalid(mistake) => io.report(2, "belt: {system.unquoted_line(mistake.message)}")
       io.Error(error) => io.report(2, "belt: {error}")
     }
   }
 
-  io.with_stdout(add => add(output)) catch e { return io.report(3, "belt: output was lost: {e}") }
-  0
+  io.with_stdout(add => add(answer.text)) catch e {
+    return io.report(3, "belt: output was lost: {e}")
+  }
+
+  answer.exit_code
 }

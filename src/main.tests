@@ -42,3 +42,23 @@ test "mistakes are explained" with scenarios {
     expect run_command("show coop.json --assignment usual --speed 0").exit_code == 2
   })
 }
+
+const compared: Str = embed "../test/compare.out"
+
+test "compare tries the members' assignment at each speed" with scenarios {
+  with_tool(() => {
+    expect run_command("compare coop.json") == CommandResult { stdout: compared }
+  })
+}
+
+test "if every plan exceeds one member's pace, none is recommended" with scenarios {
+  with_tool(() => {
+    write_file(
+      "gentle.json",
+      short_example().replace(`"picks_per_minute": 26`, `"picks_per_minute": 1`),
+    )
+    result = run_command("compare gentle.json")
+    expect result.exit_code == 1 and result.stdout.contains("No plan is recommended")
+    expect not result.stdout.contains("Recommended:") and not result.stdout.contains("*")
+  })
+}

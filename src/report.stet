@@ -1,7 +1,57 @@
 // Words and tables for the members.
 import unicode { Align }
+import ./comparison { Comparison }
 import ./outcome { Outcome }
 import ./setup { Reais, Setup, Speed }
+
+const legend = """
+  Low: bales over their contamination limit, sold at the lower price.
+  Income: finished bales, plus what the started ones are worth.
+  Missed: saleable material in the rejects.
+  Gap: the busiest sorter's load less the least busy one's. 100% is a whole
+  shift at one's chosen pace.
+
+  """
+
+const no_advice = """
+  No plan is recommended: in each one, somebody exceeds their chosen pace.
+  Try a lower feed_kg_per_hour, a slower belt or more sorters.
+
+  """
+
+// Sets the plans side by side, and describes the one that's recommended.
+pub fn overview(setup: Setup, comparison: Comparison) -> Text {
+  plans = "{plan_table(comparison)}\n{legend}\n"
+  row = comparison.rows[comparison.recommended else return plans + no_advice]
+  "{plans}Recommended: {title(row.name, row.outcome.plan.speed)}\n"
+    + "Of the plans above that keep everyone's pace, it shares the work most evenly\n"
+    + "while giving up at most {setup.income_for_evenness_percent.text().without_trailing_zeros()}% of the best income.\n\n"
+    + details(setup, row.outcome)
+}
+
+fn plan_table(comparison: Comparison) -> Text {
+  var rows = List<List<Text>>()
+  for index, row in comparison.rows {
+    outcome = row.outcome
+    rows.push([
+      "{if comparison.recommended == index { "*" } else { " " }} {row.name}",
+      speed_text(outcome.plan.speed),
+      "{outcome.takings.bales}",
+      "{outcome.takings.over_limit}",
+      "{outcome.takings.finished}",
+      "{outcome.income()}",
+      "{outcome.missed}",
+      "{outcome.load_gap}%",
+      if outcome.is_within_pace() { "ok" } else { "OVER" },
+    ])
+  }
+
+  tabulate(
+    ["  Assignment"],
+    ["m/min", "Bales", "Low", "Bales R$", "Income R$", "Missed R$", "Gap", "Pace"],
+    rows,
+  )
+}
 
 // Describes one plan in full: its work, its bales, and where every item ended.
 pub fn details(setup: Setup, outcome: Outcome) -> Text {
