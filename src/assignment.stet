@@ -26,6 +26,10 @@ fn Assignment.fault_of(self, sorter: Size, setup: Setup) -> Fault? {
   none
 }
 
+pub fn Assignment.is_workable(self, setup: Setup) -> Bool {
+  every sorter in 0..@posts.size { @fault_of(sorter, setup) is none }
+}
+
 pub fn find_roster(setup: Setup, name: Str) -> Roster {
   setup.assignments[find_name("assignment", setup.assignments.map(roster => roster.name), name)]
 }

@@ -1,0 +1,139 @@
+// Looks for good assignments at one speed. There are far too many to try them all, so it makes
+// small changes at random. It only proposes: the advice module decides what may be recommended.
+import random
+import ./advice
+import ./assignment { Assignment, Post }
+import ./feed { Drop }
+import ./outcome { Outcome }
+import ./setup { Setup, Speed }
+import ./shift { Plan }
+
+// These are fractions of the shift's saleable value. They steer the search, and were set by trial.
+const first_temperature = 0.02
+const first_cost_of_excess = 0.005
+const last_cost_of_excess = 0.03
+
+type Change = add | remove | replace | hand_over | trade_materials | trade_places | move_station
+
+type Search {
+  setup: read Setup,
+  drops: [Drop],
+  speed: Speed,
+  rng: random.Rng,
+  tried: List<Outcome> = [],
+  positions: Map<Assignment, Size> = Map(),  // in `tried`
+}
+
+// Returns every plan that was tried, beginning with `starts`. Each ran for the whole shift.
+pub fn explore(
+  setup: Setup,
+  drops: [Drop],
+  speed: Speed,
+  starts: [Assignment],
+  seed: Int,
+  tries: Size,
+) -> List<Outcome> {
+  var search = Search { setup, drops, speed, rng: random.stream(seed, speed.units) }
+  for start in starts { _ = search.evaluate(start) }
+  _ = search.evaluate(first_guess(setup))
+  search.raise_income(tries - tries / 4)
+  search.even_out(tries / 4)
+  search.tried
+}
+
+// Returns the position of the plan that would be recommended of these, or if none keeps the pace,
+// of the one that comes nearest.
+pub fn leader(tried: [Outcome], margin: setup.Percent) -> Size {
+  advice.recommend(tried, margin)
+    else tried.find_min_by(total_excess)
+    else panic("the first guess is always tried")
+}
+
+fn total_excess(outcome: Outcome) -> Int { outcome.workloads.sum(work => work.excess()) }
+
+// Deals one material to each sorter, starting with the one that has the most money in it.
+fn first_guess(setup: Setup) -> Assignment {
+  var sold = List<(Int, Size)>()
+  for index, material in setup.materials {
+    if material.bale is some(terms) {
+      sold.push((-terms.price.units * material.percent.units, index))
+    }
+  }
+
+  sold.sort()
+  Assignment {
+    posts: List.filled_by(setup.sorters.size, station => Post {
+      station,
+      materials: [sold[station % sold.size].1],
+    }),
+  }
+}
+
+// Returns the assignment's position in `tried`, and runs its shift if it's new.
+fn Search.evaluate(edit self, assignment: Assignment) -> Size {
+  if @positions.get(assignment) is some(known) { return known }
+  @positions[assignment] = @tried.size
+  @tried.push(outcome.evaluate(@setup, @drops, Plan { speed: @speed, assignment }))
+  @tried.size - 1
+}
+
+// This is simulated annealing. At first it will step to a poorer plan, or to one that's over the
+// pace, since a better one may lie beyond. It grows stricter as it goes.
+fn Search.raise_income(edit self, tries: Size) {
+  var current = leader(@tried, 0)
+  saleable = F64(max((@tried[current].income() + @tried[current].missed).units, 1))
+  for step in 0..tries {
+    next = @try_change(current) else continue
+    progress = F64(step) / F64(tries)
+    cost_of_excess = first_cost_of_excess + (last_cost_of_excess - first_cost_of_excess) * progress
+    gain = F64((@tried[next].income() - @tried[current].income()).units) / saleable
+      - cost_of_excess * F64(total_excess(@tried[next]) - total_excess(@tried[current]))
+    temperature = first_temperature * (1.0 - progress)
+    if gain >= 0.0 or @rng.chance((gain / temperature).exp()) { current = next }
+  }
+}
+
+fn Search.even_out(edit self, tries: Size) {
+  for _ in 0..tries {
+    _ = @try_change(leader(@tried, @setup.income_for_evenness_percent))
+  }
+}
+
+// Tries a small change to a known plan. Returns none if the members couldn't work that way.
+fn Search.try_change(edit self, from: Size) -> Size? {
+  candidate = changed(@tried[from].plan.assignment, @setup, edit @rng)
+  if candidate.is_workable(@setup) { @evaluate(candidate) } else { none }
+}
+
+fn changed(assignment: Assignment, setup: Setup, edit rng: random.Rng) -> Assignment {
+  var posts = assignment.posts
+  (sorter, partner) = (rng.below(posts.size), rng.below(posts.size))
+  (mine, theirs) = (assignment.posts[sorter], assignment.posts[partner])
+  slot = rng.below(mine.materials.size)
+  material = rng.below(setup.materials.size)
+  match Change.all[rng.below(Change.all.size)] {
+    :add => posts[sorter].materials.push(material)
+    :remove => _ = posts[sorter].materials.remove(slot)
+    :replace => posts[sorter].materials[slot] = material
+    :hand_over => {
+      _ = posts[sorter].materials.remove(slot)
+      posts[partner].materials.push(mine.materials[slot])
+    }
+    :trade_materials => {
+      posts[sorter].materials = theirs.materials
+      posts[partner].materials = mine.materials
+    }
+    :trade_places => posts.swap(sorter, partner)
+    :move_station => {
+      station = rng.below(setup.belt.stations.size)
+      if posts.find_where(post => post.station == station) is some(there) {
+        posts[there].station = mine.station
+      }
+
+      posts[sorter].station = station
+    }
+  }
+
+  for edit post in posts { post.materials.sort() }
+  Assignment { posts }
+}

@@ -1,0 +1,44 @@
+import ./setup { example, parse }
+
+test "every plan tried is workable and new" (seed: Int) {
+  var world = Setup { ..parse(example), shift_minutes: 1 }
+  world.sorters.truncate(3)
+  world.belt.feed_kg_per_hour = 50
+  world.belt.stations[0].bins = 1
+  assignments =
+    explore(world, feed.draw(world, seed), 10, [], seed, 12).map(tried => tried.plan.assignment)
+  expect Set.of(assignments).size == assignments.size
+  for tried in assignments {
+    expect Set.of(tried.posts.map(post => post.station)).size == 3
+    for post in tried.posts {
+      expect 1 <= post.materials.size <= (if post.station == 0 { 1 } else { 3 })
+      expect not post.materials.has(6)  // Nobody buys this one.
+    }
+  }
+}
+
+test "in a world small enough to try everything, it finds the best income within the pace" {
+  var world = Setup { ..parse(example), shift_minutes: 2, picks_per_minute: 22 }
+  world.sorters.truncate(2)
+  world.belt.stations.truncate(2)
+  for edit station in world.belt.stations { station.bins = 1 }
+  drops = feed.draw(world, 1)
+  var everything = List<Outcome>()
+  for station in 0..2 {
+    for pair in 0..36 {
+      posts: List<Post> = [
+        Post { station, materials: [pair / 6] },
+        Post { station: 1 - station, materials: [pair % 6] },
+      ]
+      everything.push(outcome.evaluate(world, drops, Plan {
+        speed: 10,
+        assignment: Assignment { posts },
+      }))
+    }
+  }
+
+  best = everything.filter(plan => plan.is_within_pace()).map(plan => plan.income()).max()
+  expect best != everything.map(plan => plan.income()).max()  // The pace matters here.
+  tried = explore(world, drops, 10, [], 1, 600)
+  expect tried[leader(tried, 0)].income() == best
+}
