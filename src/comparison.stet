@@ -1,10 +1,11 @@
-// Tries each assignment at each speed, all on the same items.
+// Tries the members' assignments and searches for others, at each speed and all on the same items.
 import parallel
 import ./advice
 import ./assignment
 import ./feed
 import ./outcome { Outcome }
-import ./setup { Setup }
+import ./search
+import ./setup { Percent, Setup }
 import ./shift { Plan }
 
 pub data Row { name: Text, outcome: Outcome }
@@ -14,17 +15,35 @@ pub type Comparison { pub readonly rows: List<Row>, pub readonly recommended: Si
     index < @rows.size and advice.keeps_pace(@rows[index].outcome)
   }
 
-pub fn compare(setup: Setup, seed: Int) -> Comparison {
+// `tries` is how many changes the search makes at each speed.
+pub fn compare(setup: Setup, seed: Int, tries: Size) -> Comparison {
   given = setup.assignments.map(roster => assignment.from_roster(roster, setup))
   drops = feed.draw(setup, seed)
   by_speed = parallel.map(setup.belt.speeds, speed => {
-    List.filled_by(given.size, index => Row {
+    own = List.filled_by(given.size, index => Row {
       name: setup.assignments[index].name,
       outcome: outcome.evaluate(setup, drops, Plan { speed, assignment: given[index] }),
     })
+
+    tried = search.explore(setup, drops, speed, given, seed, tries)
+    with_finds(own, tried, setup.income_for_evenness_percent)
   })
 
   rows = by_speed.flat_map(at_speed => at_speed)
   recommended = advice.recommend(rows.map(row => row.outcome), setup.income_for_evenness_percent)
   Comparison { rows, recommended }
+}
+
+// Adds the search's best-paid plan and its most even one, unless they're there already.
+fn with_finds(take rows: List<Row>, tried: [Outcome], margin: Percent) -> List<Row> {
+  for (aim, given_up) in [("income", Percent(0)), ("even", margin)] {
+    found = tried[search.leader(tried, given_up)]
+    if rows.any(row => row.outcome.plan == found.plan) { continue }
+    rows.push(Row {
+      name: "found: {if found.is_within_pace() { aim } else { "nearest" }}",
+      outcome: found,
+    })
+  }
+
+  rows
 }

@@ -17,8 +17,11 @@ type Command =
   | show(file: cli.File, Show)        // describe one of the file's assignments at one speed
 
 data Compare {
-  seed: Int = 1,  // which day's items to draw
+  seed: Int = 1,        // which day's items to draw
+  tries: Tries = 1000,  // changes to try at each speed, in search of assignments
 }
+
+type Tries = Int where 0 <= it <= 1_000_000
 
 data Show {
   assignment: Text,  // its name in the file
@@ -34,7 +37,8 @@ data Answer { text: Text, exit_code: u8 = 0 }
 fn load(file: cli.File) -> Setup { setup.parse(io.read_text(file.path())) }
 
 fn compare(cooperative: Setup, options: Compare) -> Answer {
-  compared = comparison.compare(cooperative, options.seed)
+  if Terminal.is_terminal(:output) { Log.line("Trying plans. This can take a minute…") }
+  compared = comparison.compare(cooperative, options.seed, options.tries)
   Answer {
     text: report.overview(cooperative, compared),
     exit_code: if compared.recommended is none { 1 } else { 0 },

@@ -45,9 +45,9 @@ test "mistakes are explained" with scenarios {
 
 const compared: Str = embed "../test/compare.out"
 
-test "compare tries the members' assignment at each speed" with scenarios {
+test "compare sets its finds beside the members' assignment" with scenarios {
   with_tool(() => {
-    expect run_command("compare coop.json") == CommandResult { stdout: compared }
+    expect run_command("compare coop.json --tries 60") == CommandResult { stdout: compared }
   })
 }
 
@@ -57,7 +57,7 @@ test "if every plan exceeds one member's pace, none is recommended" with scenari
       "gentle.json",
       short_example().replace(`"picks_per_minute": 26`, `"picks_per_minute": 1`),
     )
-    result = run_command("compare gentle.json")
+    result = run_command("compare gentle.json --tries 0")
     expect result.exit_code == 1 and result.stdout.contains("No plan is recommended")
     expect not result.stdout.contains("Recommended:") and not result.stdout.contains("*")
   })

@@ -8,10 +8,9 @@ import ./outcome { Outcome }
 import ./setup { Setup, Speed }
 import ./shift { Plan }
 
-// These are fractions of the shift's saleable value. They steer the search, and were set by trial.
-const first_temperature = 0.02
-const first_cost_of_excess = 0.005
-const last_cost_of_excess = 0.03
+// These steer the search, and were set by trial.
+const first_temperature = 0.7
+const caution_step = 0.02
 
 type Change = add | remove | replace | hand_over | trade_materials | trade_places | move_station
 
@@ -77,18 +76,20 @@ fn Search.evaluate(edit self, assignment: Assignment) -> Size {
   @tried.size - 1
 }
 
-// This is simulated annealing. At first it will step to a poorer plan, or to one that's over the
-// pace, since a better one may lie beyond. It grows stricter as it goes.
+// This is simulated annealing: at first it will step to a poorer plan, since a better one may lie
+// beyond. The best plans are just within the pace, so it weaves across that edge. `caution` is the
+// weight of the pace against that of income, and grows for as long as the pace is exceeded.
 fn Search.raise_income(edit self, tries: Size) {
-  var current = leader(@tried, 0)
+  var current = leader(@tried, 0), caution = 0.5
   saleable = F64(max((@tried[current].income() + @tried[current].missed).units, 1))
   for step in 0..tries {
     next = @try_change(current) else continue
-    progress = F64(step) / F64(tries)
-    cost_of_excess = first_cost_of_excess + (last_cost_of_excess - first_cost_of_excess) * progress
-    gain = F64((@tried[next].income() - @tried[current].income()).units) / saleable
-      - cost_of_excess * F64(total_excess(@tried[next]) - total_excess(@tried[current]))
-    temperature = first_temperature * (1.0 - progress)
+    (before, after) = (@tried[current], @tried[next])
+    caution += caution_step * (if before.is_within_pace() { -caution } else { 1.0 - caution })
+    percent_gained = 100.0 * F64((after.income() - before.income()).units) / saleable
+    gain =
+      (1.0 - caution) * percent_gained - caution * F64(total_excess(after) - total_excess(before))
+    temperature = first_temperature * (1.0 - F64(step) / F64(tries))
     if gain >= 0.0 or @rng.chance((gain / temperature).exp()) { current = next }
   }
 }

@@ -1,0 +1,47 @@
+import ./setup { example, parse }
+
+test "when a recommended plan is run again, nobody is over their pace in any minute" {
+  pace = each(18, 24, 30)
+  var world = Setup { ..parse(example), shift_minutes: 3, picks_per_minute: pace }
+  world.sorters[2].picks_per_minute = 15
+  world.belt.speeds = [5, 12]
+  compared = compare(world, 4, 150)
+  chosen = compared.rows[compared.recommended else panic("a plan should be found")]
+  ended = shift.run(world, feed.draw(world, 4), chosen.outcome.plan)
+  picks =
+    ended.pieces.filter_map(piece => if piece.place is :binned(pick) { some(pick) } else { none })
+  expect picks.size > 60
+  for first in picks {
+    in_minute =
+      picks.count(pick => pick.sorter == first.sorter and 0 <= pick.at_ms - first.at_ms < 60_000)
+    expect in_minute <= (if first.sorter == 2 { 15 } else { pace })
+  }
+}
+
+test "every plan gets the same items, and a seed repeats its answer" {
+  world = Setup { ..parse(example), shift_minutes: 2 }
+  compared = compare(world, 9, 20)
+  expect compared == compare(world, 9, 20)
+  drops = feed.draw(world, 9)
+  fed = List.filled_by(7, material => Int(drops.count(drop => drop.item.material == material)))
+  for row in compared.rows { expect row.outcome.flows.map(flow => flow.fed()) == fed }
+}
+
+test "one sorter, no assignment and an empty belt" {
+  var world = Setup { ..parse(example), shift_minutes: 1, assignments: [] }
+  world.sorters.truncate(1)
+  world.belt.feed_kg_per_hour = 1
+  for edit material in world.materials { material.item_grams = 1_000_000 }
+  compared = compare(world, 1, each(0, 20))
+  expect compared.recommended == 0
+  expect compared.rows.all(row => row.outcome.income() == 0)
+}
+
+test "if the search can't keep the pace, its nearest plan is shown but not recommended" {
+  var world = Setup { ..parse(example), shift_minutes: 2, picks_per_minute: 1, assignments: [] }
+  world.sorters.truncate(2)
+  compared = compare(world, 1, 40)
+  expect compared.recommended is none
+  expect compared.rows.size == world.belt.speeds.size
+  expect compared.rows.all(row => row.name == "found: nearest")
+}
