@@ -1,6 +1,6 @@
 // Who stands at which station, and which materials they pick there.
 import unicode
-import ./setup { Invalid, Name, Roster, Setup }
+import ./setup { Invalid, Name, Roster, RosterLine, Setup }
 
 // Its numbers are positions in the setup's lists.
 pub data Post { station: Size, materials: List<Size> }
@@ -39,6 +39,17 @@ pub fn from_roster(roster: Roster, setup: Setup) -> Assignment {
   resolve(roster, setup) catch e {
     fail Invalid { message: "assignment {roster.name}: {e.message}" }
   }
+}
+
+// Returns the assignment by names, in the order of the stations.
+pub fn Assignment.roster_lines(self, setup: Setup) -> List<RosterLine> {
+  lines = List.filled_by(@posts.size, sorter => RosterLine {
+    station: @posts[sorter].station + 1,
+    sorter: setup.sorters[sorter].name,
+    picks: @posts[sorter].materials.map(material => setup.materials[material].name),
+  })
+
+  lines.sorted_by(line => line.station)
 }
 
 fn resolve(roster: Roster, setup: Setup) -> Assignment {

@@ -62,3 +62,17 @@ test "if every plan exceeds one member's pace, none is recommended" with scenari
     expect not result.stdout.contains("Recommended:") and not result.stdout.contains("*")
   })
 }
+
+test "the recommended plan, pasted into the file, gives the same figures" with scenarios {
+  with_tool(() => {
+    paragraphs = compared.split_text("\n\n").list()
+    roster = paragraphs[paragraphs.size - 1]
+    write_file(
+      "new.json",
+      short_example().replace(`"assignments": [`, "\"assignments\": [{roster},"),
+    )
+    expect paragraphs[2].starts_with(`Recommended: "found: income" at 18 m/min`)
+    expect run_command("show new.json --assignment new --speed 18").stdout
+      == "\"new\" at 18 m/min\n\n{paragraphs[3..7].join("\n\n")}\n"
+  })
+}

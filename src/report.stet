@@ -1,5 +1,7 @@
 // Words and tables for the members.
+import json
 import unicode { Align }
+import ./assignment { Assignment }
 import ./comparison { Comparison }
 import ./outcome { Outcome }
 import ./setup { Reais, Setup, Speed }
@@ -27,6 +29,14 @@ pub fn overview(setup: Setup, comparison: Comparison) -> Text {
     + "Of the plans above that keep everyone's pace, it shares the work most evenly\n"
     + "while giving up at most {setup.income_for_evenness_percent.text().without_trailing_zeros()}% of the best income.\n\n"
     + details(setup, row.outcome)
+    + "\nOther days bring other items. To try this plan on them, put it among the file's\n"
+    + "assignments, and use show with other seeds.\n\n"
+    + roster_json(setup, row.outcome.plan.assignment)
+}
+
+fn roster_json(setup: Setup, assignment: Assignment) -> Text {
+  lines = assignment.roster_lines(setup).map(line => "  {json.encode(line)}")
+  [`{"name":"new","posts":[`, lines.join(",\n"), "]}\n"].join("\n")
 }
 
 fn plan_table(comparison: Comparison) -> Text {
@@ -65,7 +75,7 @@ pub fn details(setup: Setup, outcome: Outcome) -> Text {
   )
 }
 
-pub fn title(name: Str, speed: Speed) -> Text { "{name} at {speed_text(speed)} m/min" }
+pub fn title(name: Str, speed: Speed) -> Text { "\"{name}\" at {speed_text(speed)} m/min" }
 
 fn work_table(setup: Setup, outcome: Outcome) -> Text {
   var rows = List<List<Text>>()

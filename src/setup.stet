@@ -67,6 +67,7 @@ pub data Roster { name: Name, posts: List<RosterLine> }
 pub data RosterLine { station: Int, sorter: Name, picks: List<Name> }
 
 Setup is Json
+RosterLine is Json
 Layout is Json { speeds as "meters_per_minute" }
 
 // A mistake in what the members entered, in words for them.

@@ -18,7 +18,7 @@ Missed: saleable material in the rejects.
 Gap: the busiest sorter's load less the least busy one's. 100% is a whole
 shift at one's chosen pace.
 
-Recommended: found: income at 18 m/min
+Recommended: "found: income" at 18 m/min
 Of the plans above that keep everyone's pace, it shares the work most evenly
 while giving up at most 2% of the best income.
 
@@ -50,3 +50,15 @@ rejeito  119          0          2               106        2        9
 Income: R$ 39.35, of which R$ 18.69 is in finished bales.
 Each sorter's equal share: R$ 6.55.
 Missed in the rejects: R$ 12.53.
+
+Other days bring other items. To try this plan on them, put it among the file's
+assignments, and use show with other seeds.
+
+{"name":"new","posts":[
+  {"station":1,"sorter":"Edna","picks":["filme"]},
+  {"station":2,"sorter":"João","picks":["papel"]},
+  {"station":3,"sorter":"Davi","picks":["papelão"]},
+  {"station":4,"sorter":"Bruno","picks":["papel","PEAD"]},
+  {"station":5,"sorter":"Ana","picks":["PET"]},
+  {"station":6,"sorter":"Cida","picks":["filme","latinha"]}
+]}

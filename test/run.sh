@@ -20,7 +20,7 @@ expect_text() {
 
 "$PROGRAM" example > coop.json
 expect_exit 0 "$PROGRAM" show coop.json --assignment usual --speed 10
-expect_text out 'usual at 10 m/min'
+expect_text out '"usual" at 10 m/min'
 
 expect_exit 2 "$PROGRAM" show missing --assignment usual --speed 10
 expect_text err 'no such file or folder'

@@ -1,4 +1,4 @@
-usual at 12.5 m/min
+"usual" at 12.5 m/min
 
 Station  Sorter  Materials       Picks  Load  Busiest minute
 1        Ana     papelão            62   39%        17 of 32
