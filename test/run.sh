@@ -22,6 +22,12 @@ expect_text() {
 expect_exit 0 "$PROGRAM" show coop.json --assignment usual --speed 10
 expect_text out '"usual" at 10 m/min'
 
+# The speeds are searched on several cores, and the answer still has to repeat.
+sed 's/"shift_minutes": 240/"shift_minutes": 20/' coop.json > short.json
+expect_exit 0 "$PROGRAM" compare short.json
+expect_text out 'Recommended:'
+"$PROGRAM" compare short.json | diff out -
+
 expect_exit 2 "$PROGRAM" show missing --assignment usual --speed 10
 expect_text err 'no such file or folder'
 
