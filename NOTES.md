@@ -3,7 +3,8 @@
 ## Open questions
 - **Over how long is the pace measured?** The spec doesn't say. We take the reading that protects
   the sorters most: a plan exceeds the pace if anyone makes more picks than that in any 60 seconds.
-  An average over the shift would pass more plans.
+  An average over the shift would pass more plans. It's judged on the one seeded shift, so another
+  seed can put the same plan a few picks over.
 - **Does an unfinished bale count?** It isn't sold, and is never counted among the finished bales.
   But it's finished on a later day, so plans are ranked by finished and started bales together.
   Otherwise the best plan would throw away cans, which take days to fill a bale.
@@ -17,3 +18,21 @@
 3. A plan that makes any of us exceed our chosen pace is never recommended.
 4. A bale over its contamination limit earns only the lower price.
 5. Plans are compared fairly: each gets the same items, and the same seed gives the same answer.
+
+## Other rules
+- Sorters grab as fast as their hands allow. The chosen pace rules plans out, and slows nobody down.
+- A sorter takes the item of theirs that looks most valuable, and of two equal ones the further along.
+- Reach is a circle around the station, and has to include an item's center.
+- Items are squares. One is covered while a later one lies over its center, and is freed if that's picked.
+- Items land at random moments, and weigh from half to one and a half times the typical weight.
+- A mistaken item looks the same to everyone, most often like a common material of similar weight.
+- Everyone has a station of their own and picks at least one material. What nobody buys has no bin.
+- The belt and the bins start empty. What's on the belt at the end is neither earned nor missed.
+- A material's bins are baled together, in the order that the items were fed. The item that brings a
+  bale up to weight finishes it, and it's paid by its whole weight, rounded down to the centavo.
+- A bale exactly at its limit earns the full price. A started bale is valued by the same rule.
+- Missed material is what's in the rejects, at its full price. It leaves out items in the wrong bin.
+- Load is a sorter's picks as a whole percentage of what their own pace allows in a shift.
+- Between equally even plans, the higher income wins, then less missed, then the earlier in the table.
+- Names match whatever their case. The mix has to add up to 100%, and an unknown field is refused.
+- A shift is at most 24 hours and 5,000 items a minute, since all its items are held in memory.
