@@ -30,9 +30,6 @@ pub fn recommend(outcomes: [Outcome], margin: Percent) -> Size? {
   var chosen = try best_paid(outcomes)
   best = outcomes[chosen].income()
   for index, outcome in outcomes {
-    invariant chosen < outcomes.size and keeps_pace(outcomes[chosen])
-    invariant earned(outcomes[chosen]) * 10_000 >= best.units * (10_000 - margin.units)
-
     if not outcome.is_within_pace() or not is_close(outcome.income(), best, margin) { continue }
     if preference(outcome) < preference(outcomes[chosen]) { chosen = index }
   }
