@@ -19,13 +19,21 @@ pub type Comparison { pub readonly rows: List<Row>, pub readonly recommended: Si
 pub fn compare(setup: Setup, seed: Int, tries: Size) -> Comparison {
   given = setup.assignments.map(roster => assignment.from_roster(roster, setup))
   drops = feed.draw(setup, seed)
+
+  // A good assignment for one speed is often good for the next. So each speed scouts alone, and
+  // then goes on from the best that any of them found. That rescues a search that got stuck.
+  scouted = parallel.map(setup.belt.speeds, speed => {
+    tried = search.explore(setup, drops, speed, given, seed, tries / 2)
+    tried[search.leader(tried, 0)].plan.assignment
+  })
+
   by_speed = parallel.map(setup.belt.speeds, speed => {
     own = List.filled_by(given.size, index => Row {
       name: setup.assignments[index].name,
       outcome: outcome.evaluate(setup, drops, Plan { speed, assignment: given[index] }),
     })
 
-    tried = search.explore(setup, drops, speed, given, seed, tries)
+    tried = search.explore(setup, drops, speed, given + scouted, seed, tries - tries / 2)
     with_finds(own, tried, setup.income_for_evenness_percent)
   })
 
