@@ -11,8 +11,9 @@ and how evenly the work falls, and recommends one that keeps everyone within the
 
 `compare` tries your assignments at each speed, and searches for better ones: `found: income` earned
 the most within the pace, `found: even` shares the work better for nearly as much, and
-`found: nearest` came closest where nothing kept the pace. The search can miss the best plan.
-`--tries 5000` looks five times as long, and `--tries 0` tries only your assignments and one guess.
+`found: nearest` came closest where nothing kept the pace. The search can miss the best plan, most
+of all when the pace is tight. `--tries 5000` looks five times as long, and `--tries 0` tries only
+your assignments and one guess.
 
 `show` describes one plan. Each `--seed` is a different day's items. A plan that just keeps the pace
 on one day can exceed it on another, so try a few before you adopt it.
@@ -40,7 +41,8 @@ The example's figures are made up. Write decimals with a point. Defaults are in 
 ## What's proved
 - An item on the belt has one place. It leaves only for one bin or, past the end, for the rejects,
   and then never moves. The counts of where items ended add up to the number fed.
-- Nobody picks an item that's covered, out of their reach or already taken.
+- Nobody picks an item that's covered, out of their reach or already taken. Placing a sorter's
+  reach at their station is only tested.
 - A plan is recommended only if each sorter's busiest minute is within their pace, and one always is
   if any plan in the table qualifies. It gives up no more than the agreed share of the income of any
   that does. Given the times of a sorter's picks, the busiest minute is never undercounted. Gathering
