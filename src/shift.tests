@@ -12,45 +12,67 @@ data Sample {
   weight: Small,
   across: Small,
   size: Small,
-  is_unclear: Bool,
+  clarity: Small,
 }
 
 data Person { at: Small, side: Side, reach: Small, first: Sold, second: Sold }
 
-fn small_setup(people: [Person]) -> Setup {
-  var small = Setup { ..parse(example), shift_minutes: 1 }
-  small.belt.length_cm = 200
+// The rest of what a shift reads from the setup.
+data Shed {
+  width: Small = 4,
+  tail: Small = 1,
+  hand: Small = 5,
+  mistakes: Small = 2,
+  prices: [Small; 3] = [2, 1, 10],
+}
+
+fn small_setup(people: [Person], shed: Shed = Shed {}) -> Setup {
+  var small = Setup {
+    ..parse(example),
+    shift_minutes: 1,
+    seconds_per_pick: setup.Tenths.units(shed.hand * 2),
+    mistake_percent: setup.Percent.units((shed.mistakes - 1) * 1000),
+  }
+
+  small.belt.length_cm = 180 + shed.tail * 20
+  small.belt.width_cm = shed.width * 20
   small.belt.stations = people.map(person => Station { at_cm: person.at * 20, side: person.side })
   small.sorters = people.map(person => setup.Sorter { name: "x", reach_cm: person.reach * 10 })
+  for material, price in shed.prices {
+    small.materials[material].bale = setup.Terms {
+      kg: 1,
+      price: setup.Reais.units(price * 32),
+      limit_percent: 5,
+      lower_price: 0,
+    }
+  }
+
   small
 }
 
 fn plan_for(people: [Person], speed: Speed) -> Plan {
-  posts = List.filled_by(people.size, station => Post {
-    station,
-    materials: [people[station].first, people[station].second],
+  posts = List.filled_by(people.size, sorter => Post {
+    // so that a sorter's number can't pass for their station's
+    station: (sorter + 1) % people.size,
+    materials: [people[sorter].first, people[sorter].second],
   })
 
   Plan { speed, assignment: Assignment { posts } }
 }
 
-fn drops_for(samples: [Sample]) -> List<Drop> {
+fn drops_for(samples: [Sample], world: Setup) -> List<Drop> {
   var drops = List<Drop>(), at_ms = 0
   for sample in samples {
     at_ms = min(at_ms + (sample.gap - 1) * 130, 59_999)
     item = Item {
       material: sample.material,
       grams: sample.weight,
-      across_mm: sample.across * 75,
+      across_mm: sample.across * world.belt.width_cm,
       half_side_mm: sample.size * 25,
     }
 
-    drops.push(Drop {
-      at_ms,
-      item,
-      lookalike: sample.lookalike,
-      clarity: if sample.is_unclear { 0 } else { 999_999 },
-    })
+    clarity = (sample.clarity - 1) * 100_000
+    drops.push(Drop { at_ms, item, lookalike: sample.lookalike, clarity })
   }
 
   drops
@@ -59,31 +81,38 @@ fn drops_for(samples: [Sample]) -> List<Drop> {
 // The same shift, done slowly and plainly: at each glance, everyone considers every item.
 fn plain_shift(world: Setup, drops: [Drop], plan: Plan) -> List<Place> {
   marks = drops.map(drop => drop.at_ms * plan.speed.units * 100 / 60_000)
-  var places = List<Place>(), last_pick = List.filled(world.sorters.size, -1000)
-  for tenth in 0..=600 {
+  mistakes_per_million = world.mistake_percent.units * 100 * plan.speed.units / 100
+  var places = List<Place>(), last_pick = List.filled(world.sorters.size, -60_000)
+  for tenth in 0..=world.shift_minutes * 600 {
     now = tenth * 100
     run_mm = now * plan.speed.units * 100 / 60_000
     places.grow_to(drops.count(drop => drop.at_ms <= now), :on_belt)
     for i in 0..places.size {
-      if places[i] is :on_belt and run_mm - marks[i] > 2000 {
+      if places[i] is :on_belt and run_mm - marks[i] > world.belt.length_cm * 10 {
         places[i] = :rejects(is_under(drops, marks, places, i))
       }
     }
 
     for sorter, post in plan.assignment.posts {
-      if now - last_pick[sorter] < 1000 { continue }
+      if (now - last_pick[sorter]) / 100 < world.seconds_per_pick.units { continue }
       station = world.belt.stations[post.station]
       var choices = List<(Int, Int, Int)>()
       for i, place in places {
         item = drops[i].item
-        seen = if drops[i].clarity == 0 { drops[i].lookalike } else { item.material }
+        seen = if drops[i].clarity < mistakes_per_million {
+          drops[i].lookalike
+        } else {
+          item.material
+        }
+
         x = run_mm - marks[i] - station.at_cm * 10
-        y = if station.side is :left { item.across_mm } else { 800 - item.across_mm }
+        y = item.across_mm - (if station.side is :left { 0 } else { world.belt.width_cm * 10 })
         if place is :on_belt
             and post.materials.has(seen)
             and x * x + y * y <= (world.sorters[sorter].reach_cm * 10).pow(2)
             and not is_under(drops, marks, places, i) {
-          choices.push((-[70, 50, 320][seen] * item.grams, i, seen))
+          terms = world.materials[seen].bale else panic("only what's sold is assigned")
+          choices.push((-terms.price.units * item.grams, i, seen))
         }
       }
 
@@ -108,9 +137,14 @@ fn is_under(drops: [Drop], marks: [Int], places: [Place], i: Int) -> Bool {
   false
 }
 
-test "a shift matches a plain model" (samples: List<Sample>, people: [Person; 3], pace: Small) {
-  world = small_setup(people)
-  drops = drops_for(samples)
+test "a shift matches a plain model" (
+  samples: List<Sample>,
+  people: [Person; 3],
+  shed: Shed,
+  pace: Small,
+) {
+  world = small_setup(people, shed)
+  drops = drops_for(samples, world)
   plan = plan_for(people, setup.Tenths.units(pace * pace * 7))
   ended = run(world, drops, plan)
   expect ended.pieces.map(piece => piece.item) == drops.map(drop => drop.item)
@@ -122,27 +156,52 @@ test "a busy minute matches the plain model" {
     Person { at: 3, side: :left, reach: 6, first: 0, second: 2 },
     Person { at: 5, side: :right, reach: 7, first: 1, second: 2 },
   ]
-  world = small_setup(people)
-  drops = feed.draw(world, each(1, 2))
-    .map(drop => Drop { ..drop, clarity: if drop.clarity < 100_000 { 0 } else { 999_999 } })
+  (seed, shed) =
+    each((1, Shed {}), (2, Shed {}), (3, Shed { width: 6, tail: 4, hand: 8, mistakes: 4 }))
+  world = small_setup(people, shed)
+  drops = feed.draw(world, seed)
   plan = plan_for(people, each(3, 12.5, 60))
   expect run(world, drops, plan).pieces.map(piece => piece.place) == plain_shift(world, drops, plan)
 }
 
 test "with time for just one grab, a sorter takes the bottle and lets the paper go" {
   people = [Person { at: 5, side: :left, reach: 5, first: 1, second: 2 }]
-  paper = Sample {
-    gap: 1,
-    material: 1,
-    lookalike: 0,
-    weight: 10,
-    across: 2,
-    size: 1,
-    is_unclear: false,
-  }
+  paper = Sample { gap: 1, material: 1, lookalike: 0, weight: 10, across: 2, size: 1, clarity: 10 }
 
-  drops = drops_for([paper, Sample { ..paper, material: 2, across: 1 }])
-  ended = run(small_setup(people), drops, plan_for(people, 60))
+  world = small_setup(people)
+  drops = drops_for([paper, Sample { ..paper, material: 2, across: 1 }], world)
+  ended = run(world, drops, plan_for(people, 60))
   expect ended.pieces.map(piece => piece.place)
     == [:rejects(false), :binned(Pick { sorter: 0, bin: 2, at_ms: 600 })]
+}
+
+// Returns the moment of each pick, when one sorter stands at 1 m and the belt runs at 6 m/min.
+fn pick_times(world: Setup, across_mm: [Int]) -> List<Int> {
+  drops = across_mm.map(across => Drop {
+    at_ms: 0,
+    item: Item { material: 0, grams: 1, across_mm: across, half_side_mm: 0 },
+    lookalike: 0,
+    clarity: 0,
+  })
+
+  plan = Plan { speed: 6, assignment: Assignment { posts: [Post { station: 0, materials: [0] }] } }
+  run(world, drops, plan).pieces
+    .filter_map(piece => if piece.place is :binned(pick) { some(Int(pick.at_ms)) } else { none })
+}
+
+test "a right-hand station stands at the right edge, however wide the belt is" {
+  people = [Person { at: 5, side: :right, reach: 3, first: 0, second: 0 }]
+  world = small_setup(people, Shed { width: each(2, 4, 7) })
+  edge_mm = world.belt.width_cm * 10
+  expect pick_times(world, [edge_mm]) == [7000]
+  expect pick_times(world, [edge_mm - 300]) == [10_000]
+  expect pick_times(world, [edge_mm - 301]) == []
+}
+
+test "a grab takes as long as the members say" {
+  people = [Person { at: 5, side: :left, reach: 3, first: 0, second: 0 }]
+  quick = Setup { ..small_setup(people), seconds_per_pick: 0.1 }
+  expect pick_times(quick, [0, 1, 2]) == [7000, 7100, 7200]
+  expect pick_times(Setup { ..quick, seconds_per_pick: 2.5 }, [0, 1, 2]) == [7000, 9500, 12_000]
+  expect pick_times(Setup { ..quick, seconds_per_pick: 6.1 }, [0, 1, 2]) == [7000]
 }
