@@ -45,3 +45,23 @@ test "if the search can't keep the pace, its nearest plan is shown but not recom
   expect compared.rows.size == world.belt.speeds.size
   expect compared.rows.all(row => row.name == "found: nearest")
 }
+
+test "the recommendation gives up as much income for evenness as the file says" {
+  var chosen = List<Outcome>()
+  for margin in [Percent(0), 2, 30] {
+    world = Setup { ..parse(example), shift_minutes: 2, income_for_evenness_percent: margin }
+    compared = compare(world, 4, 30)
+    within = compared.rows.map(row => row.outcome).filter(plan => plan.is_within_pace())
+    best = within.map(plan => plan.income().units).max() else panic("a plan should be found")
+    close = within.filter(plan => (best - plan.income().units) * 10_000 <= best * margin.units)
+    advised = compared.rows[compared.recommended else panic("a plan should be found")].outcome
+    expect close.has(advised) and close.all(plan => plan.load_gap >= advised.load_gap)
+    chosen.push(advised)
+  }
+
+  // The share matters on this day: each larger one buys more even work with some income.
+  for step in 1..chosen.size {
+    expect chosen[step].load_gap < chosen[step - 1].load_gap
+    expect chosen[step].income() < chosen[step - 1].income()
+  }
+}

@@ -76,3 +76,48 @@ test "the recommended plan, pasted into the file, gives the same figures" with s
       == "\"new\" at 18 m/min\n\n{paragraphs[3..7].join("\n\n")}\n"
   })
 }
+
+// Returns the words after `start`, in the first line that begins with it.
+fn words_after(text: Str, start: Str) -> List<Text> {
+  line = text.lines().first_where(line => line.starts_with(start)) else panic("no line {start}")
+  line.trim_prefix(start).words().map(word => "{word}")
+}
+
+test "compare and show draw the same day's items for a seed, and 1 is the default" with scenarios {
+  with_tool(() => {
+    var incomes = List<Text>()
+    for seed in ["", "--seed 1", "--seed 2", "--seed -7"] {
+      table = run_command("compare coop.json --tries 0 {seed}").stdout.replace("* ", "  ")
+      plan = run_command("show coop.json --assignment usual --speed 6 {seed}").stdout
+      income = words_after(table, "  usual")[4]
+      expect words_after(plan, "Income: R$")[0] == "{income},"
+      incomes.push(income)
+    }
+
+    expect incomes[0] == incomes[1] and Set.of(incomes).size == 3
+  })
+}
+
+test "the report names the file's share for evenness" with scenarios {
+  with_tool(() => {
+    write_file(
+      "even.json",
+      short_example().replace(`evenness_percent": 2`, `evenness_percent": 12.5`),
+    )
+    expect run_command("compare even.json --tries 0").stdout.contains("at most 12.5% of the best")
+  })
+}
+
+test "the income is shared among the sorters, and an empty station gets none" with scenarios {
+  with_tool(() => {
+    spare = `"stations": [{ "at_cm": 50, "side": "left" },`
+    moved = short_example().replace(`"stations": [`, spare).replace(`"station": 1`, `"station": 7`)
+    write_file("spare.json", moved)
+    plan = run_command("show spare.json --assignment usual --speed 12.5").stdout
+    centavos = words_after(plan, "Income: R$")[0].replace(".", "").replace(",", "").to_int()
+    share = (centavos else panic("the income is a number")) / 6
+    expect share > 100
+    expect plan.contains("equal share: R$ {share / 100}.{(share % 100).zero_pad(2)}.\n")
+    expect words_after(plan, "7 ")[0] == "Ana" and not plan.contains("\n1 ")
+  })
+}
