@@ -37,6 +37,11 @@ pub type Belt {
   claim @passed <= @pieces.size
   claim every i in 0..@passed { @pieces[i].place is not :on_belt }
 
+  // Only what has gone over the end is in the rejects.
+  claim every piece in @pieces {
+    if piece.place is :rejects(_) { @run_mm - piece.mark_mm > @length_mm }
+  }
+
 pub fn Belt.new(length_mm: Millimeters) -> Belt {
   claim result.pieces.is_empty()
 
@@ -62,6 +67,13 @@ pub fn Belt.run_to(edit self, run_mm: Size) {
   // What goes over the end falls into the rejects, and nothing else changes its place.
   claim every i in 0..@pieces.size {
     is_carried((old @pieces)[i], @pieces[i], run_mm - @length_mm)
+  }
+
+  // It's marked as covered if it was hidden as it fell.
+  claim every i in 0..@pieces.size {
+    if (old @pieces)[i].place is :on_belt and @pieces[i].place is :rejects(was_covered) {
+      was_covered == is_hidden(old @pieces, i)
+    }
   }
 
   @run_mm = run_mm

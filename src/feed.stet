@@ -19,15 +19,30 @@ pub fn Drop.seen_as(self, mistake_percent: Percent, speed: Speed) -> Size {
   if @clarity < mistake_percent.units * speed.units { @lookalike } else { @item.material }
 }
 
+// The items land in the order of the list, and all before the shift ends.
+pub spec fn fits_shift(drops: [Drop], setup: Setup) -> Bool {
+  (every drop in drops { drop.at_ms < setup.shift_minutes * 60_000 })
+    and every i in 0..drops.size, j in i..drops.size { drops[i].at_ms <= drops[j].at_ms }
+}
+
 // Returns the items in the order that they land. They come at random moments, and so in clumps.
 pub fn draw(setup: Setup, seed: Int) -> List<Drop> {
+  claim fits_shift(result, setup)
+
   rates = setup.materials.map(material => setup.items_per_minute(material))
   mean_gap_ms = 60_000.0 / rates.sum()
-  var rng = random.new(seed), drops = List<Drop>(), clock_ms = 0.0
+  shift_ms = setup.shift_minutes * 60_000
+  var rng = random.new(seed), drops = List<Drop>(), clock_ms = 0.0, at_ms: Size = 0
   loop {
+    invariant at_ms < shift_ms and fits_shift(drops, setup)
+    invariant every drop in drops { drop.at_ms <= at_ms }
+
     clock_ms -= mean_gap_ms * (1.0 - rng.float()).ln()
-    if clock_ms >= F64(setup.shift_minutes * 60_000) { return drops }
-    at_ms = clock_ms.floor().to_int() else panic("the moment is within the shift")
+    if clock_ms >= F64(shift_ms) { return drops }
+
+    // The prover can't follow a logarithm, so the order is checked here.
+    at_ms = clock_ms.floor().to_int(low: at_ms, high: shift_ms - 1)
+      else panic("the clock only goes forward, and is within the shift")
     material = rng.weighted(rates) else panic("the mix adds up to 100%")
     item = draw_item(edit rng, setup, material)
     lookalike = rng.weighted(likenesses(setup.materials, rates, material)) else material

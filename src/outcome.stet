@@ -37,6 +37,8 @@ pub fn Outcome.income(self) -> Reais { @takings.finished + @takings.started }
 pub fn Outcome.is_within_pace(self) -> Bool { @workloads.all(work => work.excess() == 0) }
 
 pub fn evaluate(setup: Setup, drops: [Drop], plan: Plan) -> Outcome {
+  proved require feed.fits_shift(drops, setup)
+
   ended = shift.run(setup, drops, plan)
   assess(setup, plan, ended.pieces)
 }

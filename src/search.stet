@@ -22,6 +22,7 @@ type Search {
   tried: List<Outcome> = [],
   positions: Map<Assignment, Size> = Map(),  // in `tried`
 }
+  claim feed.fits_shift(@drops, @setup)
 
 // Returns every plan that was tried, beginning with `starts`. Each ran for the whole shift.
 pub fn explore(
@@ -32,6 +33,8 @@ pub fn explore(
   seed: Int,
   tries: Size,
 ) -> List<Outcome> {
+  proved require feed.fits_shift(drops, setup)
+
   var search = Search { setup, drops, speed, rng: random.stream(seed, speed.units) }
   for start in starts { _ = search.evaluate(start) }
   _ = search.evaluate(first_guess(setup))
