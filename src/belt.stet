@@ -129,7 +129,7 @@ fn Reach.includes(self, along_mm: Int, across_mm: Millimeters) -> Bool {
   ahead * ahead + aside * aside <= @radius_mm * @radius_mm
 }
 
-spec fn is_within(x: Int, y: Int, radius: Int) -> Bool { x * x + y * y <= radius * radius }
+pub spec fn is_within(x: Int, y: Int, radius: Int) -> Bool { x * x + y * y <= radius * radius }
 
 pub fn Belt.can_pick(self, index: Size, reach: Reach) -> Bool {
   require index < @pieces.size

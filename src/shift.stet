@@ -1,5 +1,7 @@
 // Runs the belt for one shift, while each sorter chooses what to grab.
-import ./assignment { Assignment, Post }
+part proofs/shift
+
+import ./assignment { Assignment }
 import ./belt { Belt, Pick, Piece, Reach }
 import ./feed { Drop }
 import ./setup { Setup, Speed }
@@ -20,6 +22,9 @@ type Worker {
   noticed: Size = 0,           // how many pieces they've looked over
   free_at_ms: Int = 0,
 }
+  claim every target in @targets {
+    target.bin < @prices.size and @prices[target.bin] is not none
+  }
 
 // How far the belt has run after `elapsed_ms`. A Speed's unit is 100 mm a minute.
 pub spec fn travel_mm(speed: Speed, elapsed_ms: Int) -> Int {
@@ -41,58 +46,104 @@ pub spec fn is_settled(pieces: [Piece], run_mm: Int, setup: Setup) -> Bool {
   }
 }
 
+// The sorter has a bin for it, and at that moment the item had landed, hadn't gone over the end,
+// and was within their own reach of their own station.
+pub spec fn is_in_reach(pick: Pick, drop: Drop, setup: Setup, plan: Plan) -> Bool {
+  post = plan.assignment.posts.get(pick.sorter) else return false
+  sorter = setup.sorters.get(pick.sorter) else return false
+  station = setup.belt.stations.get(post.station) else return false
+  along_mm = travel_mm(plan.speed, pick.at_ms) - travel_mm(plan.speed, drop.at_ms)
+  edge_mm = if station.side is :left { 0 } else { setup.belt.width_cm * 10 }
+  post.materials.has(pick.bin)
+    and drop.at_ms <= pick.at_ms <= setup.shift_minutes * 60_000
+    and along_mm <= setup.belt.length_cm * 10
+    and belt.is_within(
+      along_mm - station.at_cm * 10,
+      drop.item.across_mm - edge_mm,
+      sorter.reach_cm * 10,
+    )
+}
+
+// Whatever had landed over an item's center by `at_ms` had been picked by then.
+pub spec fn is_uncovered(
+  pieces: [Piece],
+  drops: [Drop],
+  speed: Speed,
+  index: Int,
+  at_ms: Int,
+) -> Bool {
+  0 <= index < drops.size and every later in index + 1..drops.size {
+    if drops[later].at_ms <= at_ms and lies_over(drops[later], drops[index], speed) {
+      later < pieces.size and pieces[later].place is :binned(lifted) and lifted.at_ms <= at_ms
+    }
+  }
+}
+
+spec fn lies_over(above: Drop, below: Drop, speed: Speed) -> Bool {
+  (travel_mm(speed, above.at_ms) - travel_mm(speed, below.at_ms)).abs() <= above.item.half_side_mm
+    and (above.item.across_mm - below.item.across_mm).abs() <= above.item.half_side_mm
+}
+
+// Every pick was one that its sorter could make at the moment that it records.
+pub spec fn are_fair(pieces: [Piece], drops: [Drop], setup: Setup, plan: Plan) -> Bool {
+  pieces.size <= drops.size and every i in 0..pieces.size {
+    if pieces[i].place is :binned(pick) {
+      is_in_reach(pick, drops[i], setup, plan)
+        and is_uncovered(pieces, drops, plan.speed, i, pick.at_ms)
+    }
+  }
+}
+
 // Returns the belt as it stands when the shift ends. It starts empty.
 pub fn run(setup: Setup, drops: [Drop], plan: Plan) -> Belt {
   proved require feed.fits_shift(drops, setup)
   claim result.pieces.size == drops.size and is_fed(result.pieces, drops, plan.speed)
   claim is_settled(result.pieces, travel_mm(plan.speed, setup.shift_minutes * 60_000), setup)
+  claim are_fair(result.pieces, drops, setup, plan)
 
   var belt = Belt(setup.belt.length_cm * 10)
-  var workers = List.filled_by(
-    setup.sorters.size,
-    sorter => Worker(setup, sorter, plan.assignment.posts[sorter]),
-  )
+  var workers = List.filled_by(setup.sorters.size, sorter => Worker(setup, plan, sorter))
   for glance in 0..setup.shift_minutes * 60_000 / glance_ms + 1 {
     invariant belt.length_mm == setup.belt.length_cm * 10
-    invariant is_fed(belt.pieces, drops, plan.speed) and is_settled(belt.pieces, belt.run_mm, setup)
+    invariant every worker in workers { worker.is_posted(setup, plan) }
+    invariant if glance == 0 { belt.pieces.is_empty() }
     invariant if glance > 0 {
-      has_reached(belt, drops, plan.speed, (glance - 1) * glance_ms)
+      is_under_way(belt, drops, setup, plan, (glance - 1) * glance_ms)
     }
 
     now_ms = glance * glance_ms
     advance(edit belt, setup, drops, plan.speed, now_ms)
     for edit worker in workers {
-      invariant belt.length_mm == setup.belt.length_cm * 10
-      invariant is_fed(belt.pieces, drops, plan.speed)
-        and is_settled(belt.pieces, belt.run_mm, setup)
-      invariant has_reached(belt, drops, plan.speed, now_ms)
+      invariant every other in workers { other.is_posted(setup, plan) }
+      invariant is_under_way(belt, drops, setup, plan, now_ms)
 
       if now_ms < worker.free_at_ms { continue }
       worker.look(belt, index => drops[index].seen_as(setup.mistake_percent, plan.speed))
-      if worker.grab(edit belt, now_ms) {
-        worker.free_at_ms = now_ms + setup.seconds_per_pick.units * 100
-      }
+      target = worker.choose(belt) else continue
+      pick = Pick { sorter: worker.sorter, bin: target.bin, at_ms: now_ms }
+      spec before = belt
+      belt.pick(target.index, worker.reach, pick)
+      proof pick_is_fair(before, belt.pieces, worker, target, pick, drops, setup, plan)
+      worker.free_at_ms = now_ms + setup.seconds_per_pick.units * 100
     }
   }
 
   belt
 }
 
-// The belt has run until `now_ms`, and nothing that's due is still waiting.
-spec fn has_reached(belt: Belt, drops: [Drop], speed: Speed, now_ms: Int) -> Bool {
-  belt.run_mm == travel_mm(speed, now_ms)
-    and every i in belt.pieces.size..drops.size { drops[i].at_ms > now_ms }
-}
-
 // Runs the belt until `now_ms`, and feeds it what lands in the meantime.
 fn advance(edit belt: Belt, setup: Setup, drops: [Drop], speed: Speed, now_ms: Size) {
   proved require feed.fits_shift(drops, setup) and belt.length_mm == setup.belt.length_cm * 10
   proved require is_fed(belt.pieces, drops, speed)
+  proved require every i in 0..belt.pieces.size { drops[i].at_ms <= now_ms }
   claim is_fed(belt.pieces, drops, speed) and is_settled(belt.pieces, belt.run_mm, setup)
   claim has_reached(belt, drops, speed, now_ms) and belt.length_mm == old belt.length_mm
+  claim has_same_picks(old belt.pieces, belt.pieces)
 
   while drops.get(belt.pieces.size) is some(drop) and drop.at_ms <= now_ms {
     invariant is_fed(belt.pieces, drops, speed) and belt.length_mm == old belt.length_mm
+    invariant has_same_picks(old belt.pieces, belt.pieces)
+    invariant every i in 0..belt.pieces.size { drops[i].at_ms <= now_ms }
 
     belt.run_to(distance_mm(speed, drop.at_ms))
     belt.feed(drop.item)
@@ -108,7 +159,23 @@ fn distance_mm(speed: Speed, elapsed_ms: Size) -> Size {
   speed.units * elapsed_ms / 600
 }
 
-fn Worker.new(setup: Setup, sorter: Size, post: Post) -> Worker {
+// The worker has their sorter's reach, at that sorter's station, and no bins but that sorter's.
+spec fn Worker.is_posted(self, setup: Setup, plan: Plan) -> Bool {
+  post = plan.assignment.posts.get(@sorter) else return false
+  sorter = setup.sorters.get(@sorter) else return false
+  station = setup.belt.stations.get(post.station) else return false
+  @reach.along_mm == station.at_cm * 10
+    and @reach.across_mm == (if station.side is :left { 0 } else { setup.belt.width_cm * 10 })
+    and @reach.radius_mm == sorter.reach_cm * 10
+    and every material in 0..@prices.size {
+      @prices[material] is none or post.materials.has(material)
+    }
+}
+
+fn Worker.new(setup: Setup, plan: Plan, sorter: Size) -> Worker {
+  claim result.sorter == sorter and result.is_posted(setup, plan)
+
+  post = plan.assignment.posts[sorter]
   station = setup.belt.stations[post.station]
   across_mm = match station.side {
     :left => 0
@@ -149,7 +216,7 @@ fn Worker.look(edit self, belt: Belt, seen_as: fn(Size) -> Size) {
 // one that's further along.
 fn Worker.choose(self, belt: Belt) -> Target? {
   claim if result is some(target) {
-    target.index < belt.pieces.size and belt.can_pick(target.index, @reach)
+    @targets.has(target) and target.index < belt.pieces.size and belt.can_pick(target.index, @reach)
   }
 
   var best: Target? = none
@@ -159,11 +226,4 @@ fn Worker.choose(self, belt: Belt) -> Target? {
   }
 
   best
-}
-
-// Returns false if there was nothing to grab.
-fn Worker.grab(self, edit belt: Belt, now_ms: Size) -> Bool {
-  target = @choose(belt) else return false
-  belt.pick(target.index, @reach, Pick { sorter: @sorter, bin: target.bin, at_ms: now_ms })
-  true
 }

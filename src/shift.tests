@@ -1,3 +1,4 @@
+import ./assignment { Post }
 import ./belt { Item, Place }
 import ./setup { Side, Station, example, parse }
 
