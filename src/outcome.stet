@@ -16,6 +16,8 @@ pub data Flow {
 }
 
 pub fn Flow.fed(self) -> Int {
+  claim result == counted(self)
+
   @right_bin + @wrong_bin + @rejected_in_view + @rejected_covered + @on_belt
 }
 
@@ -38,12 +40,29 @@ pub fn Outcome.is_within_pace(self) -> Bool { @workloads.all(work => work.excess
 
 pub fn evaluate(setup: Setup, drops: [Drop], plan: Plan) -> Outcome {
   proved require feed.fits_shift(drops, setup)
+  claim result.plan == plan
+  claim is_account_of(result, setup, shift.run(setup, drops, plan).pieces)
+
+  // No item that was drawn is lost, counted twice or counted as another material.
+  claim result.flows.sum(flow => counted(flow)) == drops.size
+  claim every material, flow in result.flows {
+    counted(flow) == drops.count(drop => drop.item.material == material)
+  }
 
   ended = shift.run(setup, drops, plan)
   assess(setup, plan, ended.pieces)
 }
 
+// The outcome's figures are the true ones for a belt that ended with these pieces.
+pub spec fn is_account_of(outcome: Outcome, setup: Setup, pieces: [Piece]) -> Bool {
+  outcome.flows.size == setup.materials.size
+    and every material, flow in outcome.flows { is_flow_of(flow, material, pieces) }
+}
+
 fn assess(setup: Setup, plan: Plan, pieces: [Piece]) -> Outcome {
+  claim result.plan == plan and is_account_of(result, setup, pieces)
+  claim result.flows.sum(flow => counted(flow)) == pieces.size
+
   stocks = press_bales(setup, pieces)
   workloads = measure_work(setup, pieces)
   loads = workloads.map(work => work.load_percent(setup.shift_minutes)).sorted()
@@ -58,12 +77,28 @@ fn assess(setup: Setup, plan: Plan, pieces: [Piece]) -> Outcome {
   }
 }
 
+spec fn is_flow_of(flow: Flow, material: Int, pieces: [Piece]) -> Bool {
+  own = pieces.filter(piece => piece.item.material == material)
+  flow.right_bin == own.count(piece => piece.place is :binned(pick) and pick.bin == material)
+    and flow.wrong_bin == own.count(piece => piece.place is :binned(pick) and pick.bin != material)
+    and flow.rejected_in_view == own.count(piece => piece.place is :rejects(false))
+    and flow.rejected_covered == own.count(piece => piece.place is :rejects(true))
+    and flow.on_belt == own.count(piece => piece.place is :on_belt)
+    and counted(flow) == own.size
+}
+
 fn count_flows(material_count: Size, pieces: [Piece]) -> List<Flow> {
   // Every item is counted once.
   claim result.sum(flow => counted(flow)) == pieces.size
 
+  // It's counted under its own material, and by where it ended.
+  claim result.size == material_count
+  claim every material, flow in result { is_flow_of(flow, material, pieces) }
+
   var flows = List.filled(material_count, Flow {})
-  for piece in pieces {
+  for done, piece in pieces {
+    invariant every material, flow in flows { is_flow_of(flow, material, pieces[..done]) }
+
     edit flow = flows[piece.item.material]
     match piece.place {
       :binned(pick) if pick.bin == piece.item.material => flow.right_bin += 1
