@@ -39,7 +39,11 @@ pub type Stock {
   claim every bale in @finished { bale.grams >= @terms.kg * 1000 }
   claim @started.grams < @terms.kg * 1000
 
-pub fn Stock.new(terms: Terms) -> Stock { Stock { terms } }
+pub fn Stock.new(terms: Terms) -> Stock {
+  claim result.terms == terms and result.finished.is_empty() and result.started == Bale {}
+
+  Stock { terms }
+}
 
 // The item that brings a bale up to weight finishes it.
 pub fn Stock.add(edit self, grams: Size, is_foreign: Bool) {
@@ -47,14 +51,41 @@ pub fn Stock.add(edit self, grams: Size, is_foreign: Bool) {
   claim @total_grams() == (old self).total_grams() + grams
   claim @total_foreign() == (old self).total_foreign() + (if is_foreign { grams } else { 0 })
 
+  // The item goes into the bale that's started, and the finished ones stay as they are.
+  claim @terms == old @terms
+    and @pressing() == (old self).pressing().plus(grams, is_foreign, @terms)
+
   @started.grams += grams
   if is_foreign { @started.foreign_grams += grams }
   if @started.grams >= @terms.kg * 1000 { @finished.push(replace(edit @started, Bale {})) }
 }
 
-spec fn Stock.total_grams(self) -> Int { @finished.sum(bale => bale.grams) + @started.grams }
+// A stock's bales as a proof sees them, with no limit on their numbers.
+pub spec data Load { grams: Int = 0, foreign_grams: Int = 0 }
+pub spec data Pressing { finished: List<Load> = [], started: Load = Load {} }
 
-spec fn Stock.total_foreign(self) -> Int {
+pub spec fn Pressing.plus(self, grams: Int, is_foreign: Bool, terms: Terms) -> Pressing {
+  filled = Load {
+    grams: @started.grams + grams,
+    foreign_grams: @started.foreign_grams + (if is_foreign { grams } else { 0 }),
+  }
+
+  if filled.grams < terms.kg * 1000 {
+    Pressing { finished: @finished, started: filled }
+  } else {
+    Pressing { finished: @finished + [filled] }
+  }
+}
+
+pub spec fn Stock.pressing(self) -> Pressing {
+  Pressing { finished: @finished.map(bale => bale.load()), started: @started.load() }
+}
+
+spec fn Bale.load(self) -> Load { Load { grams: @grams, foreign_grams: @foreign_grams } }
+
+pub spec fn Stock.total_grams(self) -> Int { @finished.sum(bale => bale.grams) + @started.grams }
+
+pub spec fn Stock.total_foreign(self) -> Int {
   @finished.sum(bale => bale.foreign_grams) + @started.foreign_grams
 }
 

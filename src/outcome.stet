@@ -1,8 +1,8 @@
 // What a plan comes to: where the items went, what the bales earn, and how the work fell.
-import ./bales { Stock }
+import ./bales { Pressing, Stock }
 import ./belt { Piece }
 import ./feed { Drop }
-import ./setup { Reais, Setup }
+import ./setup { Reais, Setup, Terms }
 import ./shift { Plan }
 import ./workload { Workload }
 
@@ -56,7 +56,8 @@ pub fn evaluate(setup: Setup, drops: [Drop], plan: Plan) -> Outcome {
 // The outcome's figures are the true ones for a belt that ended with these pieces.
 pub spec fn is_account_of(outcome: Outcome, setup: Setup, pieces: [Piece]) -> Bool {
   outcome.flows.size == setup.materials.size
-    and every material, flow in outcome.flows { is_flow_of(flow, material, pieces) }
+    and (every material, flow in outcome.flows { is_flow_of(flow, material, pieces) })
+    and are_baled(outcome.stocks, setup, pieces)
 }
 
 fn assess(setup: Setup, plan: Plan, pieces: [Piece]) -> Outcome {
@@ -116,10 +117,54 @@ spec fn counted(flow: Flow) -> Int {
   flow.right_bin + flow.wrong_bin + flow.rejected_in_view + flow.rejected_covered + flow.on_belt
 }
 
+// Each material that's sold has a stock on its own terms, which holds what went into its bins.
+spec fn are_baled(stocks: [Stock?], setup: Setup, pieces: [Piece]) -> Bool {
+  stocks.size == setup.materials.size and every bin in 0..stocks.size {
+    match stocks[bin] {
+      some(stock) => setup.materials[bin].bale == stock.terms and is_stock_of(stock, bin, pieces)
+      none => setup.materials[bin].bale is none
+        and every piece in pieces { not is_in_bin(piece, bin) }
+    }
+  }
+}
+
+spec fn is_stock_of(stock: Stock, bin: Int, pieces: [Piece]) -> Bool {
+  stock.pressing() == pressed(pieces, bin, stock.terms)
+    and stock.total_grams()
+      == pieces.sum(piece => if is_in_bin(piece, bin) { piece.item.grams } else { 0 })
+    and stock.total_foreign()
+      == pieces.sum(piece => if is_in_bin(piece, bin) and piece.item.material != bin {
+        piece.item.grams
+      } else {
+        0
+      })
+}
+
+spec fn is_in_bin(piece: Piece, bin: Int) -> Bool {
+  piece.place is :binned(pick) and pick.bin == bin
+}
+
+spec fn pressed(pieces: [Piece], bin: Int, terms: Terms) -> Pressing {
+  last = pieces.last() else return Pressing {}
+  before = pressed(pieces[..pieces.size - 1], bin, terms)
+  if is_in_bin(last, bin) {
+    before.plus(last.item.grams, last.item.material != bin, terms)
+  } else {
+    before
+  }
+}
+
 // Items go into bales in the order that they were fed.
 fn press_bales(setup: Setup, pieces: [Piece]) -> List<Stock?> {
+  claim are_baled(result, setup, pieces)
+  claim every piece in pieces {
+    if piece.place is :binned(pick) { pick.bin < result.size }
+  }
+
   var stocks = setup.materials.map(material => material.bale.map(terms => Stock(terms)))
-  for piece in pieces {
+  for done, piece in pieces {
+    invariant are_baled(stocks, setup, pieces[..done])
+
     :binned(pick) = piece.place else continue
     edit stock = stocks[pick.bin] else panic("only what's sold has a bin")
     stock.add(piece.item.grams, is_foreign: piece.item.material != pick.bin)
