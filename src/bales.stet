@@ -89,8 +89,29 @@ pub spec fn Stock.total_foreign(self) -> Int {
   @finished.sum(bale => bale.foreign_grams) + @started.foreign_grams
 }
 
-pub fn Stock.finished_value(self) -> Reais { @finished.sum(bale => bale.value(@terms)) }
+// The buyer's rule once more, for claims about sums of bales. It's in centavos.
+pub spec fn Bale.paid(self, terms: Terms) -> Int {
+  (if @is_marked_down(terms) { terms.lower_price.units } else { terms.price.units }) * @grams / 1000
+}
 
-pub fn Stock.started_value(self) -> Reais { @started.value(@terms) }
+pub spec fn Bale.is_marked_down(self, terms: Terms) -> Bool {
+  @foreign_grams > terms.limit_percent.units * @grams / 10_000
+}
 
-pub fn Stock.over_limit_count(self) -> Size { @finished.count(bale => bale.is_over_limit(@terms)) }
+pub fn Stock.finished_value(self) -> Reais {
+  claim result.units == @finished.sum(bale => bale.paid(@terms))
+
+  @finished.sum(bale => bale.value(@terms))
+}
+
+pub fn Stock.started_value(self) -> Reais {
+  claim result.units == @started.paid(@terms)
+
+  @started.value(@terms)
+}
+
+pub fn Stock.over_limit_count(self) -> Size {
+  claim result == @finished.count(bale => bale.is_marked_down(@terms))
+
+  @finished.count(bale => bale.is_over_limit(@terms))
+}

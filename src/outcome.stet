@@ -34,7 +34,11 @@ pub data Outcome {
 pub type Earned = Reais where it >= 0
 pub data Takings { bales: Int, over_limit: Int, finished: Earned, started: Earned }
 
-pub fn Outcome.income(self) -> Reais { @takings.finished + @takings.started }
+pub fn Outcome.income(self) -> Reais {
+  claim result.units == @takings.finished.units + @takings.started.units
+
+  @takings.finished + @takings.started
+}
 
 pub fn Outcome.is_within_pace(self) -> Bool { @workloads.all(work => work.excess() == 0) }
 
@@ -58,6 +62,8 @@ pub spec fn is_account_of(outcome: Outcome, setup: Setup, pieces: [Piece]) -> Bo
   outcome.flows.size == setup.materials.size
     and (every material, flow in outcome.flows { is_flow_of(flow, material, pieces) })
     and are_baled(outcome.stocks, setup, pieces)
+    and is_total_of(outcome.takings, outcome.stocks.filter_map(stock => stock))
+    and outcome.missed.units == rejects_value(setup, pieces, setup.materials.size)
 }
 
 fn assess(setup: Setup, plan: Plan, pieces: [Piece]) -> Outcome {
@@ -173,7 +179,18 @@ fn press_bales(setup: Setup, pieces: [Piece]) -> List<Stock?> {
   stocks
 }
 
+spec fn is_total_of(takings: Takings, stocks: [Stock]) -> Bool {
+  takings.bales == stocks.sum(stock => stock.finished.size)
+    and takings.over_limit
+      == stocks.sum(stock => stock.finished.count(bale => bale.is_marked_down(stock.terms)))
+    and takings.finished.units
+      == stocks.sum(stock => stock.finished.sum(bale => bale.paid(stock.terms)))
+    and takings.started.units == stocks.sum(stock => stock.started.paid(stock.terms))
+}
+
 fn add_up(stocks: [Stock]) -> Takings {
+  claim is_total_of(result, stocks)
+
   Takings {
     bales: stocks.sum(stock => stock.finished.size),
     over_limit: stocks.sum(stock => stock.over_limit_count()),
@@ -191,13 +208,38 @@ fn measure_work(setup: Setup, pieces: [Piece]) -> List<Workload> {
   List.filled_by(setup.sorters.size, sorter => Workload(times_ms[sorter], setup.pace_of(sorter)))
 }
 
+spec fn rejected_grams(pieces: [Piece], material: Int) -> Int {
+  pieces.sum(piece => if piece.place is :rejects(_) and piece.item.material == material {
+    piece.item.grams
+  } else {
+    0
+  })
+}
+
+// In centavos, at full price, for the first `count` materials.
+spec fn rejects_value(setup: Setup, pieces: [Piece], count: Int) -> Int {
+  range_list(0, count).sum(material => {
+    if setup.materials.get(material)?.bale is some(terms) {
+      terms.price.units * rejected_grams(pieces, material) / 1000
+    } else {
+      0
+    }
+  })
+}
+
 fn missed_value(setup: Setup, pieces: [Piece]) -> Reais {
+  claim result.units == rejects_value(setup, pieces, setup.materials.size)
+
   var grams = List.filled(setup.materials.size, 0), total: Reais = 0
-  for piece in pieces {
+  for done, piece in pieces {
+    invariant every material, weight in grams { weight == rejected_grams(pieces[..done], material) }
+
     if piece.place is :rejects(_) { grams[piece.item.material] += piece.item.grams }
   }
 
   for index, material in setup.materials {
+    invariant total.units == rejects_value(setup, pieces, index)
+
     if material.bale is some(terms) { total += bales.value_of(grams[index], terms.price) }
   }
 
