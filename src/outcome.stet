@@ -2,7 +2,7 @@
 import ./bales { Pressing, Stock }
 import ./belt { Piece }
 import ./feed { Drop }
-import ./setup { Reais, Setup, Terms }
+import ./setup { Minutes, Reais, Setup, Sorter, Terms }
 import ./shift { Plan }
 import ./workload { Workload }
 
@@ -64,6 +64,8 @@ pub spec fn is_account_of(outcome: Outcome, setup: Setup, pieces: [Piece]) -> Bo
     and are_baled(outcome.stocks, setup, pieces)
     and is_total_of(outcome.takings, outcome.stocks.filter_map(stock => stock))
     and outcome.missed.units == rejects_value(setup, pieces, setup.materials.size)
+    and are_measured(outcome.workloads, setup, pieces)
+    and is_gap_of(outcome.load_gap, outcome.workloads, setup.shift_minutes)
 }
 
 fn assess(setup: Setup, plan: Plan, pieces: [Piece]) -> Outcome {
@@ -72,7 +74,6 @@ fn assess(setup: Setup, plan: Plan, pieces: [Piece]) -> Outcome {
 
   stocks = press_bales(setup, pieces)
   workloads = measure_work(setup, pieces)
-  loads = workloads.map(work => work.load_percent(setup.shift_minutes)).sorted()
   Outcome {
     plan,
     flows: count_flows(setup.materials.size, pieces),
@@ -80,7 +81,7 @@ fn assess(setup: Setup, plan: Plan, pieces: [Piece]) -> Outcome {
     workloads,
     takings: add_up(stocks.filter_map(stock => stock)),
     missed: missed_value(setup, pieces),
-    load_gap: loads[loads.size - 1] - loads[0],
+    load_gap: load_gap(workloads, setup.shift_minutes),
   }
 }
 
@@ -199,13 +200,59 @@ fn add_up(stocks: [Stock]) -> Takings {
   }
 }
 
+pub spec fn picks_in_minute(pieces: [Piece], sorter: Int, start_ms: Int) -> Int {
+  pieces.count(piece => {
+    piece.place is :binned(pick)
+      and pick.sorter == sorter
+      and start_ms <= pick.at_ms < start_ms + 60_000
+  })
+}
+
+spec fn picks_in_all(pieces: [Piece], sorter: Int) -> Int {
+  pieces.count(piece => piece.place is :binned(pick) and pick.sorter == sorter)
+}
+
+pub spec fn chosen_pace(setup: Setup, sorter: Sorter) -> Int {
+  if sorter.picks_per_minute is some(own) { own } else { setup.picks_per_minute }
+}
+
+// Each sorter's figures come from their own picks on the belt, and from the pace that they chose.
+spec fn are_measured(workloads: [Workload], setup: Setup, pieces: [Piece]) -> Bool {
+  workloads.size == setup.sorters.size and every sorter, work in workloads {
+    work.pace == chosen_pace(setup, setup.sorters[sorter])
+      and work.picks == picks_in_all(pieces, sorter)
+      and (every start_ms: Int { picks_in_minute(pieces, sorter, start_ms) <= work.peak })
+      and any start_ms: Int { picks_in_minute(pieces, sorter, start_ms) >= work.peak }
+  }
+}
+
 fn measure_work(setup: Setup, pieces: [Piece]) -> List<Workload> {
+  claim are_measured(result, setup, pieces)
+
   var times_ms = List.filled(setup.sorters.size, List<Size>())
-  for piece in pieces {
+  for done, piece in pieces {
+    invariant every sorter, times in times_ms { times.size == picks_in_all(pieces[..done], sorter) }
+    invariant every sorter in 0..times_ms.size, start_ms: Int {
+      workload.count_in_minute(times_ms[sorter], start_ms)
+        == picks_in_minute(pieces[..done], sorter, start_ms)
+    }
+
     if piece.place is :binned(pick) { times_ms[pick.sorter].push(pick.at_ms) }
   }
 
   List.filled_by(setup.sorters.size, sorter => Workload(times_ms[sorter], setup.pace_of(sorter)))
+}
+
+spec fn is_gap_of(gap: Int, workloads: [Workload], minutes: Minutes) -> Bool {
+  (every a in workloads, b in workloads { a.load(minutes) - b.load(minutes) <= gap })
+    and any a in workloads, b in workloads { a.load(minutes) - b.load(minutes) == gap }
+}
+
+fn load_gap(workloads: [Workload], minutes: Minutes) -> Int {
+  claim is_gap_of(result, workloads, minutes)
+
+  loads = workloads.map(work => work.load_percent(minutes)).sorted()
+  loads[loads.size - 1] - loads[0]
 }
 
 spec fn rejected_grams(pieces: [Piece], material: Int) -> Int {

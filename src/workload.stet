@@ -25,7 +25,13 @@ pub fn Workload.excess(self) -> Size { max(@peak - @pace, 0) }
 
 // Returns the shift's picks as a percentage of those that the sorter's own pace allows.
 pub fn Workload.load_percent(self, minutes: Minutes) -> Int {
+  claim result == @load(minutes)
+
   @picks.mul_div(100, @pace * minutes, :half_up) else panic("a shift has few picks")
+}
+
+pub spec fn Workload.load(self, minutes: Minutes) -> Int {
+  (200 * @picks + @pace * minutes) / (2 * @pace * minutes)
 }
 
 // Returns the most picks in any 60 seconds, and not only in those that begin on the minute.
