@@ -27,6 +27,13 @@ pub fn recommend(outcomes: [Outcome], margin: Percent) -> Size? {
     }
   }
 
+  // No plan that qualifies shares the work more evenly.
+  claim if result is some(chosen) {
+    every other in outcomes {
+      if qualifies(other, outcomes, margin) { outcomes[chosen].load_gap <= other.load_gap }
+    }
+  }
+
   var chosen = try best_paid(outcomes)
   best = outcomes[chosen].income()
   for index, outcome in outcomes {
@@ -35,6 +42,15 @@ pub fn recommend(outcomes: [Outcome], margin: Percent) -> Size? {
   }
 
   chosen
+}
+
+// The plan keeps everyone's pace, and gives up at most `margin` of the income of any that does.
+pub spec fn qualifies(plan: Outcome, outcomes: [Outcome], margin: Percent) -> Bool {
+  keeps_pace(plan) and every other in outcomes {
+    if keeps_pace(other) {
+      (earned(other) - earned(plan)) * 10_000 <= earned(other) * margin.units
+    }
+  }
 }
 
 spec fn earned(outcome: Outcome) -> Int {

@@ -17,6 +17,13 @@ pub type Comparison { pub readonly rows: List<Row>, pub readonly recommended: Si
 
 // `tries` is how many changes the search makes at each speed.
 pub fn compare(setup: Setup, seed: Int, tries: Size) -> Comparison {
+  // Every plan is judged on the same items: those of the seed.
+  claim if succeeds {
+    every row in result.rows {
+      outcome.is_true_to_shift(row.outcome, setup, feed.draw(setup, seed))
+    }
+  }
+
   given = setup.assignments.map(roster => assignment.from_roster(roster, setup))
   drops = feed.draw(setup, seed)
 
@@ -44,6 +51,9 @@ pub fn compare(setup: Setup, seed: Int, tries: Size) -> Comparison {
 
 // Adds the search's best-paid plan and its most even one, unless they're there already.
 fn with_finds(take rows: List<Row>, tried: [Outcome], margin: Percent) -> List<Row> {
+  claim (old rows).is_prefix_of(result)
+  claim every row in result { (old rows).has(row) or tried.has(row.outcome) }
+
   for (aim, given_up) in [("income", Percent(0)), ("even", margin)] {
     found = tried[search.leader(tried, given_up)]
     if rows.any(row => row.outcome.plan == found.plan) { continue }

@@ -45,7 +45,7 @@ pub fn Outcome.is_within_pace(self) -> Bool { @workloads.all(work => work.excess
 pub fn evaluate(setup: Setup, drops: [Drop], plan: Plan) -> Outcome {
   proved require feed.fits_shift(drops, setup)
   claim result.plan == plan
-  claim is_account_of(result, setup, shift.run(setup, drops, plan).pieces)
+  claim is_true_to_shift(result, setup, drops)
 
   // No item that was drawn is lost, counted twice or counted as another material.
   claim result.flows.sum(flow => counted(flow)) == drops.size
@@ -57,8 +57,16 @@ pub fn evaluate(setup: Setup, drops: [Drop], plan: Plan) -> Outcome {
   assess(setup, plan, ended.pieces)
 }
 
+// The outcome's figures are those of running its plan for a whole shift, on these drops.
+pub spec fn is_true_to_shift(outcome: Outcome, setup: Setup, drops: [Drop]) -> Bool {
+  feed.fits_shift(drops, setup)
+    and shift.run(setup, drops, outcome.plan) returns _
+    and is_account_of(outcome, setup, shift.run(setup, drops, outcome.plan).pieces)
+}
+
 // The outcome's figures are the true ones for a belt that ended with these pieces.
 pub spec fn is_account_of(outcome: Outcome, setup: Setup, pieces: [Piece]) -> Bool {
+  opaque
   outcome.flows.size == setup.materials.size
     and (every material, flow in outcome.flows { is_flow_of(flow, material, pieces) })
     and are_baled(outcome.stocks, setup, pieces)

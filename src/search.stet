@@ -23,6 +23,7 @@ type Search {
   positions: Map<Assignment, Size> = Map(),  // in `tried`
 }
   claim feed.fits_shift(@drops, @setup)
+  claim every known in @tried { outcome.is_true_to_shift(known, @setup, @drops) }
 
 // Returns every plan that was tried, beginning with `starts`. Each ran for the whole shift.
 pub fn explore(
@@ -34,6 +35,7 @@ pub fn explore(
   tries: Size,
 ) -> List<Outcome> {
   proved require feed.fits_shift(drops, setup)
+  claim every tried in result { outcome.is_true_to_shift(tried, setup, drops) }
 
   var search = Search { setup, drops, speed, rng: random.stream(seed, speed.units) }
   for start in starts { _ = search.evaluate(start) }
