@@ -24,6 +24,24 @@ pub fn compare(setup: Setup, seed: Int, tries: Size) -> Comparison {
     }
   }
 
+  // A plan is recommended only if nobody exceeds their pace on the belt, and one is if any can be.
+  claim if succeeds and result.recommended is some(index) {
+    is_comfortable(result.rows[index].outcome.plan, setup, seed)
+  }
+
+  claim if succeeds and result.recommended is none {
+    every row in result.rows { not is_comfortable(row.outcome.plan, setup, seed) }
+  }
+
+  // It gives up no more income than the file allows, and is the most even plan that does so.
+  claim if succeeds and result.recommended is some(index) {
+    is_best(
+      result.rows[index].outcome,
+      result.rows.map(row => row.outcome),
+      setup.income_for_evenness_percent,
+    )
+  }
+
   given = setup.assignments.map(roster => assignment.from_roster(roster, setup))
   drops = feed.draw(setup, seed)
 
@@ -45,8 +63,24 @@ pub fn compare(setup: Setup, seed: Int, tries: Size) -> Comparison {
   })
 
   rows = by_speed.flat_map(at_speed => at_speed)
+  prove every row in rows {
+    advice.keeps_pace(row.outcome) == is_comfortable(row.outcome.plan, setup, seed)
+  } by {
+    outcome.pace_is_true(row.outcome, setup, drops)
+  }
+
   recommended = advice.recommend(rows.map(row => row.outcome), setup.income_for_evenness_percent)
   Comparison { rows, recommended }
+}
+
+spec fn is_comfortable(plan: Plan, setup: Setup, seed: Int) -> Bool {
+  outcome.keeps_chosen_pace(shift.run(setup, feed.draw(setup, seed), plan).pieces, setup)
+}
+
+spec fn is_best(chosen: Outcome, plans: [Outcome], margin: Percent) -> Bool {
+  advice.qualifies(chosen, plans, margin) and every other in plans {
+    if advice.qualifies(other, plans, margin) { chosen.load_gap <= other.load_gap }
+  }
 }
 
 // Adds the search's best-paid plan and its most even one, unless they're there already.

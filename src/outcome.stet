@@ -40,7 +40,11 @@ pub fn Outcome.income(self) -> Reais {
   @takings.finished + @takings.started
 }
 
-pub fn Outcome.is_within_pace(self) -> Bool { @workloads.all(work => work.excess() == 0) }
+pub fn Outcome.is_within_pace(self) -> Bool {
+  claim result == every work in @workloads { work.peak <= work.pace }
+
+  @workloads.all(work => work.excess() == 0)
+}
 
 pub fn evaluate(setup: Setup, drops: [Drop], plan: Plan) -> Outcome {
   proved require feed.fits_shift(drops, setup)
@@ -57,6 +61,12 @@ pub fn evaluate(setup: Setup, drops: [Drop], plan: Plan) -> Outcome {
   assess(setup, plan, ended.pieces)
 }
 
+pub proof fn pace_is_true(outcome: Outcome, setup: Setup, drops: [Drop]) {
+  require is_true_to_shift(outcome, setup, drops)
+  claim (every work in outcome.workloads { work.peak <= work.pace })
+    == keeps_chosen_pace(shift.run(setup, drops, outcome.plan).pieces, setup)
+}
+
 // The outcome's figures are those of running its plan for a whole shift, on these drops.
 pub spec fn is_true_to_shift(outcome: Outcome, setup: Setup, drops: [Drop]) -> Bool {
   feed.fits_shift(drops, setup)
@@ -65,7 +75,7 @@ pub spec fn is_true_to_shift(outcome: Outcome, setup: Setup, drops: [Drop]) -> B
 }
 
 // The outcome's figures are the true ones for a belt that ended with these pieces.
-pub spec fn is_account_of(outcome: Outcome, setup: Setup, pieces: [Piece]) -> Bool {
+spec fn is_account_of(outcome: Outcome, setup: Setup, pieces: [Piece]) -> Bool {
   opaque
   outcome.flows.size == setup.materials.size
     and (every material, flow in outcome.flows { is_flow_of(flow, material, pieces) })
@@ -208,7 +218,7 @@ fn add_up(stocks: [Stock]) -> Takings {
   }
 }
 
-pub spec fn picks_in_minute(pieces: [Piece], sorter: Int, start_ms: Int) -> Int {
+spec fn picks_in_minute(pieces: [Piece], sorter: Int, start_ms: Int) -> Int {
   pieces.count(piece => {
     piece.place is :binned(pick)
       and pick.sorter == sorter
@@ -220,8 +230,15 @@ spec fn picks_in_all(pieces: [Piece], sorter: Int) -> Int {
   pieces.count(piece => piece.place is :binned(pick) and pick.sorter == sorter)
 }
 
-pub spec fn chosen_pace(setup: Setup, sorter: Sorter) -> Int {
+spec fn chosen_pace(setup: Setup, sorter: Sorter) -> Int {
   if sorter.picks_per_minute is some(own) { own } else { setup.picks_per_minute }
+}
+
+// Nobody makes more picks than they chose to, in any 60 seconds.
+pub spec fn keeps_chosen_pace(pieces: [Piece], setup: Setup) -> Bool {
+  every sorter in 0..setup.sorters.size, start_ms: Int {
+    picks_in_minute(pieces, sorter, start_ms) <= chosen_pace(setup, setup.sorters[sorter])
+  }
 }
 
 // Each sorter's figures come from their own picks on the belt, and from the pace that they chose.
