@@ -53,3 +53,38 @@ test "a damaged file is read or refused, and never crashes the reader" (position
   if byte is some(changed) { source[index] = changed } else { source.truncate(index) }
   _ = parse(source.utf8_lossy()) catch e { expect not e.message.is_empty() }
 }
+
+test "what the file leaves out has the default that README.md gives" {
+  var source: Text = example.replace(`, "bins": 3`, "")
+  for line in [
+    `"seconds_per_pick": 1,`,
+    `"mistake_percent": 2,`,
+    `"income_for_evenness_percent": 2,`,
+  ] {
+    expect source.contains(line)
+    source = source.replace(line, "")
+  }
+
+  expect parse(source) == parse(example)
+}
+
+test "the limits are the file's own, and hold to the last unit" {
+  expect complaint(`"length_cm": 800`, `"length_cm": 650`) == "accepted"
+  expect complaint(`"length_cm": 800`, `"length_cm": 649`)
+    == "station 6 is past the end of the belt"
+  expect complaint(`: 32`, `: 26`) == "accepted"
+  expect complaint(`: 32`, `: 25`) == "Cida's pace is above the agreed 25"
+  expect complaint(`"percent": 30`, `"percent": 30.01`)
+    == "the materials add up to 100.01%, and not to 100%"
+  expect complaint(`: 240`, `: 1440`) == "accepted"
+  expect complaint(`: 240`, `: 1441`).ends_with("must be 1 to 1440")
+
+  // The example's mix has 15.73 items in a kilogram.
+  expect complaint(`: 600`, `: 19073`) == "accepted"
+  expect complaint(`: 600`, `: 19075`).starts_with("that's over 5000 items a minute")
+}
+
+test "two assignments can't share a name" {
+  expect complaint(`"assignments": [`, `"assignments": [{ "name": "Usual", "posts": [] },`)
+    == "two assignments are named usual"
+}
