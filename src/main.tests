@@ -121,3 +121,41 @@ test "the income is shared among the sorters, and an empty station gets none" wi
     expect words_after(plan, "7 ")[0] == "Ana" and not plan.contains("\n1 ")
   })
 }
+
+const small: Str = embed "../test/small.json"
+
+test "each row of the table has the figures that show gives for its name and speed" with scenarios {
+  with_tool(() => {
+    write_file("small.json", small)
+    table = run_command("compare small.json --tries 0 --seed 5").stdout
+    rows = table.lines().map(line => line.trim_prefix("*").words().list())
+    var incomes = Set<Text>()
+    for name in ["morning", "evening"] {
+      for speed in ["6", "7.5"] {
+        row = rows.first_where(row => row.get(0) == name and row.get(1) == speed)
+          else panic("every assignment is tried at every speed")
+        plan = run_command("show small.json --assignment {name} --speed {speed} --seed 5").stdout
+        expect plan.starts_with("\"{name}\" at {speed} m/min\n")
+        expect plan.contains("Income: R$ {row[5]}, of which R$ {row[4]} is in finished bales.")
+        expect plan.contains("Missed in the rejects: R$ {row[6]}.")
+        expect row[8] == if plan.contains("OVER") { "OVER" } else { "ok" }
+        _ = incomes.add(row[5])
+      }
+    }
+
+    expect incomes.size > 1
+  })
+}
+
+test "the first plan in the table can be the recommended one" with scenarios {
+  with_tool(() => {
+    // So little is fed that nothing lands, and all the plans tie.
+    write_file("idle.json", small.replace(`"feed_kg_per_hour": 150`, `"feed_kg_per_hour": 1`))
+    result = run_command("compare idle.json")
+    expect result.exit_code == 0 and result.stdout.contains(`Recommended: "morning" at 6 m/min`)
+  })
+}
+
+test "compare makes 1,000 tries unless it's told otherwise" {
+  expect Compare {} == Compare { seed: 1, tries: 1000 }
+}

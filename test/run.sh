@@ -31,5 +31,10 @@ expect_text out 'Recommended:'
 expect_exit 2 "$PROGRAM" show missing --assignment usual --speed 10
 expect_text err 'no such file or folder'
 
+if [ -w /dev/full ]; then
+  expect_exit 3 sh -c '"$PROGRAM" example > /dev/full'
+  expect_text err 'output was lost'
+fi
+
 expect_exit 0 "$PROGRAM" --help
 expect_text out usage

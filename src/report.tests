@@ -1,0 +1,66 @@
+import ./belt { Item }
+import ./feed { Drop }
+import ./shift { Plan }
+
+// This cooperative shares no figure with the example, so none can be taken for granted.
+const small: Str = embed "../test/small.json"
+
+const organic = 0
+const glass = 1
+const can = 2
+
+// The near side is the left one, where Zé stands.
+const near = 100
+const far = 900
+
+fn drop(second: Size, material: Size, grams: Size, across_mm: belt.Millimeters) -> Drop {
+  item = Item { material, grams, across_mm, half_side_mm: 40 }
+  Drop { at_ms: second * 1000, item, lookalike: material, clarity: 0 }
+}
+
+test "a whole shift, worked out by hand" {
+  world = setup.parse(small)
+  plan = Plan { speed: 6, assignment: assignment.from_roster(world.assignments[0], world) }
+  drops = [
+    // Zé finishes a clean bale, for 2.00.
+    drop(0, glass, 1000, near),
+    drop(10, glass, 1000, near),
+
+    // He takes this for glass, which makes three picks in a minute: just his pace.
+    Drop { ..drop(20, organic, 500, near), lookalike: glass },
+
+    // Rita's pace is two. Her cans start a bale, worth 6.75.
+    drop(30, can, 450, far),
+    drop(31, can, 450, far),
+    drop(32, can, 450, far),
+
+    // A can worth 1.00 is covered, and a bottle worth 0.70 is out of Zé's reach.
+    drop(40, can, 200, far),
+    drop(40, organic, 500, far),
+    drop(50, glass, 700, far),
+
+    // A quarter of the second bale is foreign, so it earns 0.80.
+    drop(80, glass, 1500, near),
+    drop(119, can, 450, far),
+  ]
+
+  expect details(world, outcome.evaluate(world, drops, plan)) == """
+    Station  Sorter  Materials  Picks  Load  Busiest minute
+    2        Zé      vidro          4   67%          3 of 3
+    3        Rita    lata           3   75%     OVER 3 of 2
+
+    Material  Bales  Over limit  Bales R$  Started kg  Started R$
+    vidro         2           1      2.80      0 of 2        0.00
+    lata          0           0      0.00      1 of 3        6.75
+
+    Items     Fed  Right bin  Wrong bin  Rejects: in view  covered  On belt
+    orgânico    2          0          1                 1        0        0
+    vidro       4          3          0                 1        0        0
+    lata        5          3          0                 0        1        1
+
+    Income: R$ 9.55, of which R$ 2.80 is in finished bales.
+    Each sorter's equal share: R$ 4.77.
+    Missed in the rejects: R$ 1.70.
+
+    """
+}
