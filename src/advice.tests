@@ -37,3 +37,9 @@ test "ties" {
   expect recommend([plan(100, 5, missed: 2), plan(100, 5, missed: 1)], 2) == 1
   expect recommend([plan(0, 5), plan(0, 5)], 2) == 0
 }
+
+test "a started bale counts as much as a finished one" {
+  var started = plan(1, 5)
+  started.takings.started = 99
+  expect recommend([plan(99, 5), started], each(0, 2)) == 1
+}

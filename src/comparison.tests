@@ -65,3 +65,18 @@ test "the recommendation gives up as much income for evenness as the file says" 
     expect chosen[step].income() < chosen[step - 1].income()
   }
 }
+
+test "the search's even plan gives up as much as the file allows, and no more" {
+  var world = Setup {
+    ..parse(example),
+    shift_minutes: 2,
+    assignments: [],
+    income_for_evenness_percent: 30,
+  }
+
+  world.belt.speeds = [10]
+  [rich, even] = compare(world, 4, 60).rows else panic("both plans should be found")
+  expect rich.name == "found: income" and even.name == "found: even"
+  expect 70 <= even.outcome.income().units * 100 / rich.outcome.income().units < 98
+  expect even.outcome.load_gap < rich.outcome.load_gap
+}

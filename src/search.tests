@@ -42,3 +42,24 @@ test "in a world small enough to try everything, it finds the best income within
   tried = explore(world, drops, 10, [], 1, 600)
   expect tried[leader(tried, 0)].income() == best
 }
+
+test "it tries the stations that nobody stands at" {
+  var world = Setup { ..parse(example), shift_minutes: 1 }
+  world.sorters.truncate(1)
+  world.belt.stations.truncate(3)
+  tried = explore(world, feed.draw(world, 1), 10, [], 1, 200)
+  expect Set.of(tried.map(plan => plan.plan.assignment.posts[0].station)).size == 3
+}
+
+test "the more income the members would give up, the further it evens out the work" {
+  gaps = [setup.Percent(2), 50].map(margin => {
+    world = Setup { ..parse(example), shift_minutes: 1, income_for_evenness_percent: margin }
+    drops = feed.draw(world, 1)
+    var search = Search { setup: world, drops, speed: 10, rng: random.new(1) }
+    _ = search.evaluate(assignment.from_roster(world.assignments[0], world))
+    search.even_out(200)
+    search.tried[leader(search.tried, 50)].load_gap
+  })
+
+  expect gaps[1] < gaps[0]
+}
