@@ -1,8 +1,8 @@
 // Tries the members' assignments and searches for others, at each speed and all on the same items.
 import parallel
 import ./advice
-import ./assignment
-import ./feed
+import ./assignment { Assignment }
+import ./feed { Drop }
 import ./outcome { Outcome }
 import ./search
 import ./setup { Percent, Setup }
@@ -44,6 +44,37 @@ pub fn compare(setup: Setup, seed: Int, tries: Size) -> Comparison {
 
   given = setup.assignments.map(roster => assignment.from_roster(roster, setup))
   drops = feed.draw(setup, seed)
+  rows = try_plans(setup, drops, given, seed, tries)
+  prove every row in rows {
+    advice.keeps_pace(row.outcome) == is_comfortable(row.outcome.plan, setup, seed)
+  } by {
+    outcome.pace_is_true(row.outcome, setup, drops)
+  }
+
+  recommended = advice.recommend(rows.map(row => row.outcome), setup.income_for_evenness_percent)
+  Comparison { rows, recommended }
+}
+
+// Nobody exceeds their pace when the plan is run on the seed's items.
+spec fn is_comfortable(plan: Plan, setup: Setup, seed: Int) -> Bool {
+  outcome.keeps_chosen_pace(shift.run(setup, feed.draw(setup, seed), plan).pieces, setup)
+}
+
+spec fn is_best(chosen: Outcome, plans: [Outcome], margin: Percent) -> Bool {
+  advice.qualifies(chosen, plans, margin) and every other in plans {
+    if advice.qualifies(other, plans, margin) { chosen.load_gap <= other.load_gap }
+  }
+}
+
+fn try_plans(
+  setup: Setup,
+  drops: [Drop],
+  given: List<Assignment>,
+  seed: Int,
+  tries: Size,
+) -> List<Row> {
+  proved require feed.fits_shift(drops, setup)
+  claim every row in result { outcome.is_true_to_shift(row.outcome, setup, drops) }
 
   // A good assignment for one speed is often good for the next. So each speed scouts alone, and
   // then goes on from the best that any of them found. That rescues a search that got stuck.
@@ -62,25 +93,7 @@ pub fn compare(setup: Setup, seed: Int, tries: Size) -> Comparison {
     with_finds(own, tried, setup.income_for_evenness_percent)
   })
 
-  rows = by_speed.flat_map(at_speed => at_speed)
-  prove every row in rows {
-    advice.keeps_pace(row.outcome) == is_comfortable(row.outcome.plan, setup, seed)
-  } by {
-    outcome.pace_is_true(row.outcome, setup, drops)
-  }
-
-  recommended = advice.recommend(rows.map(row => row.outcome), setup.income_for_evenness_percent)
-  Comparison { rows, recommended }
-}
-
-spec fn is_comfortable(plan: Plan, setup: Setup, seed: Int) -> Bool {
-  outcome.keeps_chosen_pace(shift.run(setup, feed.draw(setup, seed), plan).pieces, setup)
-}
-
-spec fn is_best(chosen: Outcome, plans: [Outcome], margin: Percent) -> Bool {
-  advice.qualifies(chosen, plans, margin) and every other in plans {
-    if advice.qualifies(other, plans, margin) { chosen.load_gap <= other.load_gap }
-  }
+  by_speed.flat_map(at_speed => at_speed)
 }
 
 // Adds the search's best-paid plan and its most even one, unless they're there already.

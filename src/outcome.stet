@@ -61,6 +61,7 @@ pub fn evaluate(setup: Setup, drops: [Drop], plan: Plan) -> Outcome {
   assess(setup, plan, ended.pieces)
 }
 
+// The workloads are within the pace exactly when the picks on the belt are.
 pub proof fn pace_is_true(outcome: Outcome, setup: Setup, drops: [Drop]) {
   require is_true_to_shift(outcome, setup, drops)
   claim (every work in outcome.workloads { work.peak <= work.pace })
@@ -69,6 +70,7 @@ pub proof fn pace_is_true(outcome: Outcome, setup: Setup, drops: [Drop]) {
 
 // The outcome's figures are those of running its plan for a whole shift, on these drops.
 pub spec fn is_true_to_shift(outcome: Outcome, setup: Setup, drops: [Drop]) -> Bool {
+  opaque
   feed.fits_shift(drops, setup)
     and shift.run(setup, drops, outcome.plan) returns _
     and is_account_of(outcome, setup, shift.run(setup, drops, outcome.plan).pieces)
