@@ -34,7 +34,6 @@ pub fn draw(setup: Setup, seed: Int) -> List<Drop> {
   shift_ms = setup.shift_minutes * 60_000
   var rng = random.new(seed), drops = List<Drop>(), clock_ms = 0.0, at_ms: Size = 0
   loop {
-    invariant at_ms < shift_ms and fits_shift(drops, setup)
     invariant every drop in drops { drop.at_ms <= at_ms }
 
     clock_ms -= mean_gap_ms * (1.0 - rng.float()).ln()

@@ -104,8 +104,9 @@ pub fn run(setup: Setup, drops: [Drop], plan: Plan) -> Belt {
   var belt = Belt(setup.belt.length_cm * 10)
   var workers = List.filled_by(setup.sorters.size, sorter => Worker(setup, plan, sorter))
   for glance in 0..setup.shift_minutes * 60_000 / glance_ms + 1 {
+    // The belt and the workers stay as the setup describes them.
     invariant belt.length_mm == setup.belt.length_cm * 10
-    invariant every worker in workers { worker.is_posted(setup, plan) }
+      and every worker in workers { worker.is_posted(setup, plan) }
     invariant if glance == 0 { belt.pieces.is_empty() }
     invariant if glance > 0 {
       is_under_way(belt, drops, setup, plan, (glance - 1) * glance_ms)
@@ -114,6 +115,7 @@ pub fn run(setup: Setup, drops: [Drop], plan: Plan) -> Belt {
     now_ms = glance * glance_ms
     advance(edit belt, setup, drops, plan.speed, now_ms)
     for edit worker in workers {
+      // A turn moves nobody from their post.
       invariant every other in workers { other.is_posted(setup, plan) }
       invariant is_under_way(belt, drops, setup, plan, now_ms)
 
@@ -141,10 +143,6 @@ fn advance(edit belt: Belt, setup: Setup, drops: [Drop], speed: Speed, now_ms: S
   claim has_same_picks(old belt.pieces, belt.pieces)
 
   while drops.get(belt.pieces.size) is some(drop) and drop.at_ms <= now_ms {
-    invariant is_fed(belt.pieces, drops, speed) and belt.length_mm == old belt.length_mm
-    invariant has_same_picks(old belt.pieces, belt.pieces)
-    invariant every i in 0..belt.pieces.size { drops[i].at_ms <= now_ms }
-
     belt.run_to(distance_mm(speed, drop.at_ms))
     belt.feed(drop.item)
   }

@@ -52,6 +52,7 @@ proof fn pick_is_fair(
   require every i in 0..after.size { i == target.index or after[i] == before.pieces[i] }
   claim are_fair(after, drops, setup, plan) and is_picked_by(after, pick.at_ms)
 
+  // `can_pick` says both of these, in terms of the belt as it is now.
   prove is_in_reach(pick, drops[target.index], setup, plan)
   prove is_uncovered(after, drops, plan.speed, target.index, pick.at_ms)
 }
