@@ -31,6 +31,7 @@
 - A material's bins are baled together, in the order that the items were fed. The item that brings a
   bale up to weight finishes it, and it's paid by its whole weight, rounded down to the centavo.
 - A bale exactly at its limit earns the full price. A started bale is valued by the same rule.
+- The income is shared equally among the sorters, and each share is rounded down to the centavo.
 - Missed material is what's in the rejects, at its full price. It leaves out items in the wrong bin.
 - Load is a sorter's picks as a whole percentage of what their own pace allows in a shift.
 - Between equally even plans, the higher income wins, then less missed, then the earlier in the table.

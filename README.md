@@ -39,18 +39,37 @@ The example's figures are made up. Write decimals with a point. Defaults are in 
 | `assignments` [none] | A `name`, and `posts` that give each `sorter` a `station` (from 1) and what they pick. |
 
 ## What's proved
-- An item on the belt has one place. It leaves only for one bin or, past the end, for the rejects,
-  and then never moves. The counts of where items ended add up to the number fed.
-- Nobody picks an item that's covered, out of their reach or already taken. Placing a sorter's
-  reach at their station is only tested.
-- A plan is recommended only if each sorter's busiest minute is within their pace, and one always is
-  if any plan in the table qualifies. It gives up no more than the agreed share of the income of any
-  that does. Given the times of a sorter's picks, the busiest minute is never undercounted. Gathering
-  those times, and each sorter's pace, is only tested.
-- A bale over its limit earns exactly the lower price, and any other the full price. Baling loses no
-  weight and hides no contamination. Sending each binned item to the right bale is only tested.
+These hold for any setup, seed and plan, in every run that finishes. They start from the setup as it
+was read and the items as they were drawn, and stop at the figures that are handed to the report.
+
+- **Items.** Each drawn item is fed exactly once. It ends in one bin, or else in the rejects if it
+  went over the end and on the belt if it didn't. It's counted once, under its own material and that
+  ending. A reject is marked as covered exactly if it was hidden as it fell.
+- **Picks.** Nobody picks an item that's covered, already taken, or outside their own reach from
+  their own station. It goes into one of the bins that they were assigned.
+- **Bales.** Each binned item goes into the bale of its bin's material, as foreign weight if it's
+  something else. A bale over its limit earns exactly the lower price, and any other the full price.
+  The income is the sum of the finished and started bales' values, and what's missed is the full
+  price of the saleable rejects.
+- **Work.** A sorter's picks and busiest minute are exactly those that they made on the belt, and are
+  judged by the pace that they chose. The loads and the gap follow from those.
+- **The recommendation.** Every plan in the table is run on the same items, those of the seed. One is
+  recommended only if nobody exceeds their pace in any 60 seconds of that shift, and one always is if
+  any plan in the table keeps the pace. It gives up no more than `income_for_evenness_percent` of the
+  income of any that does, and no plan in the table that meets both conditions is more even. Nothing
+  is proved about another seed's items, or about plans that aren't in the table.
+
+That the items land in order and within the shift is checked as each is drawn, and the proofs rely
+on that check.
 
 ## What's only tested
-The sorters' choices (against a slow, plain model), the seeded mix, that every plan gets the same
-items, the totals, that the most even plan wins, the search, reading the file and the printed
-report. Nothing has been compared with a real belt.
+- That sorters pick at all, what they choose, their mistakes and how long a grab takes. These are
+  compared with a slow, plain model, on belts of many sizes.
+- That the drawn items follow the mix, and their sizes, weights and places.
+- Which plans are in the table: each of your assignments at each speed, and what the search finds.
+- That each of those plans can be worked, with one sorter to a station and enough bins.
+- Ties between equally even plans.
+- Reading the file and the options, including `--seed`, and the exit codes.
+- The printed report and each sorter's equal share, against a shift that was worked out by hand.
+
+Nothing has been compared with a real belt.
