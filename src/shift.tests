@@ -206,3 +206,17 @@ test "a grab takes as long as the members say" {
   expect pick_times(Setup { ..quick, seconds_per_pick: 2.5 }, [0, 1, 2]) == [7000, 9500, 12_000]
   expect pick_times(Setup { ..quick, seconds_per_pick: 6.1 }, [0, 1, 2]) == [7000]
 }
+
+fn picks_by(ended: Belt, sorter: Int) -> Int {
+  ended.pieces.count(piece => piece.place is :binned(pick) and pick.sorter == sorter)
+}
+
+test "two equal sorters who face each other share the work" {
+  person = Person { at: 5, side: :left, reach: 6, first: 0, second: 0 }
+  people = [person, Person { ..person, side: :right }]
+  var world = Setup { ..small_setup(people), shift_minutes: 120 }
+  world.belt.width_cm = each(30, 50)
+  ended = run(world, feed.draw(world, 1), plan_for(people, 24))
+  (first, second) = (picks_by(ended, 0), picks_by(ended, 1))
+  expect first > 500 and (first - second).abs() * 10 < first
+}
