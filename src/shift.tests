@@ -220,3 +220,22 @@ test "two equal sorters who face each other share the work" {
   (first, second) = (picks_by(ended, 0), picks_by(ended, 1))
   expect first > 500 and (first - second).abs() * 10 < first
 }
+
+test "the order in which the file lists the sorters changes nothing" (
+  samples: List<Sample>,
+  people: [Person; 3],
+  shed: Shed,
+  pace: Small,
+) {
+  var world = small_setup(people, shed)
+  var plan = plan_for(people, setup.Tenths.units(pace * pace * 7))
+  drops = drops_for(samples, world)
+  renumbered = run(world, drops, plan).pieces.map(piece => match piece.place {
+    :binned(pick) => Place.binned(Pick { ..pick, sorter: 2 - pick.sorter })
+    else => piece.place
+  })
+
+  world.sorters.reverse()
+  plan.assignment.posts.reverse()
+  expect run(world, drops, plan).pieces.map(piece => piece.place) == renumbered
+}
