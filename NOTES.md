@@ -22,6 +22,7 @@
 ## Other rules
 - Sorters grab as fast as their hands allow. The chosen pace rules plans out, and slows nobody down.
 - A sorter takes the item of theirs that looks most valuable, and of two equal ones the further along.
+- If two go for one item at once, it falls to the one who has rested longer, then to the lower station.
 - Reach is a circle around the station, and has to include an item's center.
 - Items are squares. One is covered while a later one lies over its center, and is freed if that's picked.
 - Items land at random moments, and weigh from half to one and a half times the typical weight.

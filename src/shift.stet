@@ -16,6 +16,7 @@ data Target { index: Size, bin: Size, worth: Int }
 
 type Worker {
   sorter: Size,
+  station: Size,
   reach: Reach,
   prices: List<Int?>,          // by material, and none for those that this sorter leaves
   targets: List<Target> = [],  // those in front of them, with the furthest along first
@@ -103,6 +104,7 @@ pub fn run(setup: Setup, drops: [Drop], plan: Plan) -> Belt {
 
   var belt = Belt(setup.belt.length_cm * 10)
   var workers = List.filled_by(setup.sorters.size, sorter => Worker(setup, plan, sorter))
+  order_turns(edit workers)
   for glance in 0..setup.shift_minutes * 60_000 / glance_ms + 1 {
     // The belt and the workers stay as the setup describes them.
     invariant belt.length_mm == setup.belt.length_cm * 10
@@ -114,6 +116,7 @@ pub fn run(setup: Setup, drops: [Drop], plan: Plan) -> Belt {
 
     now_ms = glance * glance_ms
     advance(edit belt, setup, drops, plan.speed, now_ms)
+    var has_picked = false
     for edit worker in workers {
       // A turn moves nobody from their post.
       invariant every other in workers { other.is_posted(setup, plan) }
@@ -127,10 +130,20 @@ pub fn run(setup: Setup, drops: [Drop], plan: Plan) -> Belt {
       belt.pick(target.index, worker.reach, pick)
       proof pick_is_fair(before, belt.pieces, worker, target, pick, drops, setup, plan)
       worker.free_at_ms = now_ms + setup.seconds_per_pick.units * 100
+      has_picked = true
     }
+
+    if has_picked { order_turns(edit workers) }
   }
 
   belt
+}
+
+// Of two sorters who go for one item at once, it falls to the one who has rested longer.
+fn order_turns(edit workers: List<Worker>) {
+  claim every worker in workers { (old workers).has(worker) }
+
+  workers.sort_by(worker => (worker.free_at_ms, worker.station))
 }
 
 // Runs the belt until `now_ms`, and feeds it what lands in the meantime.
@@ -185,7 +198,8 @@ fn Worker.new(setup: Setup, plan: Plan, sorter: Size) -> Worker {
     if post.materials.has(material) { setup.materials[material].bale?.price.units } else { none }
   })
 
-  Worker { sorter, reach: Reach { along_mm: station.at_cm * 10, across_mm, radius_mm }, prices }
+  reach = Reach { along_mm: station.at_cm * 10, across_mm, radius_mm }
+  Worker { sorter, station: post.station, reach, prices }
 }
 
 // Notes the pieces that have come near, and forgets those that have gone by or been taken.

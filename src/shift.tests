@@ -94,7 +94,10 @@ fn plain_shift(world: Setup, drops: [Drop], plan: Plan) -> List<Place> {
       }
     }
 
-    for sorter, post in plan.assignment.posts {
+    posts = plan.assignment.posts
+    turns = List.filled_by(posts.size, sorter => (last_pick[sorter], posts[sorter].station, sorter))
+    for (_, _, sorter) in turns.sorted() {
+      post = posts[sorter]
       if (now - last_pick[sorter]) / 100 < world.seconds_per_pick.units { continue }
       station = world.belt.stations[post.station]
       var choices = List<(Int, Int, Int)>()
