@@ -80,3 +80,13 @@ test "the search's even plan gives up as much as the file allows, and no more" {
   expect 70 <= even.outcome.income().units * 100 / rich.outcome.income().units < 98
   expect even.outcome.load_gap < rich.outcome.load_gap
 }
+
+test "a more even plan that the search tried isn't left out" {
+  world = Setup { ..parse(example), shift_minutes: 2, income_for_evenness_percent: 10 }
+
+  // On day 1 it isn't the choice at its own speed, and on day 2 it's found while scouting.
+  (seed, gap) = each((1, 56), (2, 39))
+  compared = compare(world, seed, 60)
+  advised = compared.rows[compared.recommended else panic("a plan should be found")].outcome
+  expect advised.load_gap <= gap
+}
