@@ -90,3 +90,34 @@ test "a more even plan that the search tried isn't left out" {
   advised = compared.rows[compared.recommended else panic("a plan should be found")].outcome
   expect advised.load_gap <= gap
 }
+
+// Every plan that compare runs, in both rounds of its search.
+fn all_tried(world: Setup, seed: Int, tries_a_round: Size) -> List<Outcome> {
+  drops = feed.draw(world, seed)
+  var starts = world.assignments.map(roster => assignment.from_roster(roster, world))
+  var all = List<Outcome>()
+  for _ in 0..2 {
+    round = world.belt.speeds.map(
+      speed => search.explore(world, drops, speed, starts, seed, tries_a_round)
+    )
+    for tried in round {
+      starts.push(tried[search.leader(tried, 0)].plan.assignment)
+      all.extend(tried)
+    }
+  }
+
+  all
+}
+
+type Share = Int where 0 <= it <= 100
+
+test "no plan that was tried is better than the recommended one" (seed: Int, share: Share) {
+  margin = Percent.units(share * share)
+  var world = Setup { ..parse(example), shift_minutes: 1, income_for_evenness_percent: margin }
+  world.belt.speeds = [14, 18, 24]
+  compared = compare(world, seed, 24)
+  tried = all_tried(world, seed, 12)
+  advised = compared.recommended.map(index => compared.rows[index].outcome)
+  best = advice.recommend(tried, margin).map(index => tried[index])
+  expect advised?.load_gap == best?.load_gap and advised?.income() == best?.income()
+}
