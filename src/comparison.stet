@@ -76,33 +76,57 @@ fn try_plans(
   proved require feed.fits_shift(drops, setup)
   claim every row in result { outcome.is_true_to_shift(row.outcome, setup, drops) }
 
-  // A good assignment for one speed is often good for the next. So each speed scouts alone, and
-  // then goes on from the best that any of them found. That rescues a search that got stuck.
-  scouted = parallel.map(setup.belt.speeds, speed => {
-    tried = search.explore(setup, drops, speed, given, seed, tries / 2)
-    tried[search.leader(tried, 0)].plan.assignment
-  })
-
+  margin = setup.income_for_evenness_percent
+  found = search_speeds(setup, drops, given, seed, tries)
+  overall = found[search.leader(found, margin)]
   by_speed = parallel.map(setup.belt.speeds, speed => {
     own = List.filled_by(given.size, index => Row {
       name: setup.assignments[index].name,
       outcome: outcome.evaluate(setup, drops, Plan { speed, assignment: given[index] }),
     })
 
-    tried = search.explore(setup, drops, speed, given + scouted, seed, tries - tries / 2)
-    with_finds(own, tried, setup.income_for_evenness_percent)
+    // A speed's own most even plan may earn too little beside another speed's best.
+    here = found.filter(tried => tried.plan.speed == speed)
+    even = if overall.plan.speed == speed { overall } else { here[search.leader(here, margin)] }
+    with_finds(own, here[search.leader(here, 0)], even)
   })
 
   by_speed.flat_map(at_speed => at_speed)
 }
 
-// Adds the search's best-paid plan and its most even one, unless they're there already.
-fn with_finds(take rows: List<Row>, tried: [Outcome], margin: Percent) -> List<Row> {
-  claim (old rows).is_prefix_of(result)
-  claim every row in result { (old rows).has(row) or tried.has(row.outcome) }
+// A good assignment for one speed is often good for the next. So each speed scouts alone, and
+// then goes on from the best that any of them found. That rescues a search that got stuck.
+fn search_speeds(
+  setup: Setup,
+  drops: [Drop],
+  given: List<Assignment>,
+  seed: Int,
+  tries: Size,
+) -> List<Outcome> {
+  proved require feed.fits_shift(drops, setup)
+  claim every found in result { outcome.is_true_to_shift(found, setup, drops) }
 
-  for (aim, given_up) in [("income", Percent(0)), ("even", margin)] {
-    found = tried[search.leader(tried, given_up)]
+  margin = setup.income_for_evenness_percent
+  scouted = parallel.map(setup.belt.speeds, speed => {
+    search.shortlist(search.explore(setup, drops, speed, given, seed, tries / 2), margin)
+  })
+
+  starts = given + scouted.map(found => found[search.leader(found, 0)].plan.assignment)
+  refined = parallel.map(setup.belt.speeds, speed => {
+    search.shortlist(search.explore(setup, drops, speed, starts, seed, tries - tries / 2), margin)
+  })
+
+  (refined + scouted).flat_map(found => found)
+}
+
+// Adds the search's best-paid plan and its most even one, unless they're there already.
+fn with_finds(take rows: List<Row>, best_paid: Outcome, even: Outcome) -> List<Row> {
+  claim (old rows).is_prefix_of(result)
+  claim every row in result {
+    (old rows).has(row) or row.outcome == best_paid or row.outcome == even
+  }
+
+  for (aim, found) in [("income", best_paid), ("even", even)] {
     if rows.any(row => row.outcome.plan == found.plan) { continue }
     rows.push(Row {
       name: "found: {if found.is_within_pace() { aim } else { "nearest" }}",

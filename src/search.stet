@@ -53,6 +53,17 @@ pub fn leader(tried: [Outcome], margin: setup.Percent) -> Size {
     else panic("the first guess is always tried")
 }
 
+// Returns the plans that could still be the leader, whatever others they're later set beside.
+pub fn shortlist(tried: [Outcome], margin: setup.Percent) -> List<Outcome> {
+  claim every kept in result { tried.has(kept) }
+
+  best = tried[leader(tried, 0)]
+  if not best.is_within_pace() { return [best] }
+  tried.filter(
+    plan => plan.is_within_pace() and advice.is_close(plan.income(), best.income(), margin)
+  )
+}
+
 fn total_excess(outcome: Outcome) -> Int { outcome.workloads.sum(work => work.excess()) }
 
 // Deals one material to each sorter, starting with the one that has the most money in it.

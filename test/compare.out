@@ -1,7 +1,7 @@
   Assignment     m/min  Bales  Low  Bales R$  Income R$  Missed R$  Gap  Pace
   usual              6      6    0     14.64      30.62      17.92  50%    ok
   found: income      6      7    0     17.05      33.54      15.41  52%    ok
-  found: even        6      7    0     16.99      33.16      15.54  51%    ok
+  found: even        6      7    0     17.02      33.24      15.50  50%    ok
   usual             10      7    1     16.21      32.96      17.35  54%  OVER
   found: income     10      8    1     18.49      34.71      17.01  36%    ok
   usual             14      8    3     16.06      31.98      14.77  62%  OVER
