@@ -121,3 +121,14 @@ test "no plan that was tried is better than the recommended one" (seed: Int, sha
   best = advice.recommend(tried, margin).map(index => tried[index])
   expect advised?.load_gap == best?.load_gap and advised?.income() == best?.income()
 }
+
+fn absent_glass() -> setup.Material {
+  setup.Material { ..parse(example).materials[0], name: "vidro", percent: 0 }
+}
+
+test "waiting for a material that never comes isn't recommended" {
+  var world = Setup { ..parse(example), shift_minutes: 2, picks_per_minute: 1, assignments: [] }
+  world.sorters.truncate(2)
+  world.materials.push(absent_glass())
+  expect compare(world, 1, 400).recommended is none
+}
