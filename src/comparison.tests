@@ -132,3 +132,20 @@ test "waiting for a material that never comes isn't recommended" {
   world.materials.push(absent_glass())
   expect compare(world, 1, 400).recommended is none
 }
+
+test "listing a material at 0% changes no plan" (seed: Int, position: u8, is_sold: Bool) {
+  var world = Setup { ..parse(example), shift_minutes: 1, assignments: [] }
+  world.belt.speeds = [18]
+  world.materials[1].bale = none  // so that the first guess runs out of materials
+  var listed = world
+  listed.materials.insert(Int(position) % 8, setup.Material {
+    ..absent_glass(),
+    bale: if is_sold { absent_glass().bale } else { none },
+  })
+
+  tables = [world, listed].map(file => compare(file, seed, 16).rows.map(row => {
+    (row.outcome.plan.assignment.roster_lines(file), row.outcome.takings)
+  }))
+
+  expect tables[0] == tables[1]
+}
