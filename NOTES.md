@@ -28,6 +28,7 @@
 - Items land at random moments, and weigh from half to one and a half times the typical weight.
 - A mistaken item looks the same to everyone, most often like a common material of similar weight.
 - Everyone has a station of their own and picks at least one material. What nobody buys has no bin.
+- The search never adds a material that's listed at 0%. Something in the mix has to be saleable.
 - The belt and the bins start empty. What's on the belt at the end is neither earned nor missed.
 - A material's bins are baled together, in the order that the items were fed. The item that brings a
   bale up to weight finishes it, and it's paid by its whole weight, rounded down to the centavo.

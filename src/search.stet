@@ -69,7 +69,8 @@ fn total_excess(outcome: Outcome) -> Int { outcome.workloads.sum(work => work.ex
 // Deals one material to each sorter, starting with the one that has the most money in it.
 fn first_guess(setup: Setup) -> Assignment {
   var sold = List<(Int, Size)>()
-  for index, material in setup.materials {
+  for index in setup.mix() {
+    material = setup.materials[index]
     if material.bale is some(terms) {
       sold.push((-terms.price.units * material.percent.units, index))
     }
@@ -127,7 +128,8 @@ fn changed(assignment: Assignment, setup: Setup, edit rng: random.Rng) -> Assign
   (sorter, partner) = (rng.below(posts.size), rng.below(posts.size))
   (mine, theirs) = (assignment.posts[sorter], assignment.posts[partner])
   slot = rng.below(mine.materials.size)
-  material = rng.below(setup.materials.size)
+  mix = setup.mix()
+  material = mix[rng.below(mix.size)]
   match Change.all[rng.below(Change.all.size)] {
     :add => posts[sorter].materials.push(material)
     :remove => _ = posts[sorter].materials.remove(slot)

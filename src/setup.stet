@@ -98,6 +98,13 @@ pub fn Setup.pace_of(self, sorter: Size) -> Pace {
   @sorters[sorter].picks_per_minute else @picks_per_minute
 }
 
+// Returns the positions of the materials that come down the belt. One may be listed at 0%.
+pub fn Setup.mix(self) -> List<Size> {
+  List
+    .filled_by(@materials.size, index => Size(index))
+    .filter(index => @materials[index].percent > 0)
+}
+
 pub fn Setup.items_per_minute(self, material: Material) -> F64 {
   grams_per_minute = F64(@belt.feed_kg_per_hour) * 1000.0 / 60.0
   share = F64(material.percent.units) / 10_000.0
@@ -111,8 +118,8 @@ fn Setup.check_materials(self) {
     fail Invalid { message: "the materials add up to {total}%, and not to 100%" }
   }
 
-  if @materials.all(material => material.bale is none) {
-    fail Invalid { message: "no material has a bale, so there's nothing to sell" }
+  if @mix().all(index => @materials[index].bale is none) {
+    fail Invalid { message: "no material in the mix has a bale, so there's nothing to sell" }
   }
 
   if @materials.sum(material => @items_per_minute(material)).round() > F64(max_items_per_minute) {

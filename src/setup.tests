@@ -43,7 +43,16 @@ test "a cooperative needs sorters, and something to sell" {
   for edit material in setup.materials { material.bale = none }
   expect setup.check_sorters() fails Invalid { message: "there are no sorters" }
   expect setup.check_materials() fails Invalid {
-    message: "no material has a bale, so there's nothing to sell",
+    message: "no material in the mix has a bale, so there's nothing to sell",
+  }
+}
+
+test "what's listed at 0% isn't something to sell" {
+  var setup = parse(example)
+  for edit material in setup.materials { material.percent = 0 }
+  setup.materials[6].percent = 100
+  expect setup.check_materials() fails Invalid {
+    message: "no material in the mix has a bale, so there's nothing to sell",
   }
 }
 
