@@ -159,3 +159,20 @@ test "the first plan in the table can be the recommended one" with scenarios {
 test "compare makes 1,000 tries unless it's told otherwise" {
   expect Compare {} == Compare { seed: 1, tries: 1000 }
 }
+
+// Runs compare on `source`, and returns it with the recommended assignment pasted in.
+fn with_advice(source: Str) -> Text {
+  write_file("pasted.json", source)
+  (_, roster) = run_command("compare pasted.json --tries 20").stdout.cut_text("other seeds.\n\n")
+  source.replace(
+    `"assignments": [`,
+    "\"assignments\": [{roster else panic("a plan should be found")},",
+  )
+}
+
+test "a second recommended plan can be pasted beside the first" with scenarios {
+  with_tool(() => {
+    write_file("twice.json", with_advice(with_advice(short_example())))
+    expect run_command("show twice.json --assignment usual --speed 6").stderr == ""
+  })
+}
