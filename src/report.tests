@@ -64,3 +64,20 @@ test "a whole shift, worked out by hand" {
 
     """
 }
+
+test "the printed assignment reads back, whatever the file's own are called" (picks: List<u8>) {
+  names: List<Text> = ["new", "New ", "new2", "NEW2", "new3", "new 2", "usual"]
+  var world = setup.parse(small)
+  evening = world.assignments[1]
+  for pick in picks {
+    name = names[Int(pick) % names.size]
+    _ = assignment.find_roster(world, name) catch _ {
+      world.assignments.push(setup.Roster { ..world.assignments[0], name })
+    }
+  }
+
+  advised = assignment.from_roster(evening, world)
+  printed = roster_json(world, advised)
+  pasted = setup.parse(json.encode(world).replace(`"assignments":[`, "\"assignments\":[{printed},"))
+  expect assignment.from_roster(pasted.assignments[0], pasted) == advised
+}
