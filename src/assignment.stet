@@ -34,6 +34,18 @@ pub fn find_roster(setup: Setup, name: Str) -> Roster {
   setup.assignments[find_name("assignment", setup.assignments.map(roster => roster.name), name)]
 }
 
+// Returns the first of new, new2, new3… that isn't the name of one of the file's assignments.
+pub fn unused_name(setup: Setup) -> Text {
+  taken = Set.of(setup.assignments.map(roster => unicode.name_key(roster.name)))
+  var name = "new", number = 1
+  while taken.has(name) {
+    number += 1
+    name = "new{number}"
+  }
+
+  name
+}
+
 // Looks up a roster's names, and fails if the members couldn't work that way.
 pub fn from_roster(roster: Roster, setup: Setup) -> Assignment {
   resolve(roster, setup) catch e {

@@ -34,9 +34,10 @@ pub fn overview(setup: Setup, comparison: Comparison) -> Text {
     + roster_json(setup, row.outcome.plan.assignment)
 }
 
-fn roster_json(setup: Setup, assignment: Assignment) -> Text {
-  lines = assignment.roster_lines(setup).map(line => "  {json.encode(line)}")
-  [`{"name":"new","posts":[`, lines.join(",\n"), "]}\n"].join("\n")
+fn roster_json(setup: Setup, advised: Assignment) -> Text {
+  lines = advised.roster_lines(setup).map(line => "  {json.encode(line)}")
+  name = json.encode(assignment.unused_name(setup))
+  [`{"name":` + name + `,"posts":[`, lines.join(",\n"), "]}\n"].join("\n")
 }
 
 fn plan_table(comparison: Comparison) -> Text {
