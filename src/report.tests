@@ -81,3 +81,15 @@ test "the printed assignment reads back, whatever the file's own are called" (pi
   pasted = setup.parse(json.encode(world).replace(`"assignments":[`, "\"assignments\":[{printed},"))
   expect assignment.from_roster(pasted.assignments[0], pasted) == advised
 }
+
+// Returns the bale table's line for cans, after Rita has picked each of these.
+fn can_line(picked: [Drop]) -> Text {
+  world = setup.parse(small)
+  plan = Plan { speed: 6, assignment: assignment.from_roster(world.assignments[0], world) }
+  bale_table(world, outcome.evaluate(world, picked, plan)).lines()[2]
+}
+
+test "a started bale that's over its limit says so" {
+  line = can_line([drop(0, can, 500, far), Drop { ..drop(5, organic, 500, far), lookalike: can }])
+  expect line.contains("3.00") and line.contains("lower")
+}
