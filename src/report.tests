@@ -93,3 +93,19 @@ test "a started bale that's over its limit says so" {
   line = can_line([drop(0, can, 500, far), Drop { ..drop(5, organic, 500, far), lookalike: can }])
   expect line.contains("3.00") and line.contains("lower")
 }
+
+test "a material earns less than its full price exactly when its line shows why" (
+  items: List<(u8, Bool)>,
+) {
+  // Rita has time for 20 of these. In tens of grams, nothing is lost to rounding.
+  picked = List.filled_by(min(items.size, 20), index => {
+    (tens, is_foreign) = items[index]
+    material = if is_foreign { organic } else { can }
+    Drop { ..drop(index * 2, material, (Int(tens) + 1) * 10, far), lookalike: can }
+  })
+
+  cells = can_line(picked).words().map(word => "{word}")
+  earned = [3, 7].sum(column => Reais.read(cells[column]) else panic("it's an amount"))
+  full_price = Reais.units(picked.sum(each => each.item.grams) / 2)
+  expect (earned < full_price) == (cells[2] != "0" or cells.has("lower"))
+}
