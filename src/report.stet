@@ -7,7 +7,7 @@ import ./outcome { Outcome }
 import ./setup { Reais, Setup, Speed }
 
 const legend = """
-  Low: bales over their contamination limit, sold at the lower price.
+  Low: finished bales over their contamination limit, sold at the lower price.
   Income: finished bales, plus what the started ones are worth.
   Missed: saleable material in the rejects.
   Gap: the busiest sorter's load less the least busy one's. 100% is a whole
@@ -108,10 +108,15 @@ fn bale_table(setup: Setup, outcome: Outcome) -> Text {
       "{stock.finished_value()}",
       "{stock.started.grams / 1000} of {stock.terms.kg}",
       "{stock.started_value()}",
+      if stock.started.is_over_limit(stock.terms) { "lower" } else { "full" },
     ])
   }
 
-  tabulate(["Material"], ["Bales", "Over limit", "Bales R$", "Started kg", "Started R$"], rows)
+  tabulate(
+    ["Material"],
+    ["Bales", "Over limit", "Bales R$", "Started kg", "Started R$", "Started price"],
+    rows,
+  )
 }
 
 fn item_table(setup: Setup, outcome: Outcome) -> Text {

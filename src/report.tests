@@ -49,9 +49,9 @@ test "a whole shift, worked out by hand" {
     2        Zé      vidro          4   67%          3 of 3
     3        Rita    lata           3   75%     OVER 3 of 2
 
-    Material  Bales  Over limit  Bales R$  Started kg  Started R$
-    vidro         2           1      2.80      0 of 2        0.00
-    lata          0           0      0.00      1 of 3        6.75
+    Material  Bales  Over limit  Bales R$  Started kg  Started R$  Started price
+    vidro         2           1      2.80      0 of 2        0.00           full
+    lata          0           0      0.00      1 of 3        6.75           full
 
     Items     Fed  Right bin  Wrong bin  Rejects: in view  covered  On belt
     orgânico    2          0          1                 1        0        0

@@ -12,7 +12,7 @@
   usual             24      8    6     12.52      33.32      12.75  71%  OVER
   found: income     24     11    5     20.77      39.62      11.51  40%    ok
 
-Low: bales over their contamination limit, sold at the lower price.
+Low: finished bales over their contamination limit, sold at the lower price.
 Income: finished bales, plus what the started ones are worth.
 Missed: saleable material in the rejects.
 Gap: the busiest sorter's load less the least busy one's. 100% is a whole
@@ -30,13 +30,13 @@ Station  Sorter  Materials       Picks  Load  Busiest minute
 5        Ana     PET               119   74%        32 of 32
 6        João    filme, latinha     69   43%        19 of 32
 
-Material  Bales  Over limit  Bales R$  Started kg  Started R$
-papelão       0           0      0.00   12 of 150        8.72
-papel         0           0      0.00    6 of 120        3.32
-PET           4           2      9.84      0 of 1        3.08
-PEAD          3           1      6.29      0 of 1        0.12
-filme         3           1      2.63      0 of 1        0.29
-latinha       0           0      0.00     1 of 60        5.37
+Material  Bales  Over limit  Bales R$  Started kg  Started R$  Started price
+papelão       0           0      0.00   12 of 150        8.72           full
+papel         0           0      0.00    6 of 120        3.32           full
+PET           4           2      9.84      0 of 1        3.08           full
+PEAD          3           1      6.29      0 of 1        0.12          lower
+filme         3           1      2.63      0 of 1        0.29          lower
+latinha       0           0      0.00     1 of 60        5.37          lower
 
 Items    Fed  Right bin  Wrong bin  Rejects: in view  covered  On belt
 papelão   96         80          3                 5        4        4

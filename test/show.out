@@ -8,13 +8,13 @@ Station  Sorter  Materials       Picks  Load  Busiest minute
 5        Edna    filme              80   50%        31 of 32
 6        João    latinha            54   34%        17 of 32
 
-Material  Bales  Over limit  Bales R$  Started kg  Started R$
-papelão       0           0      0.00   11 of 150        8.33
-papel         0           0      0.00    5 of 120        2.93
-PET           5           3     11.41      0 of 1        0.32
-PEAD          1           0      2.48      0 of 1        0.85
-filme         2           0      2.24      0 of 1        0.21
-latinha       0           0      0.00     0 of 60        4.12
+Material  Bales  Over limit  Bales R$  Started kg  Started R$  Started price
+papelão       0           0      0.00   11 of 150        8.33           full
+papel         0           0      0.00    5 of 120        2.93           full
+PET           5           3     11.41      0 of 1        0.32           full
+PEAD          1           0      2.48      0 of 1        0.85          lower
+filme         2           0      2.24      0 of 1        0.21          lower
+latinha       0           0      0.00     0 of 60        4.12          lower
 
 Items    Fed  Right bin  Wrong bin  Rejects: in view  covered  On belt
 papelão   96         77          2                 4        7        6
