@@ -34,7 +34,14 @@ expect_text err 'no such file or folder'
 if [ -w /dev/full ]; then
   expect_exit 3 sh -c '"$PROGRAM" example > /dev/full'
   expect_text err 'output was lost'
+  expect_exit 3 sh -c '"$PROGRAM" --help > /dev/full'
 fi
+
+# This leaves 5 as a pipe whose reader has gone.
+mkfifo pipe
+exec 4<> pipe 5> pipe 4<&-
+expect_exit 3 sh -c '"$PROGRAM" example >&5'
+expect_text err 'output was lost'
 
 expect_exit 0 "$PROGRAM" --help
 expect_text out usage
