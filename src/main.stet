@@ -60,8 +60,18 @@ fn run(command: Command) -> Answer {
   }
 }
 
+// Returns the exit code.
+fn print(answer: Answer) -> u8 {
+  io.write_stdout(answer.text) catch e { return io.report(3, "belt: output was lost: {e}") }
+  answer.exit_code
+}
+
 fn main() -> u8 {
-  command = cli.read<Command>("belt") catch e { return cli.report(e) }
+  command = cli.read<Command>("belt", prints_help: false) catch e {
+    if e.reason is not :help { return cli.report(e) }
+    return print(Answer { text: e.help.map(line => "{line}\n").join("") })
+  }
+
   answer = run(command) catch e {
     return match e {
       Invalid(mistake) => io.report(2, "belt: {system.unquoted_line(mistake.message)}")
@@ -69,9 +79,5 @@ fn main() -> u8 {
     }
   }
 
-  io.with_stdout(add => add(answer.text)) catch e {
-    return io.report(3, "belt: output was lost: {e}")
-  }
-
-  answer.exit_code
+  print(answer)
 }
