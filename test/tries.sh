@@ -4,6 +4,14 @@
 set -eu
 
 "$PROGRAM" example |
-  sed 's/"shift_minutes": 240/"shift_minutes": 1/; s/_hour": 600/_hour": 100/; s/\[6, .*\]/[10]/' > short.json
-timeout 120 "$PROGRAM" compare short.json --tries 1000000 > out
-grep -q Recommended: out
+  sed 's/"shift_minutes": 240/"shift_minutes": 1/; s/_hour": 600/_hour": 100/; s/\[6, .*\]/[10]/' > usual.json
+
+# In one of these every plan earns enough, and in the other hardly any keeps the pace.
+sed 's/evenness_percent": 2/evenness_percent": 100/' usual.json > generous.json
+sed 's/"picks_per_minute": [0-9]*/"picks_per_minute": 1/' usual.json > tight.json
+
+for file in usual.json generous.json tight.json; do
+  timeout 120 "$PROGRAM" compare "$file" --tries 1000000 > out || [ $? = 1 ] ||
+    { echo "$file: compare didn't finish"; exit 1; }
+  grep -q found: out
+done
