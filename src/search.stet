@@ -112,8 +112,16 @@ fn Search.raise_income(edit self, tries: Size) {
 }
 
 fn Search.even_out(edit self, tries: Size) {
+  margin = @setup.income_for_evenness_percent
+  var current = leader(@tried, margin)
   for _ in 0..tries {
-    _ = @try_change(leader(@tried, @setup.income_for_evenness_percent))
+    known = @tried.size
+    next = @try_change(current) else continue
+
+    // Going over them all is slow, and only a new plan that beats the leader can unseat it.
+    if next >= known and leader([@tried[current], @tried[next]], margin) == 1 {
+      current = leader(@tried, margin)
+    }
   }
 }
 

@@ -63,3 +63,25 @@ test "the more income the members would give up, the further it evens out the wo
 
   expect gaps[1] < gaps[0]
 }
+
+test "evening out always goes on from the leader of all that was tried" (
+  seed: Int,
+  share: u8,
+  pace: u8,
+) {
+  margin = setup.Percent.units(Int(share) * 20)
+  world = Setup {
+    ..parse(example),
+    shift_minutes: 1,
+    picks_per_minute: 40 - Int(pace) % 32,
+    income_for_evenness_percent: margin,
+  }
+
+  drops = feed.draw(world, seed)
+  var quick = Search { setup: world, drops, speed: 18, rng: random.new(seed) }
+  _ = quick.evaluate(first_guess(world))
+  var plain = copy quick
+  quick.even_out(40)
+  for _ in 0..40 { _ = plain.try_change(leader(plain.tried, margin)) }
+  expect quick.tried == plain.tried
+}
