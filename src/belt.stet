@@ -105,7 +105,7 @@ pub spec fn is_hidden(pieces: [Piece], index: Int) -> Bool {
   }
 }
 
-fn Belt.is_covered(self, index: Size) -> Bool {
+pub fn Belt.is_covered(self, index: Size) -> Bool {
   require index < @pieces.size
   claim result == is_hidden(@pieces, index)
 
@@ -123,7 +123,21 @@ fn Belt.is_covered(self, index: Size) -> Bool {
   false
 }
 
-fn Reach.includes(self, along_mm: Int, across_mm: Millimeters) -> Bool {
+// Returns the pieces on the belt whose centers this one lies over, or did until it was picked.
+pub fn Belt.beneath(self, index: Size) -> List<Size> {
+  above = @pieces[index]
+  var found = List<Size>()
+  for earlier in reverse 0..index {
+    below = @pieces[earlier]
+    if above.mark_mm - below.mark_mm > above.item.half_side_mm { break }
+    aside_mm = (above.item.across_mm - below.item.across_mm).abs()
+    if aside_mm <= above.item.half_side_mm and below.place is :on_belt { found.push(earlier) }
+  }
+
+  found
+}
+
+pub fn Reach.includes(self, along_mm: Int, across_mm: Millimeters) -> Bool {
   ahead = along_mm - @along_mm
   aside = across_mm - @across_mm
   ahead * ahead + aside * aside <= @radius_mm * @radius_mm

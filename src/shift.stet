@@ -19,8 +19,9 @@ type Worker {
   station: Size,
   reach: Reach,
   prices: List<Int?>,          // by material, and none for those that this sorter leaves
-  targets: List<Target> = [],  // those in front of them, with the furthest along first
+  targets: List<Target> = [],  // those in front of them that were in view
   noticed: Size = 0,           // how many pieces they've looked over
+  lifts_seen: Size = 0,        // how many picks they've looked under
   free_at_ms: Int = 0,
 }
   claim every target in @targets {
@@ -102,7 +103,7 @@ pub fn run(setup: Setup, drops: [Drop], plan: Plan) -> Belt {
   claim is_settled(result.pieces, travel_mm(plan.speed, setup.shift_minutes * 60_000), setup)
   claim are_fair(result.pieces, drops, setup, plan)
 
-  var belt = Belt(setup.belt.length_cm * 10)
+  var belt = Belt(setup.belt.length_cm * 10), lifted = List<Size>()
   var workers = List.filled_by(setup.sorters.size, sorter => Worker(setup, plan, sorter))
   order_turns(edit workers)
   for glance in 0..setup.shift_minutes * 60_000 / glance_ms + 1 {
@@ -116,24 +117,24 @@ pub fn run(setup: Setup, drops: [Drop], plan: Plan) -> Belt {
 
     now_ms = glance * glance_ms
     advance(edit belt, setup, drops, plan.speed, now_ms)
-    var has_picked = false
+    earlier_picks = lifted.size
     for edit worker in workers {
       // A turn moves nobody from their post.
       invariant every other in workers { other.is_posted(setup, plan) }
       invariant is_under_way(belt, drops, setup, plan, now_ms)
 
       if now_ms < worker.free_at_ms { continue }
-      worker.look(belt, index => drops[index].seen_as(setup.mistake_percent, plan.speed))
+      worker.look(belt, lifted, index => drops[index].seen_as(setup.mistake_percent, plan.speed))
       target = worker.choose(belt) else continue
       pick = Pick { sorter: worker.sorter, bin: target.bin, at_ms: now_ms }
       spec before = belt
       belt.pick(target.index, worker.reach, pick)
       proof pick_is_fair(before, belt.pieces, worker, target, pick, drops, setup, plan)
       worker.free_at_ms = now_ms + setup.seconds_per_pick.units * 100
-      has_picked = true
+      lifted.push(target.index)
     }
 
-    if has_picked { order_turns(edit workers) }
+    if lifted.size > earlier_picks { order_turns(edit workers) }
   }
 
   belt
@@ -202,20 +203,22 @@ fn Worker.new(setup: Setup, plan: Plan, sorter: Size) -> Worker {
   Worker { sorter, station: post.station, reach, prices }
 }
 
-// Notes the pieces that have come near, and forgets those that have gone by or been taken.
-fn Worker.look(edit self, belt: Belt, seen_as: fn(Size) -> Size) {
+// Notes the pieces that have come near or been uncovered, and forgets those that have gone by or
+// been taken. `lifted` has every piece that anyone has picked, in the order of the picks.
+fn Worker.look(edit self, belt: Belt, lifted: [Size], seen_as: fn(Size) -> Size) {
   near_mm = @reach.along_mm - @reach.radius_mm
   far_mm = @reach.along_mm + @reach.radius_mm
-  while @noticed < belt.pieces.size and belt.along_mm(@noticed) >= near_mm {
-    bin = seen_as(@noticed)
-    if @prices[bin] is some(price) {
-      @targets.push(Target {
-        index: @noticed,
-        bin,
-        worth: price * belt.pieces[@noticed].item.grams,
-      })
+  for above in lifted[@lifts_seen..] {
+    center_mm = belt.along_mm(above)
+    if center_mm > far_mm or center_mm + belt.pieces[above].item.half_side_mm < near_mm { continue }
+    for index in belt.beneath(above) {
+      if index < @noticed { @notice(belt, index, seen_as(index)) }
     }
+  }
 
+  @lifts_seen = lifted.size
+  while @noticed < belt.pieces.size and belt.along_mm(@noticed) >= near_mm {
+    @notice(belt, @noticed, seen_as(@noticed))
     @noticed += 1
   }
 
@@ -224,18 +227,40 @@ fn Worker.look(edit self, belt: Belt, seen_as: fn(Size) -> Size) {
   })
 }
 
-// Returns the most valuable target that can be picked now. Of two that are worth the same, it's the
-// one that's further along.
-fn Worker.choose(self, belt: Belt) -> Target? {
+// A slow belt buries thousands of pieces, so those are left out until something is lifted off them.
+fn Worker.notice(edit self, belt: Belt, index: Size, bin: Size) {
+  price = @prices[bin] else return
+  piece = belt.pieces[index]
+  passes_in_reach = @reach.includes(@reach.along_mm, piece.item.across_mm)
+  if piece.place is :on_belt and passes_in_reach and not belt.is_covered(index) {
+    @targets.push_unique(Target { index, bin, worth: price * piece.item.grams })
+  }
+}
+
+// Returns the most valuable target that can be picked now, and forgets any better ones that have
+// been covered since they were noticed.
+fn Worker.choose(edit self, belt: Belt) -> Target? {
   claim if result is some(target) {
     @targets.has(target) and target.index < belt.pieces.size and belt.can_pick(target.index, @reach)
   }
 
-  var best: Target? = none
-  for target in @targets {
-    if best is some(chosen) and chosen.worth >= target.worth { continue }
-    if belt.can_pick(target.index, @reach) { best = target }
+  loop {
+    best = try @find_best(belt)
+    if belt.can_pick(@targets[best].index, @reach) { return @targets[best] }
+    _ = @targets.swap_remove(best)
+  }
+}
+
+// Of two targets in reach that are worth the same, the better is the one that's further along.
+fn Worker.find_best(self, belt: Belt) -> Size? {
+  var best: Size? = none
+  for position, target in @targets {
+    if best is some(leader) and @targets[leader].rank() >= target.rank() { continue }
+    across_mm = belt.pieces[target.index].item.across_mm
+    if @reach.includes(belt.along_mm(target.index), across_mm) { best = position }
   }
 
   best
 }
+
+fn Target.rank(self) -> (Int, Int) { (@worth, -@index) }

@@ -164,7 +164,7 @@ test "a busy minute matches the plain model" {
     each((1, Shed {}), (2, Shed {}), (3, Shed { width: 6, tail: 4, hand: 8, mistakes: 4 }))
   world = small_setup(people, shed)
   drops = feed.draw(world, seed)
-  plan = plan_for(people, each(3, 12.5, 60))
+  plan = plan_for(people, each(1.2, 3, 12.5, 60))
   expect run(world, drops, plan).pieces.map(piece => piece.place) == plain_shift(world, drops, plan)
 }
 
