@@ -60,6 +60,7 @@ test "if every plan exceeds one member's pace, none is recommended" with scenari
     result = run_command("compare gentle.json --tries 0")
     expect result.exit_code == 1 and result.stdout.contains("No plan is recommended")
     expect not result.stdout.contains("Recommended:") and not result.stdout.contains("*")
+    expect result.stdout.contains("face each other") and not result.stdout.contains("more sorters")
   })
 }
 
