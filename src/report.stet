@@ -17,7 +17,8 @@ const legend = """
 
 const no_advice = """
   No plan is recommended: in each one, somebody exceeds their chosen pace.
-  Try a lower feed_kg_per_hour, a slower belt or more sorters.
+  Try a lower feed_kg_per_hour, a slower belt, or stations that face each other,
+  so that two sorters can share a material.
 
   """
 

@@ -242,3 +242,20 @@ test "the order in which the file lists the sorters changes nothing" (
   plan.assignment.posts.reverse()
   expect run(world, drops, plan).pieces.map(piece => piece.place) == renumbered
 }
+
+test "a sorter is relieved by help across the belt, and not by help further down it" {
+  person = Person { at: 3, side: :left, reach: 5, first: 2, second: 2 }
+  crews: List<List<Person>> = [
+    [person],
+    [person, Person { ..person, at: 9 }],
+    [person, Person { ..person, side: :right }],
+  ]
+  picks = crews.map(people => {
+    world = Setup { ..small_setup(people, Shed { width: 3 }), shift_minutes: 30 }
+
+    // The last sorter has the first station.
+    picks_by(run(world, feed.draw(world, 1), plan_for(people, 10)), people.size - 1)
+  })
+
+  expect picks[1] == picks[0] and picks[2] * 4 < picks[0] * 3
+}
