@@ -30,8 +30,9 @@ pub fn overview(setup: Setup, comparison: Comparison) -> Text {
     + "Of the plans above that keep everyone's pace, it shares the work most evenly\n"
     + "while giving up at most {setup.income_for_evenness_percent.text().without_trailing_zeros()}% of the best income.\n\n"
     + details(setup, row.outcome)
-    + "\nOther days bring other items. To try this plan on them, put it among the file's\n"
-    + "assignments, and use show with other seeds.\n\n"
+    + "\nThe pace was checked on this day's items only, and may well be exceeded on\n"
+    + "other days. To try this plan on them, put it among the file's assignments,\n"
+    + "and use show with other seeds.\n\n"
     + roster_json(setup, row.outcome.plan.assignment)
 }
 

@@ -51,8 +51,9 @@ Income: R$ 39.66, of which R$ 18.76 is in finished bales.
 Each sorter's equal share: R$ 6.61.
 Missed in the rejects: R$ 9.53.
 
-Other days bring other items. To try this plan on them, put it among the file's
-assignments, and use show with other seeds.
+The pace was checked on this day's items only, and may well be exceeded on
+other days. To try this plan on them, put it among the file's assignments,
+and use show with other seeds.
 
 {"name":"new","posts":[
   {"station":1,"sorter":"Edna","picks":["filme","latinha"]},
