@@ -12,11 +12,11 @@ and how evenly the work falls, and recommends one that keeps everyone within the
 `compare` tries your assignments at each speed, and searches for better ones: `found: income` earned
 the most within the pace, `found: even` shares the work better for nearly as much, and
 `found: nearest` came closest where nothing kept the pace. The search can miss the best plan, most
-of all when the pace is tight. `--tries 5000` looks five times as long, and `--tries 0` tries only
-your assignments and one guess.
+of all when the pace is tight. `--tries 5000` looks five times as long, and finds 12% more income in
+the example. `--tries 0` tries only your assignments and one guess.
 
-`show` describes one plan. Each `--seed` is a different day's items. A plan that just keeps the pace
-on one day can exceed it on another, so try a few before you adopt it.
+`show` describes one plan. Each `--seed` is a different day's items. The search's plans often keep
+the pace only just, and exceed it on most other days, so try a few before you adopt one.
 
 The exit code is 1 if no plan can be recommended, 2 for a mistake in the file or the options, and 3
 if the output couldn't be written.
@@ -63,10 +63,12 @@ That the items land in order and within the shift is checked as each is drawn, a
 on that check.
 
 ## What's only tested
-- That sorters pick at all, what they choose, their mistakes and how long a grab takes. These are
-  compared with a slow, plain model, on belts of many sizes.
+- That sorters pick at all, what they choose, who gets an item that two go for, their mistakes and
+  how long a grab takes. These are compared with a slow, plain model, on belts of many sizes.
+- That a plan's figures don't depend on the order in which the sorters are listed.
 - That the drawn items follow the mix, and their sizes, weights and places.
 - Which plans are in the table: each of your assignments at each speed, and what the search finds.
+  That includes the best plan of all those that it tried.
 - That each of those plans can be worked, with one sorter to a station and enough bins.
 - Ties between equally even plans.
 - Reading the file and the options, including `--seed`, and the exit codes.
