@@ -177,3 +177,18 @@ test "a second recommended plan can be pasted beside the first" with scenarios {
     expect run_command("show twice.json --assignment usual --speed 6").stderr == ""
   })
 }
+
+const pair: Str = embed "../test/pair.json"
+
+test "the recommended plan keeps the pace on the days after the seed's too" with scenarios {
+  with_tool(() => {
+    write_file("pair.json", pair)
+    table = run_command("compare pair.json --tries 0 --seed 2").stdout
+    [name, _, speed, ..] =
+      words_after(table.replace(`"`, ""), "Recommended:") else panic("a plan should be found")
+    for seed in 2..=11 {
+      plan = run_command("show pair.json --assignment {name} --speed {speed} --seed {seed}")
+      expect plan.exit_code == 0 and not plan.stdout.contains("OVER")
+    }
+  })
+}
