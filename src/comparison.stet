@@ -29,6 +29,15 @@ pub fn compare(setup: Setup, seed: Int, tries: Size) -> Comparison {
     is_comfortable(result.rows[index].outcome.plan, setup, seed)
   }
 
+  // Members work a plan every day, so that holds on the following days' items too.
+  claim if succeeds and result.recommended is some(index) {
+    every day in 0..10 {
+      if seed + day <= Int.max_value() {
+        is_comfortable(result.rows[index].outcome.plan, setup, seed + day)
+      }
+    }
+  }
+
   claim if succeeds and result.recommended is none {
     every row in result.rows { not is_comfortable(row.outcome.plan, setup, seed) }
   }
