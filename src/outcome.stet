@@ -46,6 +46,13 @@ pub fn Outcome.is_within_pace(self) -> Bool {
   @workloads.all(work => work.excess() == 0)
 }
 
+// Returns how many picks too many there were in the sorters' busiest minutes, all told.
+pub fn Outcome.excess(self) -> Size {
+  claim (result == 0) == every work in @workloads { work.peak <= work.pace }
+
+  @workloads.sum(work => work.excess())
+}
+
 pub fn evaluate(setup: Setup, drops: [Drop], plan: Plan) -> Outcome {
   proved require feed.fits_shift(drops, setup)
   claim result.plan == plan

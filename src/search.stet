@@ -49,7 +49,7 @@ pub fn explore(
 // of the one that comes nearest.
 pub fn leader(tried: [Outcome], margin: setup.Percent) -> Size {
   advice.recommend(tried, margin)
-    else tried.find_min_by(total_excess)
+    else tried.find_min_by(plan => plan.excess())
     else panic("the first guess is always tried")
 }
 
@@ -63,8 +63,6 @@ pub fn shortlist(tried: [Outcome], margin: setup.Percent) -> List<Outcome> {
     plan => plan.is_within_pace() and advice.is_close(plan.income(), best.income(), margin)
   )
 }
-
-fn total_excess(outcome: Outcome) -> Int { outcome.workloads.sum(work => work.excess()) }
 
 // Deals one material to each sorter, starting with the one that has the most money in it.
 fn first_guess(setup: Setup) -> Assignment {
@@ -104,8 +102,7 @@ fn Search.raise_income(edit self, tries: Size) {
     (before, after) = (@tried[current], @tried[next])
     caution += caution_step * (if before.is_within_pace() { -caution } else { 1.0 - caution })
     percent_gained = 100.0 * F64((after.income() - before.income()).units) / saleable
-    gain =
-      (1.0 - caution) * percent_gained - caution * F64(total_excess(after) - total_excess(before))
+    gain = (1.0 - caution) * percent_gained - caution * F64(after.excess() - before.excess())
     temperature = first_temperature * (1.0 - F64(step) / F64(tries))
     if gain >= 0.0 or @rng.chance((gain / temperature).exp()) { current = next }
   }

@@ -1,0 +1,45 @@
+// Runs a plan on several days' items, to see whether it keeps the pace on them all.
+import ./feed { Drop }
+import ./outcome { Outcome }
+import ./setup { Setup }
+import ./shift { Plan }
+
+pub type DayCount = Int where 1 <= it <= 30
+
+// The days checked: the seed's, and those of the seeds after it.
+pub data Days { seed: Int, count: DayCount } where seed <= Int.max_value() - (count - 1)
+
+pub data Trial {
+  days: Days,
+  outcome: Outcome,      // the first day's
+  excesses: List<Size>,  // by day, as far as they've been run
+}
+
+pub fn Trial.days_over(self) -> Int { @excesses.count(excess => excess > 0) }
+
+pub fn Trial.is_within_pace(self) -> Bool {
+  claim result == keeps_pace(self)
+
+  @excesses.size == @days.count and @excesses.all(excess => excess == 0)
+}
+
+// Every day has been run, and on none did anyone make a pick too many.
+pub spec fn keeps_pace(trial: Trial) -> Bool {
+  trial.excesses.size == trial.days.count and every excess in trial.excesses { excess == 0 }
+}
+
+// `drops` are the first day's items.
+pub fn run(setup: Setup, days: Days, drops: [Drop], plan: Plan) -> Trial {
+  proved require feed.fits_shift(drops, setup)
+
+  first = outcome.evaluate(setup, drops, plan)
+  var trial = Trial { days, outcome: first, excesses: [first.excess()] }
+  while trial.excesses.size < days.count { trial.run_next_day(setup) }
+  trial
+}
+
+// The items are drawn again for each plan, since a month of the largest shifts would fill 12 GB.
+fn Trial.run_next_day(edit self, setup: Setup) {
+  drops = feed.draw(setup, @days.seed + @excesses.size)
+  @excesses.push(outcome.evaluate(setup, drops, @outcome.plan).excess())
+}
