@@ -1,30 +1,38 @@
 import ./setup { example, parse }
 
+fn one_day(seed: Int) -> Days { Days { seed, count: 1 } }
+
 test "when a recommended plan is run again, nobody is over their pace in any minute" {
   pace = each(18, 24, 30)
+  days = Days { seed: 4, count: each(1, 3) }
   var world = Setup { ..parse(example), shift_minutes: 3, picks_per_minute: pace }
   world.sorters[2].picks_per_minute = 15
   world.belt.speeds = [5, 12]
-  compared = compare(world, 4, 150)
+  compared = compare(world, days, 150)
   chosen = compared.rows[compared.recommended else panic("a plan should be found")]
-  ended = shift.run(world, feed.draw(world, 4), chosen.outcome.plan)
-  picks =
-    ended.pieces.filter_map(piece => if piece.place is :binned(pick) { some(pick) } else { none })
-  expect picks.size > 60
-  for first in picks {
-    in_minute =
-      picks.count(pick => pick.sorter == first.sorter and 0 <= pick.at_ms - first.at_ms < 60_000)
-    expect in_minute <= (if first.sorter == 2 { 15 } else { pace })
+  for day in 0..days.count {
+    ended = shift.run(world, feed.draw(world, 4 + day), chosen.trial.outcome.plan)
+    picks =
+      ended.pieces.filter_map(piece => if piece.place is :binned(pick) { some(pick) } else { none })
+    expect picks.size > 60
+    for first in picks {
+      in_minute =
+        picks.count(pick => pick.sorter == first.sorter and 0 <= pick.at_ms - first.at_ms < 60_000)
+      expect in_minute <= (if first.sorter == 2 { 15 } else { pace })
+    }
   }
 }
 
 test "every plan gets the same items, and a seed repeats its answer" {
   world = Setup { ..parse(example), shift_minutes: 2 }
-  compared = compare(world, 9, 20)
-  expect compared == compare(world, 9, 20)
+  days = Days { seed: 9, count: each(1, 3) }
+  compared = compare(world, days, 20)
+  expect compared == compare(world, days, 20)
   drops = feed.draw(world, 9)
   fed = List.filled_by(7, material => Int(drops.count(drop => drop.item.material == material)))
-  for row in compared.rows { expect row.outcome.flows.map(flow => flow.fed()) == fed }
+  for row in compared.rows {
+    expect row.trial.outcome.flows.map(flow => flow.fed()) == fed
+  }
 }
 
 test "one sorter, no assignment and an empty belt" {
@@ -32,36 +40,37 @@ test "one sorter, no assignment and an empty belt" {
   world.sorters.truncate(1)
   world.belt.feed_kg_per_hour = 1
   for edit material in world.materials { material.item_grams = 1_000_000 }
-  compared = compare(world, 1, each(0, 20))
+  compared = compare(world, one_day(1), each(0, 20))
   expect compared.recommended == 0
-  expect compared.rows.all(row => row.outcome.income() == 0)
+  expect compared.rows.all(row => row.trial.income() == 0)
 }
 
 test "if the search can't keep the pace, its nearest plan is shown but not recommended" {
   var world = Setup { ..parse(example), shift_minutes: 2, picks_per_minute: 1, assignments: [] }
   world.sorters.truncate(2)
-  compared = compare(world, 1, 40)
+  compared = compare(world, one_day(1), 40)
   expect compared.recommended is none
   expect compared.rows.size == world.belt.speeds.size
   expect compared.rows.all(row => row.name == "found: nearest")
 }
 
 test "the recommendation gives up as much income for evenness as the file says" {
-  var chosen = List<Outcome>()
+  var chosen = List<Trial>()
   for margin in [Percent(0), 2, 30] {
     world = Setup { ..parse(example), shift_minutes: 2, income_for_evenness_percent: margin }
-    compared = compare(world, 4, 30)
-    within = compared.rows.map(row => row.outcome).filter(plan => plan.is_within_pace())
+    compared = compare(world, one_day(4), 30)
+    within = compared.rows.map(row => row.trial).filter(plan => plan.is_within_pace())
     best = within.map(plan => plan.income().units).max() else panic("a plan should be found")
     close = within.filter(plan => (best - plan.income().units) * 10_000 <= best * margin.units)
-    advised = compared.rows[compared.recommended else panic("a plan should be found")].outcome
-    expect close.has(advised) and close.all(plan => plan.load_gap >= advised.load_gap)
+    advised = compared.rows[compared.recommended else panic("a plan should be found")].trial
+    expect close.has(advised)
+      and close.all(plan => plan.outcome.load_gap >= advised.outcome.load_gap)
     chosen.push(advised)
   }
 
   // The share matters on this day: each larger one buys more even work with some income.
   for step in 1..chosen.size {
-    expect chosen[step].load_gap < chosen[step - 1].load_gap
+    expect chosen[step].outcome.load_gap < chosen[step - 1].outcome.load_gap
     expect chosen[step].income() < chosen[step - 1].income()
   }
 }
@@ -75,10 +84,10 @@ test "the search's even plan gives up as much as the file allows, and no more" {
   }
 
   world.belt.speeds = [10]
-  [rich, even] = compare(world, 4, 60).rows else panic("both plans should be found")
+  [rich, even] = compare(world, one_day(4), 60).rows else panic("both plans should be found")
   expect rich.name == "found: income" and even.name == "found: even"
-  expect 70 <= even.outcome.income().units * 100 / rich.outcome.income().units < 98
-  expect even.outcome.load_gap < rich.outcome.load_gap
+  expect 70 <= even.trial.income().units * 100 / rich.trial.income().units < 98
+  expect even.trial.outcome.load_gap < rich.trial.outcome.load_gap
 }
 
 test "a more even plan that the search tried isn't left out" {
@@ -86,22 +95,22 @@ test "a more even plan that the search tried isn't left out" {
 
   // On day 1 it isn't the choice at its own speed, and on day 2 it's found while scouting.
   (seed, gap) = each((1, 56), (2, 39))
-  compared = compare(world, seed, 60)
-  advised = compared.rows[compared.recommended else panic("a plan should be found")].outcome
-  expect advised.load_gap <= gap
+  compared = compare(world, one_day(seed), 60)
+  advised = compared.rows[compared.recommended else panic("a plan should be found")].trial
+  expect advised.outcome.load_gap <= gap
 }
 
 // Every plan that compare runs, in both rounds of its search.
-fn all_tried(world: Setup, seed: Int, tries_a_round: Size) -> List<Outcome> {
-  drops = feed.draw(world, seed)
+fn all_tried(world: Setup, days: Days, tries_a_round: Size) -> List<Trial> {
+  drops = feed.draw(world, days.seed)
   var starts = world.assignments.map(roster => assignment.from_roster(roster, world))
-  var all = List<Outcome>()
+  var all = List<Trial>()
   for _ in 0..2 {
     round = world.belt.speeds.map(
-      speed => search.explore(world, drops, speed, starts, seed, tries_a_round)
+      speed => search.explore(world, days, drops, speed, starts, tries_a_round)
     )
     for tried in round {
-      starts.push(tried[search.leader(tried, 0)].plan.assignment)
+      starts.push(tried[search.leader(tried, 0)].outcome.plan.assignment)
       all.extend(tried)
     }
   }
@@ -110,16 +119,17 @@ fn all_tried(world: Setup, seed: Int, tries_a_round: Size) -> List<Outcome> {
 }
 
 type Share = Int where 0 <= it <= 100
+type FewDays = Days where it.count <= 3
 
-test "no plan that was tried is better than the recommended one" (seed: Int, share: Share) {
+test "no plan that was tried is better than the recommended one" (days: FewDays, share: Share) {
   margin = Percent.units(share * share)
   var world = Setup { ..parse(example), shift_minutes: 1, income_for_evenness_percent: margin }
   world.belt.speeds = [14, 18, 24]
-  compared = compare(world, seed, 24)
-  tried = all_tried(world, seed, 12)
-  advised = compared.recommended.map(index => compared.rows[index].outcome)
+  compared = compare(world, days, 24)
+  tried = all_tried(world, days, 12)
+  advised = compared.recommended.map(index => compared.rows[index].trial)
   best = advice.recommend(tried, margin).map(index => tried[index])
-  expect advised?.load_gap == best?.load_gap and advised?.income() == best?.income()
+  expect advised?.outcome.load_gap == best?.outcome.load_gap and advised?.income() == best?.income()
 }
 
 fn absent_glass() -> setup.Material {
@@ -130,7 +140,7 @@ test "waiting for a material that never comes isn't recommended" {
   var world = Setup { ..parse(example), shift_minutes: 2, picks_per_minute: 1, assignments: [] }
   world.sorters.truncate(2)
   world.materials.push(absent_glass())
-  expect compare(world, 1, 400).recommended is none
+  expect compare(world, one_day(1), 400).recommended is none
 }
 
 test "listing a material at 0% changes no plan" (seed: Int, position: u8, is_sold: Bool) {
@@ -143,8 +153,8 @@ test "listing a material at 0% changes no plan" (seed: Int, position: u8, is_sol
     bale: if is_sold { absent_glass().bale } else { none },
   })
 
-  tables = [world, listed].map(file => compare(file, seed, 16).rows.map(row => {
-    (row.outcome.plan.assignment.roster_lines(file), row.outcome.takings)
+  tables = [world, listed].map(file => compare(file, one_day(seed), 16).rows.map(row => {
+    (row.trial.outcome.plan.assignment.roster_lines(file), row.trial.outcome.takings)
   }))
 
   expect tables[0] == tables[1]

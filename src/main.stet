@@ -9,6 +9,7 @@ import ./outcome
 import ./report
 import ./setup { Invalid, Setup, Speed }
 import ./shift { Plan }
+import ./trial { DayCount, Days }
 
 // Compares belt speeds and station assignments for a cooperative's sorting belt.
 type Command =
@@ -17,9 +18,10 @@ type Command =
   | show(file: cli.File, Show)        // describe one of the file's assignments at one speed
 
 data Compare {
-  seed: Int = 1,        // which day's items to draw
+  seed: Int = 1,        // which day's items to draw first
+  days: DayCount = 10,  // days to check the pace on, each with the next seed
   tries: Tries = 1000,  // changes to try at each speed, in search of assignments
-}
+} where seed <= Int.max_value() - (days - 1), "--days runs past the largest seed"
 
 type Tries = Int where 0 <= it <= 1_000_000
 
@@ -38,7 +40,8 @@ fn load(file: cli.File) -> Setup { setup.parse(io.read_text(file.path())) }
 
 fn compare(cooperative: Setup, options: Compare) -> Answer {
   if Terminal.is_terminal(:output) { Log.line("Trying plans. This can take a minute…") }
-  compared = comparison.compare(cooperative, options.seed, options.tries)
+  days = Days { seed: options.seed, count: options.days }
+  compared = comparison.compare(cooperative, days, options.tries)
   Answer {
     text: report.overview(cooperative, compared),
     exit_code: if compared.recommended is none { 1 } else { 0 },

@@ -47,7 +47,8 @@ const compared: Str = embed "../test/compare.out"
 
 test "compare sets its finds beside the members' assignment" with scenarios {
   with_tool(() => {
-    expect run_command("compare coop.json --tries 60") == CommandResult { stdout: compared }
+    expect run_command("compare coop.json --tries 60 --days 1")
+      == CommandResult { stdout: compared }
   })
 }
 
@@ -128,7 +129,7 @@ const small: Str = embed "../test/small.json"
 test "each row of the table has the figures that show gives for its name and speed" with scenarios {
   with_tool(() => {
     write_file("small.json", small)
-    table = run_command("compare small.json --tries 0 --seed 5").stdout
+    table = run_command("compare small.json --tries 0 --seed 5 --days 1").stdout
     rows = table.lines().map(line => line.trim_prefix("*").words().list())
     var incomes = Set<Text>()
     for name in ["morning", "evening"] {
@@ -157,8 +158,8 @@ test "the first plan in the table can be the recommended one" with scenarios {
   })
 }
 
-test "compare makes 1,000 tries unless it's told otherwise" {
-  expect Compare {} == Compare { seed: 1, tries: 1000 }
+test "compare makes 1,000 tries and checks 10 days unless it's told otherwise" {
+  expect Compare {} == Compare { seed: 1, days: 10, tries: 1000 }
 }
 
 // Runs compare on `source`, and returns it with the recommended assignment pasted in.
@@ -189,6 +190,37 @@ test "the recommended plan keeps the pace on the days after the seed's too" with
     for seed in 2..=11 {
       plan = run_command("show pair.json --assignment {name} --speed {speed} --seed {seed}")
       expect plan.exit_code == 0 and not plan.stdout.contains("OVER")
+    }
+  })
+}
+
+test "days that are out of range, or that run past the largest seed, are refused" with scenarios {
+  with_tool(() => {
+    write_file("pair.json", pair)
+    for options in [
+      "--days 0",
+      "--days 31",
+      "--days -1",
+      "--days many",
+      "--days 2 --seed {Int.max_value()}",
+      "--seed {Int.max_value() - 8}",
+    ] {
+      result = run_command("compare pair.json --tries 0 {options}")
+      expect result.exit_code == 2 and result.stdout == "" and result.stderr.contains("--days")
+    }
+  })
+}
+
+test "the days can reach either end of the seeds" with scenarios {
+  with_tool(() => {
+    write_file("easy.json", pair.replace(`"feed_kg_per_hour": 120`, `"feed_kg_per_hour": 12`))
+    (least, most) = (Int.min_value(), Int.max_value())
+    for (options, seeds) in [
+      ("--seed {most} --days 1", "(seed {most})"),
+      ("--seed {most - 9}", "(seeds {most - 9} to {most})"),
+      ("--seed {least} --days 30", "(seeds {least} to {least + 29})"),
+    ] {
+      expect run_command("compare easy.json --tries 0 {options}").stdout.contains(seeds)
     }
   })
 }

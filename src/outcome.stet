@@ -40,12 +40,6 @@ pub fn Outcome.income(self) -> Reais {
   @takings.finished + @takings.started
 }
 
-pub fn Outcome.is_within_pace(self) -> Bool {
-  claim result == every work in @workloads { work.peak <= work.pace }
-
-  @workloads.all(work => work.excess() == 0)
-}
-
 // Returns how many picks too many there were in the sorters' busiest minutes, all told.
 pub fn Outcome.excess(self) -> Size {
   claim (result == 0) == every work in @workloads { work.peak <= work.pace }

@@ -40,6 +40,16 @@ test "a minute's work, added up by hand" {
   expect outcome.load_gap == 12
 }
 
+test "one pick over one member's own pace is an excess" {
+  world = Setup { ..parse(example), shift_minutes: 1 }
+  (picks, excess) = each((26, 0), (27, 1))
+  pieces = List.filled_by(picks, second => {
+    piece(pet, 1, :binned(Pick { sorter: 2, bin: pet, at_ms: second * 1000 }))
+  })
+
+  expect assess(world, usual_plan(world, 10), pieces).excess() == excess
+}
+
 test "a slow belt hides more, and a fast one brings more mistakes" {
   world = Setup { ..parse(example), shift_minutes: 30 }
   drops = feed.draw(world, 1)

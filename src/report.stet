@@ -5,6 +5,7 @@ import ./assignment { Assignment }
 import ./comparison { Comparison }
 import ./outcome { Outcome }
 import ./setup { Reais, Setup, Speed }
+import ./trial { Days, Trial }
 
 const legend = """
   Low: finished bales over their contamination limit, sold at the lower price.
@@ -12,6 +13,7 @@ const legend = """
   Missed: saleable material in the rejects.
   Gap: the busiest sorter's load less the least busy one's. 100% is a whole
   shift at one's chosen pace.
+  Pace: days over it, of those checked. The other figures are the first day's.
 
   """
 
@@ -26,14 +28,14 @@ const no_advice = """
 pub fn overview(setup: Setup, comparison: Comparison) -> Text {
   plans = "{plan_table(comparison)}\n{legend}\n"
   row = comparison.rows[comparison.recommended else return plans + no_advice]
-  "{plans}Recommended: {title(row.name, row.outcome.plan.speed)}\n"
+  "{plans}Recommended: {title(row.name, row.trial.outcome.plan.speed)}\n"
     + "Of the plans above that keep everyone's pace, it shares the work most evenly\n"
     + "while giving up at most {setup.income_for_evenness_percent.text().without_trailing_zeros()}% of the best income.\n\n"
-    + details(setup, row.outcome)
-    + "\nThe pace was checked on this day's items only, and may well be exceeded on\n"
-    + "other days. To try this plan on them, put it among the file's assignments,\n"
-    + "and use show with other seeds.\n\n"
-    + roster_json(setup, row.outcome.plan.assignment)
+    + details(setup, row.trial.outcome)
+    + "\nEveryone kept their pace on each day checked ({seeds_text(row.trial.days)}).\n"
+    + "Another day may still exceed it. To try this plan on more, put it among\n"
+    + "the file's assignments, and use show with other seeds.\n\n"
+    + roster_json(setup, row.trial.outcome.plan.assignment)
 }
 
 fn roster_json(setup: Setup, advised: Assignment) -> Text {
@@ -45,7 +47,7 @@ fn roster_json(setup: Setup, advised: Assignment) -> Text {
 fn plan_table(comparison: Comparison) -> Text {
   var rows = List<List<Text>>()
   for index, row in comparison.rows {
-    outcome = row.outcome
+    outcome = row.trial.outcome
     rows.push([
       "{if comparison.recommended == index { "*" } else { " " }} {row.name}",
       speed_text(outcome.plan.speed),
@@ -55,7 +57,7 @@ fn plan_table(comparison: Comparison) -> Text {
       "{outcome.income()}",
       "{outcome.missed}",
       "{outcome.load_gap}%",
-      if outcome.is_within_pace() { "ok" } else { "OVER" },
+      pace_text(row.trial),
     ])
   }
 
@@ -150,6 +152,15 @@ fn tabulate(words: List<Text>, numbers: List<Text>, rows: [List<Text>]) -> Text 
     lines,
     List.filled(words.size, Align.left) + List.filled(numbers.size, Align.right),
   )
+}
+
+fn pace_text(plan: Trial) -> Text {
+  if plan.is_within_pace() { "ok" } else { "OVER {plan.days_over()}/{plan.days.count}" }
+}
+
+fn seeds_text(days: Days) -> Text {
+  if days.count == 1 { return "seed {days.seed}" }
+  "seeds {days.seed} to {days.seed + (days.count - 1)}"
 }
 
 fn money(amount: Reais) -> Text { "R$ {amount}" }

@@ -4,9 +4,9 @@ import random
 import ./advice
 import ./assignment { Assignment, Post }
 import ./feed { Drop }
-import ./outcome { Outcome }
 import ./setup { Setup, Speed }
 import ./shift { Plan }
+import ./trial { Days, Trial }
 
 // These steer the search, and were set by trial.
 const first_temperature = 0.7
@@ -16,28 +16,29 @@ type Change = add | remove | replace | hand_over | trade_materials | trade_place
 
 type Search {
   setup: read Setup,
-  drops: [Drop],
+  days: Days,
+  drops: [Drop],  // the first day's
   speed: Speed,
   rng: random.Rng,
-  tried: List<Outcome> = [],
+  tried: List<Trial> = [],
   positions: Map<Assignment, Size> = Map(),  // in `tried`
 }
-  claim feed.fits_shift(@drops, @setup)
-  claim every known in @tried { outcome.is_true_to_shift(known, @setup, @drops) }
+  claim @drops == feed.draw(@setup, @days.seed)
+  claim every known in @tried { trial.is_true_to_days(known, @setup, @days) }
 
 // Returns every plan that was tried, beginning with `starts`. Each ran for the whole shift.
 pub fn explore(
   setup: Setup,
+  days: Days,
   drops: [Drop],
   speed: Speed,
   starts: [Assignment],
-  seed: Int,
   tries: Size,
-) -> List<Outcome> {
-  proved require feed.fits_shift(drops, setup)
-  claim every tried in result { outcome.is_true_to_shift(tried, setup, drops) }
+) -> List<Trial> {
+  proved require drops == feed.draw(setup, days.seed)
+  claim every tried in result { trial.is_true_to_days(tried, setup, days) }
 
-  var search = Search { setup, drops, speed, rng: random.stream(seed, speed.units) }
+  var search = Search { setup, days, drops, speed, rng: random.stream(days.seed, speed.units) }
   for start in starts { _ = search.evaluate(start) }
   _ = search.evaluate(first_guess(setup))
   search.raise_income(tries - tries / 4)
@@ -47,14 +48,14 @@ pub fn explore(
 
 // Returns the position of the plan that would be recommended of these, or if none keeps the pace,
 // of the one that comes nearest.
-pub fn leader(tried: [Outcome], margin: setup.Percent) -> Size {
+pub fn leader(tried: [Trial], margin: setup.Percent) -> Size {
   advice.recommend(tried, margin)
-    else tried.find_min_by(plan => plan.excess())
+    else tried.find_min_by(plan => plan.strain())
     else panic("the first guess is always tried")
 }
 
 // Returns the plans that could still be the leader, whatever others they're later set beside.
-pub fn shortlist(tried: [Outcome], margin: setup.Percent) -> List<Outcome> {
+pub fn shortlist(tried: [Trial], margin: setup.Percent) -> List<Trial> {
   claim every kept in result { tried.has(kept) }
 
   best = tried[leader(tried, 0)]
@@ -83,11 +84,11 @@ fn first_guess(setup: Setup) -> Assignment {
   }
 }
 
-// Returns the assignment's position in `tried`, and runs its shift if it's new.
+// Returns the assignment's position in `tried`, and runs it if it's new.
 fn Search.evaluate(edit self, assignment: Assignment) -> Size {
   if @positions.get(assignment) is some(known) { return known }
   @positions[assignment] = @tried.size
-  @tried.push(outcome.evaluate(@setup, @drops, Plan { speed: @speed, assignment }))
+  @tried.push(trial.run(@setup, @days, @drops, Plan { speed: @speed, assignment }))
   @tried.size - 1
 }
 
@@ -96,13 +97,13 @@ fn Search.evaluate(edit self, assignment: Assignment) -> Size {
 // weight of the pace against that of income, and grows for as long as the pace is exceeded.
 fn Search.raise_income(edit self, tries: Size) {
   var current = leader(@tried, 0), caution = 0.5
-  saleable = F64(max((@tried[current].income() + @tried[current].missed).units, 1))
+  saleable = F64(max((@tried[current].income() + @tried[current].outcome.missed).units, 1))
   for step in 0..tries {
     next = @try_change(current) else continue
     (before, after) = (@tried[current], @tried[next])
     caution += caution_step * (if before.is_within_pace() { -caution } else { 1.0 - caution })
     percent_gained = 100.0 * F64((after.income() - before.income()).units) / saleable
-    gain = (1.0 - caution) * percent_gained - caution * F64(after.excess() - before.excess())
+    gain = (1.0 - caution) * percent_gained - caution * (after.strain() - before.strain())
     temperature = first_temperature * (1.0 - F64(step) / F64(tries))
     if gain >= 0.0 or @rng.chance((gain / temperature).exp()) { current = next }
   }
@@ -124,7 +125,7 @@ fn Search.even_out(edit self, tries: Size) {
 
 // Tries a small change to a known plan. Returns none if the members couldn't work that way.
 fn Search.try_change(edit self, from: Size) -> Size? {
-  candidate = changed(@tried[from].plan.assignment, @setup, edit @rng)
+  candidate = changed(@tried[from].outcome.plan.assignment, @setup, edit @rng)
   if candidate.is_workable(@setup) { @evaluate(candidate) } else { none }
 }
 

@@ -1,12 +1,14 @@
 import ./setup { example, parse }
 
+fn one_day(seed: Int) -> Days { Days { seed, count: 1 } }
+
 test "every plan tried is workable and new" (seed: Int) {
   var world = Setup { ..parse(example), shift_minutes: 1 }
   world.sorters.truncate(3)
   world.belt.feed_kg_per_hour = 50
   world.belt.stations[0].bins = 1
-  assignments =
-    explore(world, feed.draw(world, seed), 10, [], seed, 12).map(tried => tried.plan.assignment)
+  assignments = explore(world, one_day(seed), feed.draw(world, seed), 10, [], 12)
+    .map(tried => tried.outcome.plan.assignment)
   expect Set.of(assignments).size == assignments.size
   for tried in assignments {
     expect Set.of(tried.posts.map(post => post.station)).size == 3
@@ -22,15 +24,16 @@ test "in a world small enough to try everything, it finds the best income within
   world.sorters.truncate(2)
   world.belt.stations.truncate(2)
   for edit station in world.belt.stations { station.bins = 1 }
+  days = Days { seed: 1, count: each(1, 10) }
   drops = feed.draw(world, 1)
-  var everything = List<Outcome>()
+  var everything = List<Trial>()
   for station in 0..2 {
     for pair in 0..36 {
       posts: List<Post> = [
         Post { station, materials: [pair / 6] },
         Post { station: 1 - station, materials: [pair % 6] },
       ]
-      everything.push(outcome.evaluate(world, drops, Plan {
+      everything.push(trial.run(world, days, drops, Plan {
         speed: 10,
         assignment: Assignment { posts },
       }))
@@ -39,7 +42,7 @@ test "in a world small enough to try everything, it finds the best income within
 
   best = everything.filter(plan => plan.is_within_pace()).map(plan => plan.income()).max()
   expect best != everything.map(plan => plan.income()).max()  // The pace matters here.
-  tried = explore(world, drops, 10, [], 1, 600)
+  tried = explore(world, days, drops, 10, [], 600)
   expect tried[leader(tried, 0)].income() == best
 }
 
@@ -47,18 +50,18 @@ test "it tries the stations that nobody stands at" {
   var world = Setup { ..parse(example), shift_minutes: 1 }
   world.sorters.truncate(1)
   world.belt.stations.truncate(3)
-  tried = explore(world, feed.draw(world, 1), 10, [], 1, 200)
-  expect Set.of(tried.map(plan => plan.plan.assignment.posts[0].station)).size == 3
+  tried = explore(world, one_day(1), feed.draw(world, 1), 10, [], 200)
+  expect Set.of(tried.map(plan => plan.outcome.plan.assignment.posts[0].station)).size == 3
 }
 
 test "the more income the members would give up, the further it evens out the work" {
   gaps = [setup.Percent(2), 50].map(margin => {
     world = Setup { ..parse(example), shift_minutes: 1, income_for_evenness_percent: margin }
     drops = feed.draw(world, 1)
-    var search = Search { setup: world, drops, speed: 10, rng: random.new(1) }
+    var search = Search { setup: world, days: one_day(1), drops, speed: 10, rng: random.new(1) }
     _ = search.evaluate(assignment.from_roster(world.assignments[0], world))
     search.even_out(200)
-    search.tried[leader(search.tried, 50)].load_gap
+    search.tried[leader(search.tried, 50)].outcome.load_gap
   })
 
   expect gaps[1] < gaps[0]
@@ -78,7 +81,7 @@ test "evening out always goes on from the leader of all that was tried" (
   }
 
   drops = feed.draw(world, seed)
-  var quick = Search { setup: world, drops, speed: 18, rng: random.new(seed) }
+  var quick = Search { setup: world, days: one_day(seed), drops, speed: 18, rng: random.new(seed) }
   _ = quick.evaluate(first_guess(world))
   var plain = copy quick
   quick.even_out(40)

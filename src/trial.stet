@@ -1,7 +1,7 @@
 // Runs a plan on several days' items, to see whether it keeps the pace on them all.
 import ./feed { Drop }
 import ./outcome { Outcome }
-import ./setup { Setup }
+import ./setup { Reais, Setup }
 import ./shift { Plan }
 
 pub type DayCount = Int where 1 <= it <= 30
@@ -15,7 +15,12 @@ pub data Trial {
   excesses: List<Size>,  // by day, as far as they've been run
 }
 
+pub fn Trial.income(self) -> Reais { @outcome.income() }
+
 pub fn Trial.days_over(self) -> Int { @excesses.count(excess => excess > 0) }
+
+// Returns how far the plan is from keeping the pace, as the picks too many on an average day.
+pub fn Trial.strain(self) -> F64 { F64(@excesses.sum()) / F64(@days.count) }
 
 pub fn Trial.is_within_pace(self) -> Bool {
   claim result == keeps_pace(self)
@@ -28,9 +33,25 @@ pub spec fn keeps_pace(trial: Trial) -> Bool {
   trial.excesses.size == trial.days.count and every excess in trial.excesses { excess == 0 }
 }
 
+// Nobody exceeds their pace when the plan is run on the seed's items.
+pub spec fn is_comfortable(plan: Plan, setup: Setup, seed: Int) -> Bool {
+  outcome.keeps_chosen_pace(shift.run(setup, feed.draw(setup, seed), plan).pieces, setup)
+}
+
+// The figures are the first day's, and a day has an excess exactly if someone exceeds their pace.
+pub spec fn is_true_to_days(trial: Trial, setup: Setup, days: Days) -> Bool {
+  trial.days == days
+    and outcome.is_true_to_shift(trial.outcome, setup, feed.draw(setup, days.seed))
+    and trial.excesses.size == days.count
+    and every day in 0..trial.excesses.size {
+      (trial.excesses[day] == 0) == is_comfortable(trial.outcome.plan, setup, days.seed + day)
+    }
+}
+
 // `drops` are the first day's items.
 pub fn run(setup: Setup, days: Days, drops: [Drop], plan: Plan) -> Trial {
-  proved require feed.fits_shift(drops, setup)
+  proved require drops == feed.draw(setup, days.seed)
+  claim result.outcome.plan == plan and is_true_to_days(result, setup, days)
 
   first = outcome.evaluate(setup, drops, plan)
   var trial = Trial { days, outcome: first, excesses: [first.excess()] }

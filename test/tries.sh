@@ -11,7 +11,7 @@ sed 's/evenness_percent": 2/evenness_percent": 100/' usual.json > generous.json
 sed 's/"picks_per_minute": [0-9]*/"picks_per_minute": 1/' usual.json > tight.json
 
 for file in usual.json generous.json tight.json; do
-  timeout 120 "$PROGRAM" compare "$file" --tries 1000000 > out || [ $? = 1 ] ||
+  timeout 120 "$PROGRAM" compare "$file" --tries 1000000 --days 1 > out || [ $? = 1 ] ||
     { echo "$file: compare didn't finish"; exit 1; }
   grep -q found: out
 done
