@@ -224,3 +224,53 @@ test "the days can reach either end of the seeds" with scenarios {
     }
   })
 }
+
+const pair_10_days: Str = embed "../test/pair-10-days.out"
+const pair_2_days: Str = embed "../test/pair-2-days.out"
+const pair_3_days: Str = embed "../test/pair-3-days.out"
+
+test "the days checked decide which plan is recommended, and change no figure" with scenarios {
+  with_tool(() => {
+    write_file("pair.json", pair)
+    command = "compare pair.json --tries 0 --seed 2"
+    expect run_command(command) == CommandResult { stdout: pair_10_days }
+    expect run_command("{command} --days 2") == CommandResult { stdout: pair_2_days }
+    expect run_command("{command} --days 3") == CommandResult { stdout: pair_3_days }
+  })
+}
+
+const alone: Str = embed "../test/alone.json"
+const alone_over: Str = embed "../test/alone-over.out"
+const alone_found: Str = embed "../test/alone-found.out"
+
+test "a plan that's over on later days isn't recommended, and the search finds one that isn't"
+    with scenarios {
+  with_tool(() => {
+    write_file("alone.json", alone)
+    expect run_command("compare alone.json --tries 0")
+      == CommandResult { exit_code: 1, stdout: alone_over }
+    expect run_command("compare alone.json") == CommandResult { stdout: alone_found }
+  })
+}
+
+test "for every number of days, the Pace column agrees with show on those seeds" with scenarios {
+  with_tool(() => {
+    write_file("pair.json", pair)
+    plans = [("full", "6"), ("light", "6"), ("full", "12"), ("light", "12")]
+    var days_over = [0; 4]
+    for days in 1..=30 {
+      table = run_command("compare pair.json --tries 0 --seed -3 --days {days}").stdout
+      rows = table.lines().map(line => line.trim_prefix("*").words().list())
+      for index, (name, speed) in plans {
+        plan = run_command("show pair.json --assignment {name} --speed {speed} --seed {days - 4}")
+        if plan.stdout.contains("OVER") { days_over[index] += 1 }
+        row = rows.first_where(row => row.get(0) == name and row.get(1) == speed)
+          else panic("every assignment is tried at every speed")
+        expect row[8..].join(" ")
+          == if days_over[index] == 0 { "ok" } else { "OVER {days_over[index]}/{days}" }
+      }
+    }
+
+    expect days_over.any(count => 1 < count < 30)
+  })
+}
