@@ -19,7 +19,7 @@ pub type Comparison { pub readonly rows: List<Row>, pub readonly recommended: Si
 pub fn compare(setup: Setup, days: Days, tries: Size) -> Comparison {
   // Every plan is judged on the same days, and has the first day's figures.
   claim if succeeds {
-    every row in result.rows { trial.is_true_to_days(row.trial, setup, days) }
+    every row in result.rows { is_fully_tried(row.trial, setup, days) }
   }
 
   // A plan is recommended only if nobody exceeds their pace on the belt on any of those days, and
@@ -49,6 +49,10 @@ pub fn compare(setup: Setup, days: Days, tries: Size) -> Comparison {
   Comparison { rows, recommended }
 }
 
+spec fn is_fully_tried(plan: Trial, setup: Setup, days: Days) -> Bool {
+  trial.is_true_to_days(plan, setup, days) and plan.excesses.size == days.count
+}
+
 spec fn is_always_comfortable(plan: Plan, setup: Setup, days: Days) -> Bool {
   every day in 0..days.count { trial.is_comfortable(plan, setup, days.seed + day) }
 }
@@ -67,7 +71,7 @@ fn try_plans(
   tries: Size,
 ) -> List<Row> {
   proved require drops == feed.draw(setup, days.seed)
-  claim every row in result { trial.is_true_to_days(row.trial, setup, days) }
+  claim every row in result { is_fully_tried(row.trial, setup, days) }
 
   margin = setup.income_for_evenness_percent
   found = search_speeds(setup, days, drops, given, tries)
@@ -86,7 +90,7 @@ fn try_plans(
       here[search.leader(here, margin)]
     }
 
-    with_finds(own, here[search.leader(here, 0)], even)
+    with_finds(own, trial.finish(here[search.leader(here, 0)], setup), trial.finish(even, setup))
   })
 
   by_speed.flat_map(at_speed => at_speed)

@@ -1,3 +1,4 @@
+import ./outcome
 import ./setup { example, parse }
 
 fn one_day(seed: Int) -> Days { Days { seed, count: 1 } }
@@ -158,4 +159,18 @@ test "listing a material at 0% changes no plan" (seed: Int, position: u8, is_sol
   }))
 
   expect tables[0] == tables[1]
+}
+
+test "the search's finds are run on every day too, and are named by them all" (seed: u8) {
+  var world = Setup { ..parse(example), shift_minutes: 1, picks_per_minute: 14, assignments: [] }
+  world.sorters.truncate(2)
+  for row in compare(world, Days { seed, count: 6 }, 4).rows {
+    over = List.filled_by(6, day => {
+      ended = outcome.evaluate(world, feed.draw(world, Int(seed) + day), row.trial.outcome.plan)
+      ended.workloads.any(work => work.peak > 14)
+    })
+
+    expect row.trial.days_over() == over.count(is_over => is_over)
+    expect (row.name == "found: nearest") == over.has(true)
+  }
 }

@@ -26,7 +26,8 @@ type Search {
   claim @drops == feed.draw(@setup, @days.seed)
   claim every known in @tried { trial.is_true_to_days(known, @setup, @days) }
 
-// Returns every plan that was tried, beginning with `starts`. Each ran for the whole shift.
+// Returns every plan that was tried, beginning with `starts`. Most exceed the pace within a day or
+// two, and are run no further.
 pub fn explore(
   setup: Setup,
   days: Days,
@@ -88,7 +89,7 @@ fn first_guess(setup: Setup) -> Assignment {
 fn Search.evaluate(edit self, assignment: Assignment) -> Size {
   if @positions.get(assignment) is some(known) { return known }
   @positions[assignment] = @tried.size
-  @tried.push(trial.run(@setup, @days, @drops, Plan { speed: @speed, assignment }))
+  @tried.push(trial.run_until_over(@setup, @days, @drops, Plan { speed: @speed, assignment }))
   @tried.size - 1
 }
 

@@ -19,13 +19,16 @@ pub fn Trial.income(self) -> Reais { @outcome.income() }
 
 pub fn Trial.days_over(self) -> Int { @excesses.count(excess => excess > 0) }
 
-// Returns how far the plan is from keeping the pace, as the picks too many on an average day.
-pub fn Trial.strain(self) -> F64 { F64(@excesses.sum()) / F64(@days.count) }
+// Returns how far the plan is from keeping the pace, as the picks too many on an average day. A day
+// that wasn't run is taken to be like the last that was, so the later a plan fails, the better.
+pub fn Trial.strain(self) -> F64 {
+  F64(@excesses.sum() + @excesses[@excesses.size - 1] * @days_left()) / F64(@days.count)
+}
 
 pub fn Trial.is_within_pace(self) -> Bool {
   claim result == keeps_pace(self)
 
-  @excesses.size == @days.count and @excesses.all(excess => excess == 0)
+  @days_left() == 0 and @days_over() == 0
 }
 
 // Every day has been run, and on none did anyone make a pick too many.
@@ -42,22 +45,43 @@ pub spec fn is_comfortable(plan: Plan, setup: Setup, seed: Int) -> Bool {
 pub spec fn is_true_to_days(trial: Trial, setup: Setup, days: Days) -> Bool {
   trial.days == days
     and outcome.is_true_to_shift(trial.outcome, setup, feed.draw(setup, days.seed))
-    and trial.excesses.size == days.count
+    and trial.excesses.size <= days.count
     and every day in 0..trial.excesses.size {
       (trial.excesses[day] == 0) == is_comfortable(trial.outcome.plan, setup, days.seed + day)
     }
 }
 
-// `drops` are the first day's items.
+// Runs the plan on every day. `drops` are the first day's items.
 pub fn run(setup: Setup, days: Days, drops: [Drop], plan: Plan) -> Trial {
+  proved require drops == feed.draw(setup, days.seed)
+  claim result.outcome.plan == plan and is_true_to_days(result, setup, days)
+  claim result.excesses.size == days.count
+
+  finish(run_until_over(setup, days, drops, plan), setup)
+}
+
+// Like `run`, but stops after the first day on which anyone exceeds their pace.
+pub fn run_until_over(setup: Setup, days: Days, drops: [Drop], plan: Plan) -> Trial {
   proved require drops == feed.draw(setup, days.seed)
   claim result.outcome.plan == plan and is_true_to_days(result, setup, days)
 
   first = outcome.evaluate(setup, drops, plan)
   var trial = Trial { days, outcome: first, excesses: [first.excess()] }
-  while trial.excesses.size < days.count { trial.run_next_day(setup) }
+  while trial.days_left() > 0 and trial.days_over() == 0 { trial.run_next_day(setup) }
   trial
 }
+
+// Runs the days that are left.
+pub fn finish(take trial: Trial, setup: Setup) -> Trial {
+  proved require is_true_to_days(trial, setup, trial.days)
+  claim result.outcome == (old trial).outcome and is_true_to_days(result, setup, (old trial).days)
+  claim result.excesses.size == result.days.count
+
+  while trial.days_left() > 0 { trial.run_next_day(setup) }
+  trial
+}
+
+fn Trial.days_left(self) -> Int { @days.count - @excesses.size }
 
 // The items are drawn again for each plan, since a month of the largest shifts would fill 12 GB.
 fn Trial.run_next_day(edit self, setup: Setup) {

@@ -2,11 +2,13 @@ import ./assignment
 
 const pair: Str = embed "../test/pair.json"
 
-// Runs the file's first assignment, at 6 m/min.
+fn full_plan(world: Setup) -> Plan {
+  Plan { speed: 6, assignment: assignment.from_roster(world.assignments[0], world) }
+}
+
 fn full_trial(days: Days) -> Trial {
   world = setup.parse(pair)
-  plan = Plan { speed: 6, assignment: assignment.from_roster(world.assignments[0], world) }
-  run(world, days, feed.draw(world, days.seed), plan)
+  run(world, days, feed.draw(world, days.seed), full_plan(world))
 }
 
 test "one day over the pace is enough, and the figures stay the first day's" {
@@ -20,4 +22,24 @@ test "one day over the pace is enough, and the figures stay the first day's" {
 
 test "the last day can be the largest seed's" {
   expect full_trial(Days { seed: Int.max_value() - 1, count: 2 }).excesses.size == 2
+}
+
+test "a trial can stop at the first day over the pace, and the sooner that is, the worse" {
+  world = setup.parse(pair)
+  (seed, days_run, strain) = each((2, 3, 3.2), (4, 1, 4.0))
+  stopped =
+    run_until_over(world, Days { seed, count: 10 }, feed.draw(world, seed), full_plan(world))
+  expect stopped.excesses.size == days_run and stopped.strain() == strain
+}
+
+test "stopping early never changes whether a plan keeps the pace" (days: Days) {
+  world = setup.parse(pair)
+  plan = full_plan(world)
+  stopped = run_until_over(world, days, feed.draw(world, days.seed), plan)
+  excesses = List.filled_by(days.count, day => {
+    outcome.evaluate(world, feed.draw(world, days.seed + day), plan).excess()
+  })
+
+  expect stopped.is_within_pace() == excesses.all(excess => excess == 0)
+  expect finish(stopped, world).excesses == excesses
 }
