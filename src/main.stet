@@ -39,6 +39,11 @@ data Answer { text: Text, exit_code: u8 = 0 }
 fn load(file: cli.File) -> Setup { setup.parse(io.read_text(file.path())) }
 
 fn compare(cooperative: Setup, options: Compare) -> Answer {
+  // The plans are compared on the days and with the tries that were asked for, however many.
+  claim before comparison.compare(_, checked, tries) {
+    checked.seed == options.seed and checked.count == options.days and tries == options.tries
+  }
+
   if Terminal.is_terminal(:output) { Log.line("Trying plans. This can take a minute…") }
   days = Days { seed: options.seed, count: options.days }
   compared = comparison.compare(cooperative, days, options.tries)

@@ -274,3 +274,16 @@ test "for every number of days, the Pace column agrees with show on those seeds"
     expect days_over.any(count => 1 < count < 30)
   })
 }
+
+const tried_5000: Str = embed "../test/5000-tries.out"
+
+test "5,000 tries find more than 1,000 do" with scenarios {
+  set_time_limit(120s)
+  with_tool(() => {
+    short = setup.example.replace(`"shift_minutes": 240`, `"shift_minutes": 5`)
+    write_file("one.json", short.replace("[6, 10, 14, 18, 24]", "[10]"))
+    command = "compare one.json --days 1 --seed 2"
+    expect run_command("{command} --tries 5000") == CommandResult { stdout: tried_5000 }
+    expect words_after(run_command(command).stdout, "  found: income")[4] == "56.76"
+  })
+}
