@@ -4,7 +4,7 @@ import ./advice
 import ./assignment { Assignment }
 import ./feed { Drop }
 import ./search
-import ./setup { Percent, Setup }
+import ./setup { Percent, Setup, Speed }
 import ./shift { Plan }
 import ./trial { Days, Trial }
 
@@ -70,27 +70,18 @@ fn try_plans(
   given: List<Assignment>,
   tries: Size,
 ) -> List<Row> {
-  proved require drops == feed.draw(setup, days.seed)
+  proved require feed.is_drawn(drops, setup, days.seed)
   claim every row in result { is_fully_tried(row.trial, setup, days) }
 
-  margin = setup.income_for_evenness_percent
   found = search_speeds(setup, days, drops, given, tries)
-  overall = found[search.leader(found, margin)]
   by_speed = parallel.map(setup.belt.speeds, speed => {
     own = List.filled_by(given.size, index => Row {
       name: setup.assignments[index].name,
       trial: trial.run(setup, days, drops, Plan { speed, assignment: given[index] }),
     })
 
-    // A speed's own most even plan may earn too little beside another speed's best.
-    here = found.filter(tried => tried.outcome.plan.speed == speed)
-    even = if overall.outcome.plan.speed == speed {
-      overall
-    } else {
-      here[search.leader(here, margin)]
-    }
-
-    with_finds(own, trial.finish(here[search.leader(here, 0)], setup), trial.finish(even, setup))
+    (best_paid, even) = finds_at(speed, setup, days, found)
+    with_finds(own, best_paid, even)
   })
 
   by_speed.flat_map(at_speed => at_speed)
@@ -105,7 +96,7 @@ fn search_speeds(
   given: List<Assignment>,
   tries: Size,
 ) -> List<Trial> {
-  proved require drops == feed.draw(setup, days.seed)
+  proved require feed.is_drawn(drops, setup, days.seed)
   claim every found in result { trial.is_true_to_days(found, setup, days) }
 
   margin = setup.income_for_evenness_percent
@@ -119,6 +110,27 @@ fn search_speeds(
   })
 
   (refined + scouted).flat_map(found => found)
+}
+
+// Returns the best-paid plan that was found at this speed, and the most even one. The table counts
+// every day over the pace, so they're run on any days that the search left out.
+fn finds_at(speed: Speed, setup: Setup, days: Days, found: [Trial]) -> (Trial, Trial) {
+  claim if (every tried in found { trial.is_true_to_days(tried, setup, days) }) {
+    is_fully_tried(result.0, setup, days) and is_fully_tried(result.1, setup, days)
+  }
+
+  margin = setup.income_for_evenness_percent
+  overall = found[search.leader(found, margin)]
+  here = found.filter(tried => tried.outcome.plan.speed == speed)
+
+  // A speed's own most even plan may earn too little beside another speed's best.
+  even = if overall.outcome.plan.speed == speed {
+    overall
+  } else {
+    here[search.leader(here, margin)]
+  }
+
+  (trial.finish(here[search.leader(here, 0)], setup), trial.finish(even, setup))
 }
 
 // Adds the search's best-paid plan and its most even one, unless they're there already.

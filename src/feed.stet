@@ -25,6 +25,10 @@ pub spec fn fits_shift(drops: [Drop], setup: Setup) -> Bool {
     and every i in 0..drops.size, j in i..drops.size { drops[i].at_ms <= drops[j].at_ms }
 }
 
+pub spec fn is_drawn(drops: [Drop], setup: Setup, seed: Int) -> Bool {
+  draw(setup, seed) returns _ and drops == draw(setup, seed)
+}
+
 // Returns the items in the order that they land. They come at random moments, and so in clumps.
 pub fn draw(setup: Setup, seed: Int) -> List<Drop> {
   claim fits_shift(result, setup)

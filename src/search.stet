@@ -23,7 +23,7 @@ type Search {
   tried: List<Trial> = [],
   positions: Map<Assignment, Size> = Map(),  // in `tried`
 }
-  claim @drops == feed.draw(@setup, @days.seed)
+  claim feed.is_drawn(@drops, @setup, @days.seed)
   claim every known in @tried { trial.is_true_to_days(known, @setup, @days) }
 
 // Returns every plan that was tried, beginning with `starts`. Most exceed the pace within a day or
@@ -36,7 +36,7 @@ pub fn explore(
   starts: [Assignment],
   tries: Size,
 ) -> List<Trial> {
-  proved require drops == feed.draw(setup, days.seed)
+  proved require feed.is_drawn(drops, setup, days.seed)
   claim every tried in result { trial.is_true_to_days(tried, setup, days) }
 
   var search = Search { setup, days, drops, speed, rng: random.stream(days.seed, speed.units) }

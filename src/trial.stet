@@ -43,17 +43,27 @@ pub spec fn is_comfortable(plan: Plan, setup: Setup, seed: Int) -> Bool {
 
 // The figures are the first day's, and a day has an excess exactly if someone exceeds their pace.
 pub spec fn is_true_to_days(trial: Trial, setup: Setup, days: Days) -> Bool {
+  opaque
   trial.days == days
+    and feed.draw(setup, days.seed) returns _
     and outcome.is_true_to_shift(trial.outcome, setup, feed.draw(setup, days.seed))
     and trial.excesses.size <= days.count
     and every day in 0..trial.excesses.size {
-      (trial.excesses[day] == 0) == is_comfortable(trial.outcome.plan, setup, days.seed + day)
+      is_excess_of(trial.excesses[day], trial.outcome.plan, setup, days.seed + day)
     }
+}
+
+spec fn is_excess_of(excess: Int, plan: Plan, setup: Setup, seed: Int) -> Bool {
+  opaque
+  Int.min_value() <= seed <= Int.max_value()
+    and feed.draw(setup, seed) returns _
+    and shift.run(setup, feed.draw(setup, seed), plan) returns _
+    and (excess == 0) == is_comfortable(plan, setup, seed)
 }
 
 // Runs the plan on every day. `drops` are the first day's items.
 pub fn run(setup: Setup, days: Days, drops: [Drop], plan: Plan) -> Trial {
-  proved require drops == feed.draw(setup, days.seed)
+  proved require feed.is_drawn(drops, setup, days.seed)
   claim result.outcome.plan == plan and is_true_to_days(result, setup, days)
   claim result.excesses.size == days.count
 
@@ -62,22 +72,39 @@ pub fn run(setup: Setup, days: Days, drops: [Drop], plan: Plan) -> Trial {
 
 // Like `run`, but stops after the first day on which anyone exceeds their pace.
 pub fn run_until_over(setup: Setup, days: Days, drops: [Drop], plan: Plan) -> Trial {
-  proved require drops == feed.draw(setup, days.seed)
+  proved require feed.is_drawn(drops, setup, days.seed)
   claim result.outcome.plan == plan and is_true_to_days(result, setup, days)
 
   first = outcome.evaluate(setup, drops, plan)
+  proof outcome.pace_is_true(first, setup, drops)
   var trial = Trial { days, outcome: first, excesses: [first.excess()] }
-  while trial.days_left() > 0 and trial.days_over() == 0 { trial.run_next_day(setup) }
+  while trial.days_left() > 0 and trial.days_over() == 0 {
+    invariant trial.days == days
+      and trial.outcome.plan == plan
+      and is_true_to_days(trial, setup, days)
+
+    trial.run_next_day(setup)
+  }
+
   trial
 }
 
 // Runs the days that are left.
 pub fn finish(take trial: Trial, setup: Setup) -> Trial {
-  proved require is_true_to_days(trial, setup, trial.days)
-  claim result.outcome == (old trial).outcome and is_true_to_days(result, setup, (old trial).days)
-  claim result.excesses.size == result.days.count
+  claim result.days == (old trial).days and result.outcome == (old trial).outcome
+  claim if is_true_to_days(old trial, setup, result.days) {
+    is_true_to_days(result, setup, result.days) and result.excesses.size == result.days.count
+  }
 
-  while trial.days_left() > 0 { trial.run_next_day(setup) }
+  while trial.days_left() > 0 {
+    invariant trial.days == (old trial).days and trial.outcome == (old trial).outcome
+    invariant if is_true_to_days(old trial, setup, trial.days) {
+      is_true_to_days(trial, setup, trial.days)
+    }
+
+    trial.run_next_day(setup)
+  }
+
   trial
 }
 
@@ -85,6 +112,12 @@ fn Trial.days_left(self) -> Int { @days.count - @excesses.size }
 
 // The items are drawn again for each plan, since a month of the largest shifts would fill 12 GB.
 fn Trial.run_next_day(edit self, setup: Setup) {
+  require @excesses.size < @days.count
+  claim @days == old @days and @outcome == old @outcome
+  claim if is_true_to_days(old self, setup, @days) { is_true_to_days(self, setup, @days) }
+
   drops = feed.draw(setup, @days.seed + @excesses.size)
-  @excesses.push(outcome.evaluate(setup, drops, @outcome.plan).excess())
+  day = outcome.evaluate(setup, drops, @outcome.plan)
+  proof outcome.pace_is_true(day, setup, drops)
+  @excesses.push(day.excess())
 }
