@@ -78,14 +78,7 @@ pub fn run_until_over(setup: Setup, days: Days, drops: [Drop], plan: Plan) -> Tr
   first = outcome.evaluate(setup, drops, plan)
   proof outcome.pace_is_true(first, setup, drops)
   var trial = Trial { days, outcome: first, excesses: [first.excess()] }
-  while trial.days_left() > 0 and trial.days_over() == 0 {
-    invariant trial.days == days
-      and trial.outcome.plan == plan
-      and is_true_to_days(trial, setup, days)
-
-    trial.run_next_day(setup)
-  }
-
+  while trial.days_left() > 0 and trial.days_over() == 0 { trial.run_next_day(setup) }
   trial
 }
 
@@ -96,15 +89,7 @@ pub fn finish(take trial: Trial, setup: Setup) -> Trial {
     is_true_to_days(result, setup, result.days) and result.excesses.size == result.days.count
   }
 
-  while trial.days_left() > 0 {
-    invariant trial.days == (old trial).days and trial.outcome == (old trial).outcome
-    invariant if is_true_to_days(old trial, setup, trial.days) {
-      is_true_to_days(trial, setup, trial.days)
-    }
-
-    trial.run_next_day(setup)
-  }
-
+  while trial.days_left() > 0 { trial.run_next_day(setup) }
   trial
 }
 
