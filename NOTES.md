@@ -1,36 +1,31 @@
 # Notes
 
 ## Open questions
-- **Is one day enough to judge the pace?** We judge it on the one seeded shift, and the search finds
-  plans that only just keep it there. The example's recommended plan exceeds it on 92 of 100 other
-  days, by up to 8 picks in the worst minute. We could judge several days, which is slower, earns less
-  and still promises nothing of the next. Or sorters could let items pass once they're at their pace,
-  so that no plan could exceed it.
-- **Over how long is the pace measured?** The spec doesn't say. We take the reading that protects
-  the sorters most: a plan exceeds the pace if anyone makes more picks than that in any 60 seconds.
-  An average over the shift would pass more plans.
-- **May a plan leave someone with almost nothing to do?** We allow it. At a tight pace, the search
-  gives people rare materials, and such a plan is recommended however little it earns. The members
-  could set a least load or income instead.
-- **Does an unfinished bale count?** It isn't sold, and is never counted among the finished bales.
-  But it's finished on a later day, so plans are ranked by finished and started bales together.
-  Otherwise the best plan would throw away cans, which take days to fill a bale. Its price goes by
-  its contamination so far, which is largely luck while it has few items.
-- **Does a faster belt bring more material?** We say no: the cooperative has what was collected, and
-  feeds it at one rate. A slow belt piles it up, and a fast one spreads it out and hurries it past.
-- **How much income is even work worth?** The members say, as a percentage. It's 2% if they don't.
-- **Can two stations be on the same spot, or an item be wider than the belt?** We accept both, since
-  the spec gives no room for a person, and center such an item. Refusing them would catch more typos.
+None.
 
 ## Rules that must always hold
 1. Every item ends in one bin, in the rejects or still on the belt. None is lost or counted twice.
 2. Nobody picks an item that's covered, or that's out of their reach.
-3. A plan that makes any of us exceed our chosen pace is never recommended.
+3. A plan on which any of us exceeds our pace, on any day checked, is never recommended. One always is
+   if a plan in the table keeps it on them all.
 4. A bale over its contamination limit earns only the lower price.
-5. Plans are compared fairly: each gets the same items, and the same seed gives the same answer.
+5. Plans are compared fairly: each is judged on the same days' items, `show` with those seeds agrees
+   with its Pace column, and the same seed gives the same answer.
+6. With `--days 1`, the plans, their figures and the recommendation are those of the seed's day alone,
+   just as they were before there was a `--days`.
 
 ## Other rules
 - Sorters grab as fast as their hands allow. The chosen pace rules plans out, and slows nobody down.
+- A plan exceeds the pace if anyone makes more picks than their own in any 60 seconds of a day checked.
+- That decides what can be recommended, which income is the best, the finds' names and exit code 1.
+- The nearest plan is judged by its first day over the pace: the later and the fewer picks, the nearer.
+- Days that would run past the largest seed are refused, even the default ten.
+- A plan may leave someone nearly idle, however little it earns, since the report shows each load.
+- Plans are ranked by finished and started bales together. A started one is priced by its
+  contamination so far, and is never counted among the finished bales.
+- The feed rate doesn't follow the speed: a slow belt piles items up, and a fast one spreads them out.
+- Even work is worth 2% of the income, unless the members say otherwise.
+- Two stations on one spot are accepted, and so is an item that's wider than the belt, which is centered.
 - A sorter takes the item of theirs that looks most valuable, and of two equal ones the further along.
 - If two go for one item at once, it falls to the one who has rested longer, then to the lower station.
 - Reach is a circle around the station, and has to include an item's center.

@@ -1,7 +1,7 @@
 # Sorting Belt Stations
 
 `belt` helps a waste pickers' cooperative choose how fast to run its sorting belt, and who picks
-what at which station. It simulates a shift for each plan, compares them by bales, material missed
+what at which station. It simulates shifts for each plan, compares them by bales, material missed
 and how evenly the work falls, and recommends one that keeps everyone within their chosen pace.
 
     stet build -o tmp/belt
@@ -12,11 +12,28 @@ and how evenly the work falls, and recommends one that keeps everyone within the
 `compare` tries your assignments at each speed, and searches for better ones: `found: income` earned
 the most within the pace, `found: even` shares the work better for nearly as much, and
 `found: nearest` came closest where nothing kept the pace. The search can miss the best plan, most
-of all when the pace is tight. `--tries 5000` looks five times as long, and finds 12% more income in
+of all when the pace is tight. `--tries 5000` looks five times as long, and finds 6% more income in
 the example. `--tries 0` tries only your assignments and one guess.
 
-`show` describes one plan. Each `--seed` is a different day's items. The search's plans often keep
-the pace only just, and exceed it on most other days, so try a few before you adopt one.
+`show` describes one plan. Each `--seed` is a different day's items.
+
+`compare` checks the pace on `--days` days, from 1 to 30 and 10 by default: the seed's and the next
+seeds', each just as `show` runs it. A plan keeps the pace only if everyone does on all of them, and
+`OVER 2/10` means that someone exceeded it on two. Every other figure is the first day's.
+
+**No number of days promises the next one.** More days make it likelier, and cost income. For the
+example, with the 100 seeds after those that were checked:
+
+| `--days` | The recommended plan's income | Unchecked days over the pace |
+|-|-|-|
+| 1 | R$ 1,970.87 | 92 of 100 |
+| 5 | R$ 1,507.74 | 13 of 100 |
+| 10 | R$ 1,338.25 | 6 of 100 |
+
+The plans for 5 and 10 days leave the PET unsorted.
+
+Ten days take twice as long as one on the example, and ten to fifteen times as long if nearly every
+plan keeps the pace.
 
 The exit code is 1 if no plan can be recommended, 2 for a mistake in the file or the options, and 3
 if the output couldn't be written.
@@ -39,7 +56,7 @@ The example's figures are made up. Write decimals with a point. Defaults are in 
 | `assignments` [none] | A `name`, and `posts` that give each `sorter` a `station` (from 1) and what they pick. |
 
 ## What's proved
-These hold for any setup, seed and plan, in every run that finishes. They start from the setup as it
+These hold for any setup, seed, days and plan, in every run that finishes. They start from the setup as it
 was read and the items as they were drawn, and stop at the figures that are handed to the report.
 
 - **Items.** Each drawn item is fed exactly once. It ends in one bin, or else in the rejects if it
@@ -53,11 +70,14 @@ was read and the items as they were drawn, and stop at the figures that are hand
   price of the saleable rejects.
 - **Work.** A sorter's picks and busiest minute are exactly those that they made on the belt, and are
   judged by the pace that they chose. The loads and the gap follow from those.
-- **The recommendation.** Every plan in the table is run on the same items, those of the seed. One is
-  recommended only if nobody exceeds their pace in any 60 seconds of that shift, and one always is if
-  any plan in the table keeps the pace. It gives up no more than `income_for_evenness_percent` of the
-  income of any that does, and no plan in the table that meets both conditions is more even. Nothing
-  is proved about another seed's items, or about plans that aren't in the table.
+- **The days.** Every plan in the table is run on the same days, those that `--seed` and `--days` ask
+  for, and has the first day's figures. A day is marked as over exactly if someone exceeds their pace
+  in some 60 seconds of it.
+- **The recommendation.** A plan is recommended only if nobody exceeds their pace on any day checked,
+  and one always is if any plan in the table keeps the pace on them all. It gives up no more than
+  `income_for_evenness_percent` of the income of any that does, and no plan in the table that meets
+  both conditions is more even. Nothing is proved about a day that wasn't checked, or about plans
+  that aren't in the table.
 
 That the items land in order and within the shift is checked as each is drawn, and the proofs rely
 on that check.
@@ -68,10 +88,13 @@ on that check.
 - That a plan's figures don't depend on the order in which the sorters are listed.
 - That the drawn items follow the mix, and their sizes, weights and places.
 - Which plans are in the table: each of your assignments at each speed, and what the search finds.
-  That includes the best plan of all those that it tried.
+  That includes the best plan of all those that it tried, the finds' names, and that the search makes all
+  of its `--tries`.
 - That each of those plans can be worked, with one sorter to a station and enough bins.
 - Ties between equally even plans.
-- Reading the file and the options, including `--seed`, and the exit codes.
+- That the Pace column counts the days that were marked as over, and agrees with `show`.
+- That the example's recommended plan earns at least R$ 1,150.
+- Reading the file and the options, including `--seed` and `--days`, and the exit codes.
 - The printed report and each sorter's equal share, against a shift that was worked out by hand.
 
 Nothing has been compared with a real belt.
