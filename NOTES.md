@@ -13,9 +13,24 @@ None.
    with its Pace column, and the same seed gives the same answer.
 6. With `--days 1`, the plans, their figures and the recommendation are those of the seed's day alone,
    just as they were before there was a `--days`.
+7. Someone with a rhythm of N never makes more than N picks in any 60 seconds, on any day, checked or
+   not. So if everyone accepts a rhythm, a plan is always recommended, even with `--tries 0`.
+8. No plan in the table gives a rhythm to someone who doesn't accept one, or one above their own pace.
+9. If nobody in a file accepts a rhythm, every answer is as it was before there were rhythms, apart
+   from the line of advice that suggests them.
 
 ## Other rules
-- Sorters grab as fast as their hands allow. The chosen pace rules plans out, and slows nobody down.
+- Sorters without a rhythm grab as fast as their hands allow. The chosen pace only rules plans out.
+- After a pick, a rhythm of N means a wait of 60/N seconds, rounded up to a tenth, or of one grab if
+  that's longer. Idle time isn't saved up, and nobody waits before their first pick.
+- What's left for a rhythm's sake stays on the belt for others, and still covers what's beneath it.
+- A rhythm that's out of range or isn't accepted is refused when its assignment is used, naming the sorter.
+- `Let pass` counts, once each, the items that a sorter never picked, but could have on a turn when
+  only the rhythm held them back. One that someone took earlier in the same glance doesn't count then.
+- `Lost` counts those of them in the rejects, and not those still on the belt or in another's bin.
+- `NAME + rhythm` keeps the rhythms that NAME has, and gives their own pace to the others who accept
+  one. It's left out if an earlier row at that speed has the same plan, rhythms included.
+- The search starts from those plans too, and its first guess has rhythms added in the same way.
 - A plan exceeds the pace if anyone makes more picks than their own in any 60 seconds of a day checked.
 - That decides what can be recommended, which income is the best, the finds' names and exit code 1.
 - The nearest plan is judged by its first day over the pace: the later and the fewer picks, the nearer.
@@ -27,7 +42,7 @@ None.
 - Even work is worth 2% of the income, unless the members say otherwise.
 - Two stations on one spot are accepted, and so is an item that's wider than the belt, which is centered.
 - A sorter takes the item of theirs that looks most valuable, and of two equal ones the further along.
-- If two go for one item at once, it falls to the one who has rested longer, then to the lower station.
+- If two go for one item at once, it falls to the one whose last pick was earlier, then to the lower station.
 - Reach is a circle around the station, and has to include an item's center.
 - Items are squares. One is covered while a later one lies over its center, and is freed if that's picked.
 - Items land at random moments, and weigh from half to one and a half times the typical weight.
@@ -41,7 +56,7 @@ None.
 - The recommended assignment is printed as `new`, or as `new2` and so on if the file has that name.
 - The income is shared equally among the sorters, and each share is rounded down to the centavo.
 - Missed material is what's in the rejects, at its full price. It leaves out items in the wrong bin.
-- Load is a sorter's picks as a whole percentage of what their own pace allows in a shift.
+- Load is a sorter's picks as a whole percentage of what their own pace allows in a shift, whatever their rhythm.
 - Between equally even plans, the higher income wins, then less missed, then the earlier in the table.
 - Names match whatever their case. The mix has to add up to 100%, and an unknown field is refused.
 - A shift is at most 24 hours and 5,000 items a minute, since all its items are held in memory.
