@@ -1,9 +1,9 @@
-// Who stands at which station, and which materials they pick there.
+// Who stands at which station, which materials they pick there, and at what rhythm.
 import unicode
-import ./setup { Invalid, Name, Roster, RosterLine, Setup }
+import ./setup { Invalid, Name, Pace, Roster, RosterLine, Setup }
 
-// Its numbers are positions in the setup's lists.
-pub data Post { station: Size, materials: List<Size> }
+// The station and the materials are positions in the setup's lists.
+pub data Post { station: Size, materials: List<Size>, rhythm: Pace? = none }
 
 // There's a post for each sorter, in the setup's order.
 pub data Assignment { posts: List<Post> }
@@ -59,6 +59,7 @@ pub fn Assignment.roster_lines(self, setup: Setup) -> List<RosterLine> {
     station: @posts[sorter].station + 1,
     sorter: setup.sorters[sorter].name,
     picks: @posts[sorter].materials.map(material => setup.materials[material].name),
+    rhythm: @posts[sorter].rhythm,
   })
 
   lines.sorted_by(line => line.station)
@@ -76,7 +77,8 @@ fn resolve(roster: Roster, setup: Setup) -> Assignment {
     }
 
     materials = line.picks.map(name => find_name("material", material_names, name))
-    by_sorter[sorter] = Post { station: line.station - 1, materials: materials.sorted() }
+    rhythm = line.rhythm.map(asked => check_rhythm(asked, sorter, setup))
+    by_sorter[sorter] = Post { station: line.station - 1, materials: materials.sorted(), rhythm }
   }
 
   var assignment = Assignment { posts: [] }
@@ -92,6 +94,20 @@ fn resolve(roster: Roster, setup: Setup) -> Assignment {
   }
 
   assignment
+}
+
+fn check_rhythm(rhythm: Int, sorter: Size, setup: Setup) -> Pace {
+  name = setup.sorters[sorter].name
+  if not setup.sorters[sorter].accepts_rhythm {
+    fail Invalid { message: "{name} has a rhythm, but their accepts_rhythm isn't true" }
+  }
+
+  pace = setup.pace_of(sorter)
+  if not (1 <= rhythm <= pace) {
+    fail Invalid { message: "{name}'s rhythm must be from 1 to their pace of {pace}" }
+  }
+
+  rhythm
 }
 
 fn find_name(what: Str, names: [Name], wanted: Str) -> Size {

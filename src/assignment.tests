@@ -37,3 +37,27 @@ test "an assignment that can't be worked is refused" {
   expect complaint(1, "Ana", `"PET", "PEAD", "filme", "papel"`)
     == "Ana picks more materials than the station has bins"
 }
+
+// Reads the example's assignment with a rhythm for one sorter, when only Ana and Cida accept one.
+fn read_rhythm(sorter: Size, rhythm: Int) -> Assignment {
+  var world = parse(example)
+  for index, edit member in world.sorters { member.accepts_rhythm = index is 0 | 2 }
+  world.assignments[0].posts[sorter].rhythm = rhythm
+  from_roster(world.assignments[0], world)
+}
+
+test "a rhythm can be from 1 to the sorter's own pace" {
+  (sorter, rhythm) = each((0, 1), (0, 32), (2, 26))
+  posts = read_rhythm(sorter, rhythm).posts
+  expect posts[sorter].rhythm == rhythm and posts.count(post => post.rhythm is none) == 5
+}
+
+test "any other rhythm is refused, by the sorter's name" {
+  expect read_rhythm(2, each(Int.min_value(), -1, 0, 27, 32, 1001, Int.max_value())) fails Invalid {
+    message: "assignment usual: Cida's rhythm must be from 1 to their pace of 26",
+  }
+
+  expect read_rhythm(1, each(0, 10, 33)) fails Invalid {
+    message: "assignment usual: Bruno has a rhythm, but their accepts_rhythm isn't true",
+  }
+}

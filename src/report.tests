@@ -109,3 +109,13 @@ test "a material earns less than its full price exactly when its line shows why"
   full_price = Reais.units(picked.sum(each => each.item.grams) / 2)
   expect (earned < full_price) == (cells[2] != "0" or cells.has("lower"))
 }
+
+test "the printed assignment keeps its rhythms" {
+  var world = setup.parse(small)
+  world.sorters[0].accepts_rhythm = true
+  world.assignments[0].posts[0].rhythm = 1
+  expect roster_json(world, assignment.from_roster(world.assignments[0], world)).lines()[1..3] == [
+    `  {"station":2,"sorter":"Zé","picks":["vidro"]},`,
+    `  {"station":3,"sorter":"Rita","picks":["lata"],"rhythm":1}`,
+  ]
+}

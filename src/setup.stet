@@ -60,11 +60,16 @@ pub data Material {
 pub data Terms { kg: Weight, price: Price, limit_percent: Percent, lower_price: Price }
   where lower_price <= price, "lower_price can't be above price"
 
-pub data Sorter { name: Name, reach_cm: Span, picks_per_minute: Pace? = none }
+pub data Sorter {
+  name: Name,
+  reach_cm: Span,
+  picks_per_minute: Pace? = none,
+  accepts_rhythm: Bool = false,
+}
 
 // An assignment as the members write it, by names. Stations are numbered from 1.
 pub data Roster { name: Name, posts: List<RosterLine> }
-pub data RosterLine { station: Int, sorter: Name, picks: List<Name> }
+pub data RosterLine { station: Int, sorter: Name, picks: List<Name>, rhythm: Int? = none }
 
 Setup is Json
 RosterLine is Json
