@@ -4,7 +4,7 @@ part proofs/shift
 import ./assignment { Assignment }
 import ./belt { Belt, Pick, Piece, Reach }
 import ./feed { Drop }
-import ./setup { Setup, Speed }
+import ./setup { Pace, Setup, Speed, Tenths }
 
 // Sorters look at the belt ten times a second.
 const glance_ms = 100
@@ -22,7 +22,8 @@ type Worker {
   targets: List<Target> = [],  // those in front of them that were in view
   noticed: Size = 0,           // how many pieces they've looked over
   lifts_seen: Size = 0,        // how many picks they've looked under
-  free_at_ms: Int = 0,
+  free_at_ms: Int = 0,         // when their last grab is over
+  due_at_ms: Int = 0,          // when their rhythm allows the next
 }
   claim every target in @targets {
     target.bin < @prices.size and @prices[target.bin] is not none
@@ -96,6 +97,12 @@ pub spec fn are_fair(pieces: [Piece], drops: [Drop], setup: Setup, plan: Plan) -
   }
 }
 
+// Returns how long a sorter picks nothing after each pick.
+pub fn seconds_apart(setup: Setup, rhythm: Pace?) -> Tenths {
+  picks_per_minute = rhythm else return setup.seconds_per_pick
+  Tenths.units(max(Int(600).ceil_div(picks_per_minute), setup.seconds_per_pick.units))
+}
+
 // Returns the belt as it stands when the shift ends. It starts empty.
 pub fn run(setup: Setup, drops: [Drop], plan: Plan) -> Belt {
   proved require feed.fits_shift(drops, setup)
@@ -123,7 +130,7 @@ pub fn run(setup: Setup, drops: [Drop], plan: Plan) -> Belt {
       invariant every other in workers { other.is_posted(setup, plan) }
       invariant is_under_way(belt, drops, setup, plan, now_ms)
 
-      if now_ms < worker.free_at_ms { continue }
+      if now_ms < worker.due_at_ms { continue }
       worker.look(belt, lifted, index => drops[index].seen_as(setup.mistake_percent, plan.speed))
       target = worker.choose(belt) else continue
       pick = Pick { sorter: worker.sorter, bin: target.bin, at_ms: now_ms }
@@ -131,6 +138,8 @@ pub fn run(setup: Setup, drops: [Drop], plan: Plan) -> Belt {
       belt.pick(target.index, worker.reach, pick)
       proof pick_is_fair(before, belt.pieces, worker, target, pick, drops, setup, plan)
       worker.free_at_ms = now_ms + setup.seconds_per_pick.units * 100
+      rhythm = plan.assignment.posts[worker.sorter].rhythm
+      worker.due_at_ms = now_ms + seconds_apart(setup, rhythm).units * 100
       lifted.push(target.index)
     }
 
@@ -140,7 +149,8 @@ pub fn run(setup: Setup, drops: [Drop], plan: Plan) -> Belt {
   belt
 }
 
-// Of two sorters who go for one item at once, it falls to the one who has rested longer.
+// Of two sorters who go for one item at once, it falls to the one who has rested longer. That goes
+// by their last grab, and not by when a rhythm's wait ended.
 fn order_turns(edit workers: List<Worker>) {
   claim every worker in workers { (old workers).has(worker) }
 

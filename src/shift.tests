@@ -5,6 +5,7 @@ import ./setup { Side, Station, example, parse }
 // These make a small, crowded world, where reaches overlap and items pile up.
 type Sold = Int where 0 <= it <= 2
 type Small = Int where 1 <= it <= 10
+type Rhythm = Int where 1 <= it <= 90
 
 data Sample {
   gap: Small,
@@ -16,7 +17,14 @@ data Sample {
   clarity: Small,
 }
 
-data Person { at: Small, side: Side, reach: Small, first: Sold, second: Sold }
+data Person {
+  at: Small,
+  side: Side,
+  reach: Small,
+  first: Sold,
+  second: Sold,
+  rhythm: Rhythm? = none,
+}
 
 // The rest of what a shift reads from the setup.
 data Shed {
@@ -56,6 +64,7 @@ fn plan_for(people: [Person], speed: Speed) -> Plan {
     // so that a sorter's number can't pass for their station's
     station: (sorter + 1) % people.size,
     materials: [people[sorter].first, people[sorter].second],
+    rhythm: people[sorter].rhythm,
   })
 
   Plan { speed, assignment: Assignment { posts } }
@@ -99,6 +108,7 @@ fn plain_shift(world: Setup, drops: [Drop], plan: Plan) -> List<Place> {
     for (_, _, sorter) in turns.sorted() {
       post = posts[sorter]
       if (now - last_pick[sorter]) / 100 < world.seconds_per_pick.units { continue }
+      if post.rhythm is some(rhythm) and (now - last_pick[sorter]) * rhythm < 60_000 { continue }
       station = world.belt.stations[post.station]
       var choices = List<(Int, Int, Int)>()
       for i, place in places {
@@ -156,9 +166,10 @@ test "a shift matches a plain model" (
 }
 
 test "a busy minute matches the plain model" {
+  rhythms: [Rhythm?; 2] = each([none, none], [13, none], [7, 45])
   people = [
-    Person { at: 3, side: :left, reach: 6, first: 0, second: 2 },
-    Person { at: 5, side: :right, reach: 7, first: 1, second: 2 },
+    Person { at: 3, side: :left, reach: 6, first: 0, second: 2, rhythm: rhythms[0] },
+    Person { at: 5, side: :right, reach: 7, first: 1, second: 2, rhythm: rhythms[1] },
   ]
   (seed, shed) =
     each((1, Shed {}), (2, Shed {}), (3, Shed { width: 6, tail: 4, hand: 8, mistakes: 4 }))
@@ -180,7 +191,7 @@ test "with time for just one grab, a sorter takes the bottle and lets the paper 
 }
 
 // Returns the moment of each pick, when one sorter stands at 1 m and the belt runs at 6 m/min.
-fn pick_times(world: Setup, across_mm: [Int]) -> List<Int> {
+fn pick_times(world: Setup, across_mm: [Int], rhythm: Pace? = none) -> List<Int> {
   drops = across_mm.map(across => Drop {
     at_ms: 0,
     item: Item { material: 0, grams: 1, across_mm: across, half_side_mm: 0 },
@@ -188,7 +199,8 @@ fn pick_times(world: Setup, across_mm: [Int]) -> List<Int> {
     clarity: 0,
   })
 
-  plan = Plan { speed: 6, assignment: Assignment { posts: [Post { station: 0, materials: [0] }] } }
+  post = Post { station: 0, materials: [0], rhythm }
+  plan = Plan { speed: 6, assignment: Assignment { posts: [post] } }
   run(world, drops, plan).pieces
     .filter_map(piece => if piece.place is :binned(pick) { some(Int(pick.at_ms)) } else { none })
 }
@@ -208,6 +220,33 @@ test "a grab takes as long as the members say" {
   expect pick_times(quick, [0, 1, 2]) == [7000, 7100, 7200]
   expect pick_times(Setup { ..quick, seconds_per_pick: 2.5 }, [0, 1, 2]) == [7000, 9500, 12_000]
   expect pick_times(Setup { ..quick, seconds_per_pick: 6.1 }, [0, 1, 2]) == [7000]
+}
+
+test "a rhythm's wait is rounded up to a tenth, and is never shorter than a grab" {
+  people = [Person { at: 5, side: :left, reach: 3, first: 0, second: 0 }]
+  quick = Setup { ..small_setup(people), seconds_per_pick: 0.1 }
+  expect pick_times(quick, [0, 1, 2], 30) == [7000, 9000, 11_000]
+  expect pick_times(quick, [0, 1, 2], 29) == [7000, 9100, 11_200]
+  expect pick_times(quick, [0, 1, 2], 13) == [7000, 11_700]
+  expect pick_times(quick, [0, 1, 2], 599) == [7000, 7200, 7400]
+  expect pick_times(quick, [0, 1, 2], each(600, 1000)) == [7000, 7100, 7200]
+  expect pick_times(Setup { ..quick, seconds_per_pick: 2.5 }, [0, 1, 2], 30) == [7000, 9500, 12_000]
+}
+
+test "with more in reach than anyone could pick, no minute has more picks than the rhythm" (
+  rhythm: Pace,
+  seed: Int,
+) {
+  people = [Person { at: 5, side: :left, reach: 8, first: 1, second: 2 }]
+  var world = Setup { ..small_setup(people), shift_minutes: 3, seconds_per_pick: 0.1 }
+  world.belt.feed_kg_per_hour = 10_000
+  var plan = plan_for(people, 100)
+  plan.assignment.posts[0].rhythm = rhythm
+  times = run(world, feed.draw(world, seed), plan).pieces
+    .filter_map(piece => if piece.place is :binned(pick) { some(Int(pick.at_ms)) } else { none })
+    .sorted()
+  expect times.size >= rhythm
+  for later in rhythm..times.size { expect times[later] - times[later - rhythm] >= 60_000 }
 }
 
 fn picks_by(ended: Belt, sorter: Int) -> Int {
