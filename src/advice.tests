@@ -10,6 +10,7 @@ fn plan(income: Earned, load_gap: Int, excess: Size = 0, missed: Reais = 0) -> T
     flows: [],
     stocks: [],
     workloads: [],
+    passes: [],
     takings: Takings { bales: 1, over_limit: 0, finished: income, started: 0 },
     missed,
     load_gap,

@@ -13,8 +13,12 @@ test "when a recommended plan is run again, nobody is over their pace in any min
   chosen = compared.rows[compared.recommended else panic("a plan should be found")]
   for day in 0..days.count {
     ended = shift.run(world, feed.draw(world, 4 + day), chosen.trial.outcome.plan)
-    picks =
-      ended.pieces.filter_map(piece => if piece.place is :binned(pick) { some(pick) } else { none })
+    picks = ended.belt.pieces.filter_map(piece => if piece.place is :binned(pick) {
+      some(pick)
+    } else {
+      none
+    })
+
     expect picks.size > 60
     for first in picks {
       in_minute =

@@ -21,11 +21,15 @@ pub fn Flow.fed(self) -> Int {
   @right_bin + @wrong_bin + @rejected_in_view + @rejected_covered + @on_belt
 }
 
+// The items that a sorter left to keep their rhythm, and how many of them ended in the rejects.
+pub data Passes { let_pass: Size, lost: Size }
+
 pub data Outcome {
   plan: Plan,
   flows: List<Flow>,          // by material
   stocks: List<Stock?>,       // by material, and none for one that isn't sold
   workloads: List<Workload>,  // by sorter
+  passes: List<Passes>,       // by sorter
   takings: Takings,
   missed: Reais,  // what the rejects would have earned at full price
   load_gap: Int,  // between the busiest sorter and the least busy, in percentage points
@@ -59,14 +63,14 @@ pub fn evaluate(setup: Setup, drops: [Drop], plan: Plan) -> Outcome {
   }
 
   ended = shift.run(setup, drops, plan)
-  assess(setup, plan, ended.pieces)
+  assess(setup, plan, ended.belt.pieces, ended.held_back)
 }
 
 // The workloads are within the pace exactly when the picks on the belt are.
 pub proof fn pace_is_true(outcome: Outcome, setup: Setup, drops: [Drop]) {
   require is_true_to_shift(outcome, setup, drops)
   claim (every work in outcome.workloads { work.peak <= work.pace })
-    == keeps_chosen_pace(shift.run(setup, drops, outcome.plan).pieces, setup)
+    == keeps_chosen_pace(shift.run(setup, drops, outcome.plan).belt.pieces, setup)
 }
 
 // The outcome's figures are those of running its plan for a whole shift, on these drops.
@@ -74,7 +78,7 @@ pub spec fn is_true_to_shift(outcome: Outcome, setup: Setup, drops: [Drop]) -> B
   opaque
   feed.fits_shift(drops, setup)
     and shift.run(setup, drops, outcome.plan) returns _
-    and is_account_of(outcome, setup, shift.run(setup, drops, outcome.plan).pieces)
+    and is_account_of(outcome, setup, shift.run(setup, drops, outcome.plan).belt.pieces)
 }
 
 // The outcome's figures are the true ones for a belt that ended with these pieces.
@@ -89,7 +93,7 @@ spec fn is_account_of(outcome: Outcome, setup: Setup, pieces: [Piece]) -> Bool {
     and is_gap_of(outcome.load_gap, outcome.workloads, setup.shift_minutes)
 }
 
-fn assess(setup: Setup, plan: Plan, pieces: [Piece]) -> Outcome {
+fn assess(setup: Setup, plan: Plan, pieces: [Piece], held_back: [Set<Size>]) -> Outcome {
   claim result.plan == plan and is_account_of(result, setup, pieces)
   claim result.flows.sum(flow => counted(flow)) == pieces.size
 
@@ -100,6 +104,10 @@ fn assess(setup: Setup, plan: Plan, pieces: [Piece]) -> Outcome {
     flows: count_flows(setup.materials.size, pieces),
     stocks,
     workloads,
+    passes: List.filled_by(
+      held_back.size,
+      sorter => count_passes(sorter, held_back[sorter], pieces),
+    ),
     takings: add_up(stocks.filter_map(stock => stock)),
     missed: missed_value(setup, pieces),
     load_gap: load_gap(workloads, setup.shift_minutes),
@@ -269,6 +277,15 @@ fn measure_work(setup: Setup, pieces: [Piece]) -> List<Workload> {
   }
 
   List.filled_by(setup.sorters.size, sorter => Workload(times_ms[sorter], setup.pace_of(sorter)))
+}
+
+fn count_passes(sorter: Size, held_back: Set<Size>, pieces: [Piece]) -> Passes {
+  picked_later =
+    held_back.count(index => pieces[index].place is :binned(pick) and pick.sorter == sorter)
+  Passes {
+    let_pass: held_back.size - picked_later,
+    lost: held_back.count(index => pieces[index].place is :rejects(_)),
+  }
 }
 
 spec fn is_gap_of(gap: Int, workloads: [Workload], minutes: Minutes) -> Bool {

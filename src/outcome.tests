@@ -20,7 +20,7 @@ fn usual_plan(world: Setup, speed: setup.Speed) -> Plan {
 
 test "a minute's work, added up by hand" {
   world = Setup { ..parse(example), shift_minutes: 1 }
-  outcome = assess(world, usual_plan(world, 10), [
+  pieces = [
     piece(pet, 80, :binned(Pick { sorter: 0, bin: pet, at_ms: 0 })),
     piece(pet, 76, :binned(Pick { sorter: 2, bin: pet, at_ms: 1000 })),
     piece(trash, 4, :binned(Pick { sorter: 2, bin: pet, at_ms: 2000 })),
@@ -29,7 +29,8 @@ test "a minute's work, added up by hand" {
     piece(cans, 1, :rejects(false)),
     piece(trash, 9, :rejects(false)),
     piece(pet, 5, :on_belt),
-  ])
+  ]
+  outcome = assess(world, usual_plan(world, 10), pieces, [Set.of([0, 1, 4, 5, 7]), Set()])
 
   // One bale of 80 kg is clean, at 3.20, and the other has 5% of trash, at 1.60.
   expect outcome.takings == Takings { bales: 2, over_limit: 1, finished: 384, started: 15 }
@@ -38,6 +39,10 @@ test "a minute's work, added up by hand" {
   expect outcome.flows[trash] == Flow { wrong_bin: 1, rejected_in_view: 1 }
   expect outcome.workloads[2] == Workload { picks: 3, peak: 3, pace: 26 }
   expect outcome.load_gap == 12
+
+  // Of the five that Ana held back from, she picked one later, Cida took one and one is on the
+  // belt.
+  expect outcome.passes == [Passes { let_pass: 4, lost: 2 }, Passes { let_pass: 0, lost: 0 }]
 }
 
 test "one pick over one member's own pace is an excess" {
@@ -47,7 +52,7 @@ test "one pick over one member's own pace is an excess" {
     piece(pet, 1, :binned(Pick { sorter: 2, bin: pet, at_ms: second * 1000 }))
   })
 
-  expect assess(world, usual_plan(world, 10), pieces).excess() == excess
+  expect assess(world, usual_plan(world, 10), pieces, []).excess() == excess
 }
 
 test "a slow belt hides more, and a fast one brings more mistakes" {

@@ -11,8 +11,12 @@ const glance_ms = 100
 
 pub data Plan { speed: Speed, assignment: Assignment }
 
+// The belt as a shift ends, and by sorter, the pieces that they could have picked at some turn but
+// for their rhythm. They may have picked some of those later.
+pub data Ending { belt: Belt, held_back: List<Set<Size>> }
+
 // A piece that a sorter believes to be one of theirs.
-data Target { index: Size, bin: Size, worth: Int }
+data Target { index: Size, bin: Size, worth: Int, was_held_back: Bool = false }
 
 type Worker {
   sorter: Size,
@@ -103,15 +107,16 @@ pub fn seconds_apart(setup: Setup, rhythm: Pace?) -> Tenths {
   Tenths.units(max(Int(600).ceil_div(picks_per_minute), setup.seconds_per_pick.units))
 }
 
-// Returns the belt as it stands when the shift ends. It starts empty.
-pub fn run(setup: Setup, drops: [Drop], plan: Plan) -> Belt {
+// The belt starts empty.
+pub fn run(setup: Setup, drops: [Drop], plan: Plan) -> Ending {
   proved require feed.fits_shift(drops, setup)
-  claim result.pieces.size == drops.size and is_fed(result.pieces, drops, plan.speed)
-  claim is_settled(result.pieces, travel_mm(plan.speed, setup.shift_minutes * 60_000), setup)
-  claim are_fair(result.pieces, drops, setup, plan)
+  claim result.belt.pieces.size == drops.size and is_fed(result.belt.pieces, drops, plan.speed)
+  claim is_settled(result.belt.pieces, travel_mm(plan.speed, setup.shift_minutes * 60_000), setup)
+  claim are_fair(result.belt.pieces, drops, setup, plan)
 
   var belt = Belt(setup.belt.length_cm * 10), lifted = List<Size>()
   var workers = List.filled_by(setup.sorters.size, sorter => Worker(setup, plan, sorter))
+  var held_back = List.filled(setup.sorters.size, Set<Size>())
   order_turns(edit workers)
   for glance in 0..setup.shift_minutes * 60_000 / glance_ms + 1 {
     // The belt and the workers stay as the setup describes them.
@@ -130,8 +135,13 @@ pub fn run(setup: Setup, drops: [Drop], plan: Plan) -> Belt {
       invariant every other in workers { other.is_posted(setup, plan) }
       invariant is_under_way(belt, drops, setup, plan, now_ms)
 
-      if now_ms < worker.due_at_ms { continue }
+      if now_ms < worker.free_at_ms { continue }
       worker.look(belt, lifted, index => drops[index].seen_as(setup.mistake_percent, plan.speed))
+      if now_ms < worker.due_at_ms {
+        worker.hold_back(belt, edit held_back[worker.sorter])
+        continue
+      }
+
       target = worker.choose(belt) else continue
       pick = Pick { sorter: worker.sorter, bin: target.bin, at_ms: now_ms }
       spec before = belt
@@ -146,7 +156,7 @@ pub fn run(setup: Setup, drops: [Drop], plan: Plan) -> Belt {
     if lifted.size > earlier_picks { order_turns(edit workers) }
   }
 
-  belt
+  Ending { belt, held_back }
 }
 
 // Of two sorters who go for one item at once, it falls to the one who has rested longer. That goes
@@ -243,7 +253,23 @@ fn Worker.notice(edit self, belt: Belt, index: Size, bin: Size) {
   piece = belt.pieces[index]
   passes_in_reach = @reach.includes(@reach.along_mm, piece.item.across_mm)
   if piece.place is :on_belt and passes_in_reach and not belt.is_covered(index) {
-    @targets.push_unique(Target { index, bin, worth: price * piece.item.grams })
+    if @targets.any(target => target.index == index) { return }
+    @targets.push(Target { index, bin, worth: price * piece.item.grams })
+  }
+}
+
+// Adds every target that could be picked now to `held_back`. Like `choose`, it forgets those that
+// have been covered since they were noticed.
+fn Worker.hold_back(edit self, belt: Belt, edit held_back: Set<Size>) {
+  for position in reverse 0..@targets.size {
+    target = @targets[position]
+    if target.was_held_back or not @can_reach(belt, target) { continue }
+    if belt.can_pick(target.index, @reach) {
+      held_back.add(target.index)
+      @targets[position].was_held_back = true
+    } else {
+      _ = @targets.swap_remove(position)
+    }
   }
 }
 
@@ -266,11 +292,14 @@ fn Worker.find_best(self, belt: Belt) -> Size? {
   var best: Size? = none
   for position, target in @targets {
     if best is some(leader) and @targets[leader].rank() >= target.rank() { continue }
-    across_mm = belt.pieces[target.index].item.across_mm
-    if @reach.includes(belt.along_mm(target.index), across_mm) { best = position }
+    if @can_reach(belt, target) { best = position }
   }
 
   best
+}
+
+fn Worker.can_reach(self, belt: Belt, target: Target) -> Bool {
+  @reach.includes(belt.along_mm(target.index), belt.pieces[target.index].item.across_mm)
 }
 
 fn Target.rank(self) -> (Int, Int) { (@worth, -@index) }

@@ -88,11 +88,14 @@ fn drops_for(samples: [Sample], world: Setup) -> List<Drop> {
   drops
 }
 
+data Modeled { places: List<Place>, held_back: List<Set<Size>> }
+
 // The same shift, done slowly and plainly: at each glance, everyone considers every item.
-fn plain_shift(world: Setup, drops: [Drop], plan: Plan) -> List<Place> {
+fn plain_shift(world: Setup, drops: [Drop], plan: Plan) -> Modeled {
   marks = drops.map(drop => drop.at_ms * plan.speed.units * 100 / 60_000)
   mistakes_per_million = world.mistake_percent.units * 100 * plan.speed.units / 100
   var places = List<Place>(), last_pick = List.filled(world.sorters.size, -60_000)
+  var held_back = List.filled(world.sorters.size, Set<Size>())
   for tenth in 0..=world.shift_minutes * 600 {
     now = tenth * 100
     run_mm = now * plan.speed.units * 100 / 60_000
@@ -108,7 +111,6 @@ fn plain_shift(world: Setup, drops: [Drop], plan: Plan) -> List<Place> {
     for (_, _, sorter) in turns.sorted() {
       post = posts[sorter]
       if (now - last_pick[sorter]) / 100 < world.seconds_per_pick.units { continue }
-      if post.rhythm is some(rhythm) and (now - last_pick[sorter]) * rhythm < 60_000 { continue }
       station = world.belt.stations[post.station]
       var choices = List<(Int, Int, Int)>()
       for i, place in places {
@@ -130,13 +132,22 @@ fn plain_shift(world: Setup, drops: [Drop], plan: Plan) -> List<Place> {
         }
       }
 
+      if post.rhythm is some(rhythm) and (now - last_pick[sorter]) * rhythm < 60_000 {
+        for (_, left, _) in choices { held_back[sorter].add(left) }
+        continue
+      }
+
       (_, chosen, bin) = choices.min() else continue
       places[chosen] = :binned(Pick { sorter, bin, at_ms: now })
       last_pick[sorter] = now
     }
   }
 
-  places
+  Modeled { places, held_back }
+}
+
+fn Ending.modeled(self) -> Modeled {
+  Modeled { places: @belt.pieces.map(piece => piece.place), held_back: @held_back }
 }
 
 fn is_under(drops: [Drop], marks: [Int], places: [Place], i: Int) -> Bool {
@@ -161,8 +172,8 @@ test "a shift matches a plain model" (
   drops = drops_for(samples, world)
   plan = plan_for(people, setup.Tenths.units(pace * pace * 7))
   ended = run(world, drops, plan)
-  expect ended.pieces.map(piece => piece.item) == drops.map(drop => drop.item)
-  expect ended.pieces.map(piece => piece.place) == plain_shift(world, drops, plan)
+  expect ended.belt.pieces.map(piece => piece.item) == drops.map(drop => drop.item)
+  expect ended.modeled() == plain_shift(world, drops, plan)
 }
 
 test "a busy minute matches the plain model" {
@@ -176,7 +187,20 @@ test "a busy minute matches the plain model" {
   world = small_setup(people, shed)
   drops = feed.draw(world, seed)
   plan = plan_for(people, each(1.2, 3, 12.5, 60))
-  expect run(world, drops, plan).pieces.map(piece => piece.place) == plain_shift(world, drops, plan)
+  expect run(world, drops, plan).modeled() == plain_shift(world, drops, plan)
+}
+
+test "sorters who face each other under a falling pile match the plain model" (
+  seed: Int,
+  shed: Shed,
+) {
+  person = Person { at: 1, side: :left, reach: 6, first: 0, second: 2, rhythm: 11 }
+  people = [person, Person { ..person, side: :right, rhythm: 24 }]
+  var world = small_setup(people, shed)
+  world.belt.feed_kg_per_hour = 250
+  drops = feed.draw(world, seed)
+  plan = plan_for(people, 1.5)
+  expect run(world, drops, plan).modeled() == plain_shift(world, drops, plan)
 }
 
 test "with time for just one grab, a sorter takes the bottle and lets the paper go" {
@@ -186,7 +210,7 @@ test "with time for just one grab, a sorter takes the bottle and lets the paper 
   world = small_setup(people)
   drops = drops_for([paper, Sample { ..paper, material: 2, across: 1 }], world)
   ended = run(world, drops, plan_for(people, 60))
-  expect ended.pieces.map(piece => piece.place)
+  expect ended.belt.pieces.map(piece => piece.place)
     == [:rejects(false), :binned(Pick { sorter: 0, bin: 2, at_ms: 600 })]
 }
 
@@ -201,7 +225,7 @@ fn pick_times(world: Setup, across_mm: [Int], rhythm: Pace? = none) -> List<Int>
 
   post = Post { station: 0, materials: [0], rhythm }
   plan = Plan { speed: 6, assignment: Assignment { posts: [post] } }
-  run(world, drops, plan).pieces
+  run(world, drops, plan).belt.pieces
     .filter_map(piece => if piece.place is :binned(pick) { some(Int(pick.at_ms)) } else { none })
 }
 
@@ -242,15 +266,15 @@ test "with more in reach than anyone could pick, no minute has more picks than t
   world.belt.feed_kg_per_hour = 10_000
   var plan = plan_for(people, 100)
   plan.assignment.posts[0].rhythm = rhythm
-  times = run(world, feed.draw(world, seed), plan).pieces
+  times = run(world, feed.draw(world, seed), plan).belt.pieces
     .filter_map(piece => if piece.place is :binned(pick) { some(Int(pick.at_ms)) } else { none })
     .sorted()
   expect times.size >= rhythm
   for later in rhythm..times.size { expect times[later] - times[later - rhythm] >= 60_000 }
 }
 
-fn picks_by(ended: Belt, sorter: Int) -> Int {
-  ended.pieces.count(piece => piece.place is :binned(pick) and pick.sorter == sorter)
+fn picks_by(ended: Ending, sorter: Int) -> Int {
+  ended.belt.pieces.count(piece => piece.place is :binned(pick) and pick.sorter == sorter)
 }
 
 test "two equal sorters who face each other share the work" {
@@ -272,14 +296,14 @@ test "the order in which the file lists the sorters changes nothing" (
   var world = small_setup(people, shed)
   var plan = plan_for(people, setup.Tenths.units(pace * pace * 7))
   drops = drops_for(samples, world)
-  renumbered = run(world, drops, plan).pieces.map(piece => match piece.place {
+  renumbered = run(world, drops, plan).belt.pieces.map(piece => match piece.place {
     :binned(pick) => Place.binned(Pick { ..pick, sorter: 2 - pick.sorter })
     else => piece.place
   })
 
   world.sorters.reverse()
   plan.assignment.posts.reverse()
-  expect run(world, drops, plan).pieces.map(piece => piece.place) == renumbered
+  expect run(world, drops, plan).belt.pieces.map(piece => piece.place) == renumbered
 }
 
 test "a sorter is relieved by help across the belt, and not by help further down it" {

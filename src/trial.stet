@@ -38,7 +38,7 @@ pub spec fn keeps_pace(trial: Trial) -> Bool {
 
 // Nobody exceeds their pace when the plan is run on the seed's items.
 pub spec fn is_comfortable(plan: Plan, setup: Setup, seed: Int) -> Bool {
-  outcome.keeps_chosen_pace(shift.run(setup, feed.draw(setup, seed), plan).pieces, setup)
+  outcome.keeps_chosen_pace(shift.run(setup, feed.draw(setup, seed), plan).belt.pieces, setup)
 }
 
 // The figures are the first day's, and a day has an excess exactly if someone exceeds their pace.
