@@ -1,5 +1,7 @@
 // These tests run the real main on a simulated machine.
+import json
 import server/scenarios { CommandResult, run_command, write_file }
+import ./setup { Roster, RosterLine }
 
 // The example with a short shift, and bales small enough to be finished in it.
 fn short_example() -> Text {
@@ -285,5 +287,70 @@ test "5,000 tries find more than 1,000 do" with scenarios {
     command = "compare one.json --days 1 --seed 2"
     expect run_command("{command} --tries 5000") == CommandResult { stdout: tried_5000 }
     expect words_after(run_command(command).stdout, "  found: income")[4] == "56.76"
+  })
+}
+
+// The pair, with another feed, when those who are named accept a rhythm.
+fn willing_pair(feed_kg_per_hour: setup.Weight, names: [Str]) -> Setup {
+  var world = setup.parse(pair)
+  world.belt.feed_kg_per_hour = feed_kg_per_hour
+  for edit sorter in world.sorters { sorter.accepts_rhythm = names.has(sorter.name) }
+  world
+}
+
+fn run_on(world: Setup, command: Str, options: Str) -> CommandResult {
+  write_file("world.json", json.encode(world))
+  run_command("{command} world.json {options}")
+}
+
+const rhythm_shared: Str = embed "../test/rhythm-shared.out"
+
+test "what one sorter lets pass goes on to the next, who needn't accept a rhythm" with scenarios {
+  with_tool(() => {
+    var world = willing_pair(240, ["Rita"])
+    world.assignments = [
+      Roster {
+        name: "shared",
+        posts: [
+          RosterLine { station: 1, sorter: "Rita", picks: ["PET", "lata"], rhythm: 13 },
+          RosterLine { station: 2, sorter: "Zé", picks: ["PET"] },
+        ],
+      },
+    ]
+    expect run_on(world, "show", "--assignment shared --speed 6")
+      == CommandResult { stdout: rhythm_shared }
+
+    world.assignments[0].posts[1].rhythm = 10
+    expect run_on(world, "compare", "--tries 0")
+      == refusal("assignment shared: Zé has a rhythm, but their accepts_rhythm isn't true")
+  })
+}
+
+const rhythm_facing: Str = embed "../test/rhythm-facing.out"
+
+test "rhythms are shown by station, and can't be above one's own pace" with scenarios {
+  with_tool(() => {
+    var world = Setup {
+      ..willing_pair(240, ["Rita", "Zé"]),
+      picks_per_minute: 40,
+      seconds_per_pick: 1.8,
+    }
+
+    world.belt.stations[1].at_cm = 100
+    world.assignments = [
+      Roster {
+        name: "facing",
+        posts: [
+          RosterLine { station: 2, sorter: "Rita", picks: ["PET", "papel"], rhythm: 40 },
+          RosterLine { station: 1, sorter: "Zé", picks: ["PET", "papel", "lata"], rhythm: 17 },
+        ],
+      },
+    ]
+    expect run_on(world, "show", "--assignment facing --speed 12 --seed 4")
+      == CommandResult { stdout: rhythm_facing }
+
+    world.assignments[0].posts[1].rhythm = 18
+    expect run_on(world, "show", "--assignment facing --speed 12")
+      == refusal("assignment facing: Zé's rhythm must be from 1 to their pace of 17")
   })
 }

@@ -5,6 +5,7 @@ import ./assignment { Assignment }
 import ./comparison { Comparison }
 import ./outcome { Outcome }
 import ./setup { Reais, Setup, Speed }
+import ./shift
 import ./trial { Days, Trial }
 
 const legend = """
@@ -14,6 +15,12 @@ const legend = """
   Gap: the busiest sorter's load less the least busy one's. 100% is a whole
   shift at one's chosen pace.
   Pace: days over it, of those checked. The other figures are the first day's.
+
+  """
+
+const rhythm_legend = """
+  Let pass: items that they left, to keep their rhythm.
+  Lost: those of them that ended in the rejects.
 
   """
 
@@ -75,9 +82,10 @@ pub fn details(setup: Setup, outcome: Outcome) -> Text {
     "Income: {money(outcome.income())}, of which {money(takings.finished)} is in finished bales.\n"
       + "Each sorter's equal share: {money(outcome.income().div(setup.sorters.size, :down))}.\n"
       + "Missed in the rejects: {money(outcome.missed)}.\n"
-  [work_table(setup, outcome), bale_table(setup, outcome), item_table(setup, outcome), totals].join(
-    "\n"
-  )
+  var parts: List<Text> = [work_table(setup, outcome)]
+  if rhythm_table(setup, outcome) is some(rhythms) { parts.push(rhythms + rhythm_legend) }
+  parts.extend([bale_table(setup, outcome), item_table(setup, outcome), totals])
+  parts.join("\n")
 }
 
 pub fn title(name: Str, speed: Speed) -> Text { "\"{name}\" at {speed_text(speed)} m/min" }
@@ -99,6 +107,26 @@ fn work_table(setup: Setup, outcome: Outcome) -> Text {
   }
 
   tabulate(["Station", "Sorter", "Materials"], ["Picks", "Load", "Busiest minute"], rows)
+}
+
+// Returns none if nobody has a rhythm.
+fn rhythm_table(setup: Setup, outcome: Outcome) -> Text? {
+  var rows = List<List<Text>>()
+  posts = outcome.plan.assignment.posts
+  for station in 0..setup.belt.stations.size {
+    sorter = posts.find_where(post => post.station == station) else continue
+    rhythm = posts[sorter].rhythm else continue
+    rows.push([
+      setup.sorters[sorter].name,
+      "{rhythm}",
+      "{shift.seconds_apart(setup, rhythm)}",
+      "{outcome.passes[sorter].let_pass}",
+      "{outcome.passes[sorter].lost}",
+    ])
+  }
+
+  if rows.is_empty() { return none }
+  tabulate(["Sorter"], ["Rhythm", "Seconds apart", "Let pass", "Lost"], rows)
 }
 
 fn bale_table(setup: Setup, outcome: Outcome) -> Text {
