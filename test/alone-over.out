@@ -11,3 +11,4 @@ Pace: days over it, of those checked. The other figures are the first day's.
 No plan is recommended: in each one, somebody exceeds their chosen pace.
 Try a lower feed_kg_per_hour, a slower belt, or stations that face each other,
 so that two sorters can share a material.
+Or ask who would keep a steady rhythm, and set their accepts_rhythm to true.
