@@ -30,6 +30,18 @@ pub fn Assignment.is_workable(self, setup: Setup) -> Bool {
   every sorter in 0..@posts.size { @fault_of(sorter, setup) is none }
 }
 
+// Everyone who accepts a rhythm, and has none, gets their own pace as one.
+pub fn Assignment.with_rhythms(self, setup: Setup) -> Assignment {
+  var posts = @posts
+  for sorter, edit post in posts {
+    if setup.sorters[sorter].accepts_rhythm and post.rhythm is none {
+      post.rhythm = setup.pace_of(sorter)
+    }
+  }
+
+  Assignment { posts }
+}
+
 pub fn find_roster(setup: Setup, name: Str) -> Roster {
   setup.assignments[find_name("assignment", setup.assignments.map(roster => roster.name), name)]
 }

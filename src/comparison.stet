@@ -10,6 +10,9 @@ import ./trial { Days, Trial }
 
 pub data Row { name: Text, trial: Trial }
 
+// An assignment that's tried at every speed.
+data Entry { name: Text, assignment: Assignment }
+
 pub type Comparison { pub readonly rows: List<Row>, pub readonly recommended: Size? }
   claim if @recommended is some(index) {
     index < @rows.size and trial.keeps_pace(@rows[index].trial)
@@ -43,7 +46,7 @@ pub fn compare(setup: Setup, days: Days, tries: Size) -> Comparison {
     )
   }
 
-  given = setup.assignments.map(roster => assignment.from_roster(roster, setup))
+  given = list_entries(setup)
   rows = try_plans(setup, days, feed.draw(setup, days.seed), given, tries)
   recommended = advice.recommend(rows.map(row => row.trial), setup.income_for_evenness_percent)
   Comparison { rows, recommended }
@@ -63,21 +66,33 @@ spec fn is_best(chosen: Trial, plans: [Trial], margin: Percent) -> Bool {
   }
 }
 
-fn try_plans(
-  setup: Setup,
-  days: Days,
-  drops: [Drop],
-  given: List<Assignment>,
-  tries: Size,
-) -> List<Row> {
+// Returns the file's assignments, and then each with rhythms added, unless that one is there
+// already.
+fn list_entries(setup: Setup) -> List<Entry> {
+  own = setup.assignments.map(roster => Entry {
+    name: roster.name,
+    assignment: assignment.from_roster(roster, setup),
+  })
+
+  var entries = own
+  for entry in own {
+    steady = entry.assignment.with_rhythms(setup)
+    if entries.any(earlier => earlier.assignment == steady) { continue }
+    entries.push(Entry { name: "{entry.name} + rhythm", assignment: steady })
+  }
+
+  entries
+}
+
+fn try_plans(setup: Setup, days: Days, drops: [Drop], given: [Entry], tries: Size) -> List<Row> {
   proved require feed.is_drawn(drops, setup, days.seed)
   claim every row in result { is_fully_tried(row.trial, setup, days) }
 
-  found = search_speeds(setup, days, drops, given, tries)
+  found = search_speeds(setup, days, drops, given.map(entry => entry.assignment), tries)
   by_speed = parallel.map(setup.belt.speeds, speed => {
-    own = List.filled_by(given.size, index => Row {
-      name: setup.assignments[index].name,
-      trial: trial.run(setup, days, drops, Plan { speed, assignment: given[index] }),
+    own = given.map(entry => Row {
+      name: entry.name,
+      trial: trial.run(setup, days, drops, Plan { speed, assignment: entry.assignment }),
     })
 
     (best_paid, even) = finds_at(speed, setup, days, found)

@@ -109,6 +109,7 @@ test "a more even plan that the search tried isn't left out" {
 fn all_tried(world: Setup, days: Days, tries_a_round: Size) -> List<Trial> {
   drops = feed.draw(world, days.seed)
   var starts = world.assignments.map(roster => assignment.from_roster(roster, world))
+  starts += starts.map(start => start.with_rhythms(world))
   var all = List<Trial>()
   for _ in 0..2 {
     round = world.belt.speeds.map(
@@ -177,4 +178,54 @@ test "the search's finds are run on every day too, and are named by them all" (s
     expect row.trial.days_over() == over.count(is_over => is_over)
     expect (row.name == "found: nearest") == over.has(true)
   }
+}
+
+data Member { pace: setup.Pace, accepts_rhythm: Bool }
+
+// A minute of the example, with these members in place of its own.
+fn crewed_by(members: [Member; 6]) -> Setup {
+  var world = Setup { ..parse(example), shift_minutes: 1, picks_per_minute: 1000 }
+  world.belt.speeds = [6, 18]
+  for index, member in members {
+    world.sorters[index].picks_per_minute = member.pace
+    world.sorters[index].accepts_rhythm = member.accepts_rhythm
+  }
+
+  world
+}
+
+test "if everyone accepts a rhythm, a plan is recommended" (
+  members: [Member; 6],
+  days: FewDays,
+  has_assignments: Bool,
+) {
+  var world = crewed_by(members)
+  for edit sorter in world.sorters { sorter.accepts_rhythm = true }
+  if not has_assignments { world.assignments.clear() }
+  expect compare(world, days, each(0, 6)).recommended is not none
+}
+
+test "no row has a rhythm that its sorter couldn't be given in the file" (
+  members: [Member; 6],
+  seed: Int,
+) {
+  for row in compare(crewed_by(members), one_day(seed), 20).rows {
+    for sorter, post in row.trial.outcome.plan.assignment.posts {
+      rhythm = post.rhythm else continue
+      expect members[sorter].accepts_rhythm and rhythm <= members[sorter].pace
+    }
+  }
+}
+
+test "two assignments that come to the same plan with rhythms get one row for it" {
+  var world = crewed_by([Member { pace: 20, accepts_rhythm: true }; 6])
+  var partly = setup.Roster { ..world.assignments[0], name: "partly" }
+  partly.posts[0].rhythm = 20
+  var gentle = setup.Roster { ..partly, name: "gentle" }
+  gentle.posts[0].rhythm = 19
+  world.assignments += [partly, gentle]
+  entries = list_entries(world)
+  expect entries.map(entry => entry.name)
+    == ["usual", "partly", "gentle", "usual + rhythm", "gentle + rhythm"]
+  expect entries[4].assignment.posts.map(post => post.rhythm) == [19, 20, 20, 20, 20, 20]
 }

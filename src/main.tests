@@ -354,3 +354,47 @@ test "rhythms are shown by station, and can't be above one's own pace" with scen
       == refusal("assignment facing: Zé's rhythm must be from 1 to their pace of 17")
   })
 }
+
+const rhythm_everyone: Str = embed "../test/rhythm-everyone.out"
+const rhythm_repeated: Str = embed "../test/rhythm-repeated.out"
+const rhythm_alone: Str = embed "../test/rhythm-alone.out"
+const rhythm_over: Str = embed "../test/rhythm-over.out"
+
+test "each assignment is tried again with rhythms, which keep the pace on any day" with scenarios {
+  with_tool(() => {
+    expect run_on(willing_pair(200, ["Rita", "Zé"]), "compare", "--tries 0 --seed 2")
+      == CommandResult { stdout: rhythm_everyone }
+  })
+}
+
+test "a row with rhythms is left out if an earlier one has the same plan" with scenarios {
+  with_tool(() => {
+    var world = willing_pair(120, ["Zé"])
+    world.belt.speeds = [6]
+    for index, (name, rhythm) in [("gentle", 12), ("steady", 17)] {
+      var roster = Roster { ..world.assignments[index], name }
+      roster.posts[1].rhythm = rhythm
+      world.assignments.push(roster)
+    }
+
+    expect run_on(world, "compare", "--tries 0 --seed 2")
+      == CommandResult { stdout: rhythm_repeated }
+  })
+}
+
+test "the first guess has rhythms" with scenarios {
+  with_tool(() => {
+    var world = Setup { ..setup.parse(alone), assignments: [] }
+    world.sorters[0].accepts_rhythm = true
+    expect run_on(world, "compare", "--tries 0 --days 30") == CommandResult { stdout: rhythm_alone }
+  })
+}
+
+test "someone who doesn't accept a rhythm can still rule out every plan" with scenarios {
+  with_tool(() => {
+    var world = willing_pair(240, ["Zé"])
+    world.belt.speeds = [6]
+    expect run_on(world, "compare", "--tries 0 --days 3")
+      == CommandResult { exit_code: 1, stdout: rhythm_over }
+  })
+}

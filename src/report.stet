@@ -40,10 +40,18 @@ pub fn overview(setup: Setup, comparison: Comparison) -> Text {
     + "Of the plans above that keep everyone's pace, it shares the work most evenly\n"
     + "while giving up at most {setup.income_for_evenness_percent.text().without_trailing_zeros()}% of the best income.\n\n"
     + details(setup, row.trial.outcome)
-    + "\nEveryone kept their pace on each day checked ({seeds_text(row.trial.days)}).\n"
-    + "Another day may still exceed it. To try this plan on more, put it among\n"
-    + "the file's assignments, and use show with other seeds.\n\n"
+    + "\n{pace_promise(row.trial)}\n"
     + roster_json(setup, row.trial.outcome.plan.assignment)
+}
+
+fn pace_promise(advised: Trial) -> Text {
+  if advised.outcome.plan.assignment.posts.all(post => post.rhythm is not none) {
+    return "Everyone has a rhythm, so nobody exceeds their pace on any day.\n"
+  }
+
+  "Everyone kept their pace on each day checked ({seeds_text(advised.days)}).\n"
+    + "Another day may still exceed it. To try this plan on more, put it among\n"
+    + "the file's assignments, and use show with other seeds.\n"
 }
 
 fn roster_json(setup: Setup, advised: Assignment) -> Text {

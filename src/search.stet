@@ -66,7 +66,8 @@ pub fn shortlist(tried: [Trial], margin: setup.Percent) -> List<Trial> {
   )
 }
 
-// Deals one material to each sorter, starting with the one that has the most money in it.
+// Deals one material to each sorter, starting with the one that has the most money in it. Those
+// who accept a rhythm get one, so if everyone does, this plan keeps the pace.
 fn first_guess(setup: Setup) -> Assignment {
   var sold = List<(Int, Size)>()
   for index in setup.mix() {
@@ -82,7 +83,7 @@ fn first_guess(setup: Setup) -> Assignment {
       station,
       materials: [sold[station % sold.size].1],
     }),
-  }
+  }.with_rhythms(setup)
 }
 
 // Returns the assignment's position in `tried`, and runs it if it's new.
@@ -149,7 +150,11 @@ fn changed(assignment: Assignment, setup: Setup, edit rng: random.Rng) -> Assign
       posts[sorter].materials = theirs.materials
       posts[partner].materials = mine.materials
     }
-    :trade_places => posts.swap(sorter, partner)
+    :trade_places => {
+      // A rhythm stays with its sorter, since the other may not accept it.
+      posts[sorter] = Post { ..theirs, rhythm: mine.rhythm }
+      posts[partner] = Post { ..mine, rhythm: theirs.rhythm }
+    }
     :move_station => {
       station = rng.below(setup.belt.stations.size)
       if posts.find_where(post => post.station == station) is some(there) {

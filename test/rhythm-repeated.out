@@ -1,0 +1,50 @@
+  Assignment     m/min  Bales  Low  Bales R$  Income R$  Missed R$  Gap       Pace
+  full               6      1    0      6.43      10.46       1.97   5%  OVER 2/10
+  light              6      1    0      6.43       9.33       3.16  21%         ok
+  gentle             6      1    0      6.43      10.19       2.42   2%         ok
+  steady             6      1    0      6.43       9.33       3.16  21%         ok
+* full + rhythm      6      1    0      6.43      10.36       2.23   2%         ok
+
+Low: finished bales over their contamination limit, sold at the lower price.
+Income: finished bales, plus what the started ones are worth.
+Missed: saleable material in the rejects.
+Gap: the busiest sorter's load less the least busy one's. 100% is a whole
+shift at one's chosen pace.
+Pace: days over it, of those checked. The other figures are the first day's.
+
+Recommended: "full + rhythm" at 6 m/min
+Of the plans above that keep everyone's pace, it shares the work most evenly
+while giving up at most 2% of the best income.
+
+Station  Sorter  Materials    Picks  Load  Busiest minute
+1        Rita    PET             46   46%        16 of 20
+2        Zé      papel, lata     41   48%        15 of 17
+
+Sorter  Rhythm  Seconds apart  Let pass  Lost
+Zé          17            3.6         2     2
+Let pass: items that they left, to keep their rhythm.
+Lost: those of them that ended in the rejects.
+
+Material  Bales  Over limit  Bales R$  Started kg  Started R$  Started price
+PET           1           0      6.43      0 of 2        0.64           full
+papel         0           0      0.00      2 of 5        1.12           full
+lata          0           0      0.00      0 of 1        2.17          lower
+
+Items    Fed  Right bin  Wrong bin  Rejects: in view  covered  On belt
+PET       58         46          1                 9        0        2
+papel     25         21          0                 1        1        2
+lata      26         19          0                 4        1        2
+rejeito   32          0          0                27        1        4
+
+Income: R$ 10.36, of which R$ 6.43 is in finished bales.
+Each sorter's equal share: R$ 5.18.
+Missed in the rejects: R$ 2.23.
+
+Everyone kept their pace on each day checked (seeds 2 to 11).
+Another day may still exceed it. To try this plan on more, put it among
+the file's assignments, and use show with other seeds.
+
+{"name":"new","posts":[
+  {"station":1,"sorter":"Rita","picks":["PET"]},
+  {"station":2,"sorter":"Zé","picks":["papel","lata"],"rhythm":17}
+]}
