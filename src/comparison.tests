@@ -229,3 +229,22 @@ test "two assignments that come to the same plan with rhythms get one row for it
     == ["usual", "partly", "gentle", "usual + rhythm", "gentle + rhythm"]
   expect entries[4].assignment.posts.map(post => post.rhythm) == [19, 20, 20, 20, 20, 20]
 }
+
+test "a rhythm below someone's pace is found when it shares the work more evenly" {
+  // Both can only pick PET, and whoever is first on the belt would take nearly all of it.
+  var world = Setup { ..parse(example), shift_minutes: 10, picks_per_minute: 60, assignments: [] }
+  world.belt.speeds = [10]
+  world.belt.stations.truncate(2)
+  world.sorters =
+    ["Ana", "Bruno"].map(name => setup.Sorter { name, reach_cm: 80, accepts_rhythm: true })
+  for edit material in world.materials {
+    if material.name != "PET" { material.bale = none }
+  }
+
+  expect compare(world, one_day(1), 0).rows[0].trial.outcome.load_gap > 40
+
+  compared = compare(world, one_day(1), 1000)
+  advised = compared.rows[compared.recommended else panic("a plan should be found")].trial.outcome
+  expect advised.load_gap < 10
+  expect advised.plan.assignment.posts.any(post => post.rhythm is some(rhythm) and rhythm < 60)
+}

@@ -4,7 +4,7 @@ import random
 import ./advice
 import ./assignment { Assignment, Post }
 import ./feed { Drop }
-import ./setup { Setup, Speed }
+import ./setup { Pace, Setup, Speed }
 import ./shift { Plan }
 import ./trial { Days, Trial }
 
@@ -12,7 +12,15 @@ import ./trial { Days, Trial }
 const first_temperature = 0.7
 const caution_step = 0.02
 
-type Change = add | remove | replace | hand_over | trade_materials | trade_places | move_station
+type Change =
+  | add
+  | remove
+  | replace
+  | hand_over
+  | trade_materials
+  | trade_places
+  | move_station
+  | change_rhythm
 
 type Search {
   setup: read Setup,
@@ -138,7 +146,9 @@ fn changed(assignment: Assignment, setup: Setup, edit rng: random.Rng) -> Assign
   slot = rng.below(mine.materials.size)
   mix = setup.mix()
   material = mix[rng.below(mix.size)]
-  match Change.all[rng.below(Change.all.size)] {
+  willing = setup.rhythm_takers()
+  changes = Change.all.filter(change => change is not :change_rhythm or not willing.is_empty())
+  match changes[rng.below(changes.size)] {
     :add => posts[sorter].materials.push(material)
     :remove => _ = posts[sorter].materials.remove(slot)
     :replace => posts[sorter].materials[slot] = material
@@ -163,8 +173,23 @@ fn changed(assignment: Assignment, setup: Setup, edit rng: random.Rng) -> Assign
 
       posts[sorter].station = station
     }
+    :change_rhythm => {
+      taker = willing[rng.below(willing.size)]
+      posts[taker].rhythm = next_rhythm(posts[taker].rhythm, setup.pace_of(taker), edit rng)
+    }
   }
 
   for edit post in posts { post.materials.sort() }
   Assignment { posts }
+}
+
+// Most often the next rhythm is near the last, by up to a quarter of the sorter's pace.
+fn next_rhythm(rhythm: Pace?, pace: Pace, edit rng: random.Rng) -> Pace? {
+  current = rhythm else return pace
+  stride = pace.ceil_div(4)
+  match rng.below(6) {
+    0 => none
+    1 => pace
+    else => rng.between(max(current - stride, 1), min(current + stride, pace))
+  }
 }

@@ -88,3 +88,22 @@ test "evening out always goes on from the leader of all that was tried" (
   for _ in 0..40 { _ = plain.try_change(leader(plain.tried, margin)) }
   expect quick.tried == plain.tried
 }
+
+test "it gives, changes and removes the rhythms of those who accept one, and of nobody else" {
+  var world = Setup { ..parse(example), shift_minutes: 1, picks_per_minute: 6 }
+  world.sorters.truncate(2)
+  world.sorters[0].accepts_rhythm = false
+  world.sorters[1].accepts_rhythm = true
+  world.sorters[1].picks_per_minute = 5
+  var rng = random.new(1), current = first_guess(world), steps = Set<(Pace?, Pace?)>()
+  for _ in 0..5000 {
+    next = changed(current, world, edit rng)
+    if not next.is_workable(world) { continue }
+    expect next.posts[0].rhythm is none
+    steps.add((current.posts[1].rhythm, next.posts[1].rhythm))
+    current = next
+  }
+
+  expect Set.of(steps.map(step => step.1)) == Set.of<Pace?>([none, 1, 2, 3, 4, 5])
+  expect steps.has((none, 5)) and steps.has((5, none))
+}

@@ -103,6 +103,13 @@ pub fn Setup.pace_of(self, sorter: Size) -> Pace {
   @sorters[sorter].picks_per_minute else @picks_per_minute
 }
 
+// Returns the positions of the sorters who accept a rhythm.
+pub fn Setup.rhythm_takers(self) -> List<Size> {
+  List
+    .filled_by(@sorters.size, index => Size(index))
+    .filter(index => @sorters[index].accepts_rhythm)
+}
+
 // Returns the positions of the materials that come down the belt. One may be listed at 0%.
 pub fn Setup.mix(self) -> List<Size> {
   List
