@@ -117,7 +117,7 @@ fn all_tried(world: Setup, days: Days, tries_a_round: Size) -> List<Trial> {
     )
     for tried in round {
       starts.push(tried[search.leader(tried, 0)].outcome.plan.assignment)
-      all.extend(tried)
+      all.extend(tried.map(plan => trial.finish(plan, world)))
     }
   }
 

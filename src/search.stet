@@ -4,7 +4,7 @@ import random
 import ./advice
 import ./assignment { Assignment, Post }
 import ./feed { Drop }
-import ./setup { Pace, Setup, Speed }
+import ./setup { Pace, Reais, Setup, Speed }
 import ./shift { Plan }
 import ./trial { Days, Trial }
 
@@ -22,6 +22,9 @@ type Change =
   | move_station
   | change_rhythm
 
+// How one step of the annealing is judged. `saleable` is what the day's items could earn.
+data Criteria { saleable: F64, caution: F64, temperature: F64 }
+
 type Search {
   setup: read Setup,
   days: Days,
@@ -30,12 +33,13 @@ type Search {
   rng: random.Rng,
   tried: List<Trial> = [],
   positions: Map<Assignment, Size> = Map(),  // in `tried`
+  best_income: Reais = 0,                    // of those that keep the pace
 }
   claim feed.is_drawn(@drops, @setup, @days.seed)
   claim every known in @tried { trial.is_true_to_days(known, @setup, @days) }
 
-// Returns every plan that was tried, beginning with `starts`. Most exceed the pace within a day or
-// two, and are run no further.
+// Returns every plan that was tried, beginning with `starts`. None is run past its first day over
+// the pace, and one that earns too little to be recommended may only be run on the first.
 pub fn explore(
   setup: Setup,
   days: Days,
@@ -94,11 +98,18 @@ fn first_guess(setup: Setup) -> Assignment {
   }.with_rhythms(setup)
 }
 
-// Returns the assignment's position in `tried`, and runs it if it's new.
+// Returns the assignment's position in `tried`, and runs it if it's new. The later days take most
+// of the time, so they're left out if it earns too little to be recommended.
 fn Search.evaluate(edit self, assignment: Assignment) -> Size {
   if @positions.get(assignment) is some(known) { return known }
   @positions[assignment] = @tried.size
-  @tried.push(trial.run_until_over(@setup, @days, @drops, Plan { speed: @speed, assignment }))
+  var fresh = trial.run_first_day(@setup, @days, @drops, Plan { speed: @speed, assignment })
+  if advice.is_close(fresh.income(), @best_income, @setup.income_for_evenness_percent) {
+    fresh.run_until_over(@setup)
+    if fresh.is_within_pace() { @best_income = max(@best_income, fresh.income()) }
+  }
+
+  @tried.push(fresh)
   @tried.size - 1
 }
 
@@ -110,13 +121,26 @@ fn Search.raise_income(edit self, tries: Size) {
   saleable = F64(max((@tried[current].income() + @tried[current].outcome.missed).units, 1))
   for step in 0..tries {
     next = @try_change(current) else continue
-    (before, after) = (@tried[current], @tried[next])
-    caution += caution_step * (if before.is_within_pace() { -caution } else { 1.0 - caution })
-    percent_gained = 100.0 * F64((after.income() - before.income()).units) / saleable
-    gain = (1.0 - caution) * percent_gained - caution * (after.strain() - before.strain())
+    is_within_pace = @tried[current].is_within_pace()
+    caution += caution_step * (if is_within_pace { -caution } else { 1.0 - caution })
     temperature = first_temperature * (1.0 - F64(step) / F64(tries))
-    if gain >= 0.0 or @rng.chance((gain / temperature).exp()) { current = next }
+    criteria = Criteria { saleable, caution, temperature }
+
+    // More days can only add strain. So they're run only if the step would be taken without them,
+    // by the same random number that will decide it.
+    var rehearsal = copy @rng
+    if criteria.allow_step(@tried[current], @tried[next], edit rehearsal) {
+      @tried[next].run_until_over(@setup)
+    }
+
+    if criteria.allow_step(@tried[current], @tried[next], edit @rng) { current = next }
   }
+}
+
+fn Criteria.allow_step(self, before: Trial, after: Trial, edit rng: random.Rng) -> Bool {
+  percent_gained = 100.0 * F64((after.income() - before.income()).units) / @saleable
+  gain = (1.0 - @caution) * percent_gained - @caution * (after.strain() - before.strain())
+  gain >= 0.0 or rng.chance((gain / @temperature).exp())
 }
 
 fn Search.even_out(edit self, tries: Size) {

@@ -107,3 +107,24 @@ test "it gives, changes and removes the rhythms of those who accept one, and of 
   expect Set.of(steps.map(step => step.1)) == Set.of<Pace?>([none, 1, 2, 3, 4, 5])
   expect steps.has((none, 5)) and steps.has((5, none))
 }
+
+test "leaving out the later days of a poor plan doesn't change where the search goes" (
+  seed: u8,
+  pace: u8,
+) {
+  var world = Setup { ..parse(example), shift_minutes: 1, picks_per_minute: 26 + Int(pace) % 8 }
+  for sorter, edit member in world.sorters { member.accepts_rhythm = sorter < Int(seed) % 6 }
+  drops = feed.draw(world, seed)
+
+  // At 100%, every plan earns enough to be recommended, and so no day is left out.
+  paths = [setup.Percent(0), 100].map(margin => {
+    file = Setup { ..world, income_for_evenness_percent: margin }
+    days = Days { seed, count: 3 }
+    var search = Search { setup: file, days, drops, speed: 18, rng: random.new(seed) }
+    _ = search.evaluate(first_guess(file))
+    search.raise_income(40)
+    (search.tried.map(plan => plan.outcome.plan), leader(search.tried, 0))
+  })
+
+  expect paths[0] == paths[1]
+}

@@ -67,19 +67,24 @@ pub fn run(setup: Setup, days: Days, drops: [Drop], plan: Plan) -> Trial {
   claim result.outcome.plan == plan and is_true_to_days(result, setup, days)
   claim result.excesses.size == days.count
 
-  finish(run_until_over(setup, days, drops, plan), setup)
+  finish(run_first_day(setup, days, drops, plan), setup)
 }
 
-// Like `run`, but stops after the first day on which anyone exceeds their pace.
-pub fn run_until_over(setup: Setup, days: Days, drops: [Drop], plan: Plan) -> Trial {
+pub fn run_first_day(setup: Setup, days: Days, drops: [Drop], plan: Plan) -> Trial {
   proved require feed.is_drawn(drops, setup, days.seed)
   claim result.outcome.plan == plan and is_true_to_days(result, setup, days)
 
   first = outcome.evaluate(setup, drops, plan)
   proof outcome.pace_is_true(first, setup, drops)
-  var trial = Trial { days, outcome: first, excesses: [first.excess()] }
-  while trial.days_left() > 0 and trial.days_over() == 0 { trial.run_next_day(setup) }
-  trial
+  Trial { days, outcome: first, excesses: [first.excess()] }
+}
+
+// Runs the days that are left, but stops after the first on which anyone exceeds their pace.
+pub fn Trial.run_until_over(edit self, setup: Setup) {
+  claim @days == old @days and @outcome == old @outcome
+  claim if is_true_to_days(old self, setup, @days) { is_true_to_days(self, setup, @days) }
+
+  while @days_left() > 0 and @days_over() == 0 { @run_next_day(setup) }
 }
 
 // Runs the days that are left.

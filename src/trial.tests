@@ -27,15 +27,17 @@ test "the last day can be the largest seed's" {
 test "a trial can stop at the first day over the pace, and the sooner that is, the worse" {
   world = setup.parse(pair)
   (seed, days_run, strain) = each((2, 3, 3.2), (4, 1, 4.0))
-  stopped =
-    run_until_over(world, Days { seed, count: 10 }, feed.draw(world, seed), full_plan(world))
+  var stopped =
+    run_first_day(world, Days { seed, count: 10 }, feed.draw(world, seed), full_plan(world))
+  stopped.run_until_over(world)
   expect stopped.excesses.size == days_run and stopped.strain() == strain
 }
 
 test "stopping early never changes whether a plan keeps the pace" (days: Days) {
   world = setup.parse(pair)
   plan = full_plan(world)
-  stopped = run_until_over(world, days, feed.draw(world, days.seed), plan)
+  var stopped = run_first_day(world, days, feed.draw(world, days.seed), plan)
+  stopped.run_until_over(world)
   excesses = List.filled_by(days.count, day => {
     outcome.evaluate(world, feed.draw(world, days.seed + day), plan).excess()
   })
