@@ -1,4 +1,5 @@
 import ./outcome
+import ./helpers { either_example, without_rhythms }
 import ./setup { example, parse }
 
 fn one_day(seed: Int) -> Days { Days { seed, count: 1 } }
@@ -6,7 +7,7 @@ fn one_day(seed: Int) -> Days { Days { seed, count: 1 } }
 test "when a recommended plan is run again, nobody is over their pace in any minute" {
   pace = each(18, 24, 30)
   days = Days { seed: 4, count: each(1, 3) }
-  var world = Setup { ..parse(example), shift_minutes: 3, picks_per_minute: pace }
+  var world = Setup { ..either_example(), shift_minutes: 3, picks_per_minute: pace }
   world.sorters[2].picks_per_minute = 15
   world.belt.speeds = [5, 12]
   compared = compare(world, days, 150)
@@ -29,7 +30,7 @@ test "when a recommended plan is run again, nobody is over their pace in any min
 }
 
 test "every plan gets the same items, and a seed repeats its answer" {
-  world = Setup { ..parse(example), shift_minutes: 2 }
+  world = Setup { ..either_example(), shift_minutes: 2 }
   days = Days { seed: 9, count: each(1, 3) }
   compared = compare(world, days, 20)
   expect compared == compare(world, days, 20)
@@ -41,7 +42,7 @@ test "every plan gets the same items, and a seed repeats its answer" {
 }
 
 test "one sorter, no assignment and an empty belt" {
-  var world = Setup { ..parse(example), shift_minutes: 1, assignments: [] }
+  var world = Setup { ..either_example(), shift_minutes: 1, assignments: [] }
   world.sorters.truncate(1)
   world.belt.feed_kg_per_hour = 1
   for edit material in world.materials { material.item_grams = 1_000_000 }
@@ -51,7 +52,13 @@ test "one sorter, no assignment and an empty belt" {
 }
 
 test "if the search can't keep the pace, its nearest plan is shown but not recommended" {
-  var world = Setup { ..parse(example), shift_minutes: 2, picks_per_minute: 1, assignments: [] }
+  var world = Setup {
+    ..parse(without_rhythms()),
+    shift_minutes: 2,
+    picks_per_minute: 1,
+    assignments: [],
+  }
+
   world.sorters.truncate(2)
   compared = compare(world, one_day(1), 40)
   expect compared.recommended is none
@@ -62,7 +69,12 @@ test "if the search can't keep the pace, its nearest plan is shown but not recom
 test "the recommendation gives up as much income for evenness as the file says" {
   var chosen = List<Trial>()
   for margin in [Percent(0), 2, 30] {
-    world = Setup { ..parse(example), shift_minutes: 2, income_for_evenness_percent: margin }
+    world = Setup {
+      ..parse(without_rhythms()),
+      shift_minutes: 2,
+      income_for_evenness_percent: margin,
+    }
+
     compared = compare(world, one_day(4), 30)
     within = compared.rows.map(row => row.trial).filter(plan => plan.is_within_pace())
     best = within.map(plan => plan.income().units).max() else panic("a plan should be found")
@@ -82,7 +94,7 @@ test "the recommendation gives up as much income for evenness as the file says" 
 
 test "the search's even plan gives up as much as the file allows, and no more" {
   var world = Setup {
-    ..parse(example),
+    ..parse(without_rhythms()),
     shift_minutes: 2,
     assignments: [],
     income_for_evenness_percent: 30,
@@ -96,7 +108,7 @@ test "the search's even plan gives up as much as the file allows, and no more" {
 }
 
 test "a more even plan that the search tried isn't left out" {
-  world = Setup { ..parse(example), shift_minutes: 2, income_for_evenness_percent: 10 }
+  world = Setup { ..parse(without_rhythms()), shift_minutes: 2, income_for_evenness_percent: 10 }
 
   // On day 1 it isn't the choice at its own speed, and on day 2 it's found while scouting.
   (seed, gap) = each((1, 56), (2, 39))
@@ -129,7 +141,7 @@ type FewDays = Days where it.count <= 3
 
 test "no plan that was tried is better than the recommended one" (days: FewDays, share: Share) {
   margin = Percent.units(share * share)
-  var world = Setup { ..parse(example), shift_minutes: 1, income_for_evenness_percent: margin }
+  var world = Setup { ..either_example(), shift_minutes: 1, income_for_evenness_percent: margin }
   world.belt.speeds = [14, 18, 24]
   compared = compare(world, days, 24)
   tried = all_tried(world, days, 12)
@@ -143,14 +155,20 @@ fn absent_glass() -> setup.Material {
 }
 
 test "waiting for a material that never comes isn't recommended" {
-  var world = Setup { ..parse(example), shift_minutes: 2, picks_per_minute: 1, assignments: [] }
+  var world = Setup {
+    ..parse(without_rhythms()),
+    shift_minutes: 2,
+    picks_per_minute: 1,
+    assignments: [],
+  }
+
   world.sorters.truncate(2)
   world.materials.push(absent_glass())
   expect compare(world, one_day(1), 400).recommended is none
 }
 
 test "listing a material at 0% changes no plan" (seed: Int, position: u8, is_sold: Bool) {
-  var world = Setup { ..parse(example), shift_minutes: 1, assignments: [] }
+  var world = Setup { ..either_example(), shift_minutes: 1, assignments: [] }
   world.belt.speeds = [18]
   world.materials[1].bale = none  // so that the first guess runs out of materials
   var listed = world
@@ -167,7 +185,13 @@ test "listing a material at 0% changes no plan" (seed: Int, position: u8, is_sol
 }
 
 test "the search's finds are run on every day too, and are named by them all" (seed: u8) {
-  var world = Setup { ..parse(example), shift_minutes: 1, picks_per_minute: 14, assignments: [] }
+  var world = Setup {
+    ..parse(without_rhythms()),
+    shift_minutes: 1,
+    picks_per_minute: 14,
+    assignments: [],
+  }
+
   world.sorters.truncate(2)
   for row in compare(world, Days { seed, count: 6 }, 4).rows {
     over = List.filled_by(6, day => {

@@ -34,11 +34,11 @@
     { "name": "rejeito", "percent": 22, "item_grams": 90, "item_cm": 15 }
   ],
   "sorters": [
-    { "name": "Ana", "reach_cm": 60 },
-    { "name": "Bruno", "reach_cm": 70 },
-    { "name": "Cida", "reach_cm": 50, "picks_per_minute": 26 },
-    { "name": "Davi", "reach_cm": 65 },
-    { "name": "Edna", "reach_cm": 55 },
+    { "name": "Ana", "reach_cm": 60, "accepts_rhythm": true },
+    { "name": "Bruno", "reach_cm": 70, "accepts_rhythm": true },
+    { "name": "Cida", "reach_cm": 50, "picks_per_minute": 26, "accepts_rhythm": true },
+    { "name": "Davi", "reach_cm": 65, "accepts_rhythm": true },
+    { "name": "Edna", "reach_cm": 55, "accepts_rhythm": true },
     { "name": "João", "reach_cm": 65 }
   ],
   "assignments": [

@@ -1,11 +1,14 @@
 // These tests run the real main on a simulated machine.
 import json
 import server/scenarios { CommandResult, run_command, write_file }
+import ./helpers { without_rhythms }
 import ./setup { Roster, RosterLine }
 
-// The example with a short shift, and bales small enough to be finished in it.
+// The example with no rhythms, a short shift, and bales small enough to be finished in it.
 fn short_example() -> Text {
-  setup.example.replace(`"shift_minutes": 240`, `"shift_minutes": 5`).replace(`"kg": 80`, `"kg": 1`)
+  without_rhythms()
+    .replace(`"shift_minutes": 240`, `"shift_minutes": 5`)
+    .replace(`"kg": 80`, `"kg": 1`)
 }
 
 fn with_tool(scene: fn()) {
@@ -282,7 +285,7 @@ const tried_5000: Str = embed "../test/5000-tries.out"
 test "5,000 tries find more than 1,000 do" with scenarios {
   set_time_limit(120s)
   with_tool(() => {
-    short = setup.example.replace(`"shift_minutes": 240`, `"shift_minutes": 5`)
+    short = without_rhythms().replace(`"shift_minutes": 240`, `"shift_minutes": 5`)
     write_file("one.json", short.replace("[6, 10, 14, 18, 24]", "[10]"))
     command = "compare one.json --days 1 --seed 2"
     expect run_command("{command} --tries 5000") == CommandResult { stdout: tried_5000 }
@@ -396,5 +399,21 @@ test "someone who doesn't accept a rhythm can still rule out every plan" with sc
     world.belt.speeds = [6]
     expect run_on(world, "compare", "--tries 0 --days 3")
       == CommandResult { exit_code: 1, stdout: rhythm_over }
+  })
+}
+
+test "a plan that the search gave rhythms, pasted into the file, gives the same figures"
+    with scenarios {
+  with_tool(() => {
+    short = setup.example
+      .replace(`"shift_minutes": 240`, `"shift_minutes": 5`)
+      .replace("[6, 10, 14, 18, 24]", "[10]")
+    write_file("short.json", short)
+    paragraphs = run_command("compare short.json --tries 60").stdout.split_text("\n\n").list()
+    roster = paragraphs[paragraphs.size - 1]
+    expect roster.contains(`"rhythm":`)
+    write_file("new.json", short.replace(`"assignments": [`, "\"assignments\": [{roster},"))
+    expect run_command("show new.json --assignment new --speed 10").stdout
+      == "\"new\" at 10 m/min\n\n{paragraphs[3..8].join("\n\n")}\n"
   })
 }

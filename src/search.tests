@@ -1,9 +1,10 @@
+import ./helpers { either_example, without_rhythms }
 import ./setup { example, parse }
 
 fn one_day(seed: Int) -> Days { Days { seed, count: 1 } }
 
 test "every plan tried is workable and new" (seed: Int) {
-  var world = Setup { ..parse(example), shift_minutes: 1 }
+  var world = Setup { ..either_example(), shift_minutes: 1 }
   world.sorters.truncate(3)
   world.belt.feed_kg_per_hour = 50
   world.belt.stations[0].bins = 1
@@ -20,7 +21,7 @@ test "every plan tried is workable and new" (seed: Int) {
 }
 
 test "in a world small enough to try everything, it finds the best income within the pace" {
-  var world = Setup { ..parse(example), shift_minutes: 2, picks_per_minute: 22 }
+  var world = Setup { ..parse(without_rhythms()), shift_minutes: 2, picks_per_minute: 22 }
   world.sorters.truncate(2)
   world.belt.stations.truncate(2)
   for edit station in world.belt.stations { station.bins = 1 }
@@ -47,7 +48,7 @@ test "in a world small enough to try everything, it finds the best income within
 }
 
 test "it tries the stations that nobody stands at" {
-  var world = Setup { ..parse(example), shift_minutes: 1 }
+  var world = Setup { ..either_example(), shift_minutes: 1 }
   world.sorters.truncate(1)
   world.belt.stations.truncate(3)
   tried = explore(world, one_day(1), feed.draw(world, 1), 10, [], 200)
@@ -55,8 +56,9 @@ test "it tries the stations that nobody stands at" {
 }
 
 test "the more income the members would give up, the further it evens out the work" {
+  file = either_example()
   gaps = [setup.Percent(2), 50].map(margin => {
-    world = Setup { ..parse(example), shift_minutes: 1, income_for_evenness_percent: margin }
+    world = Setup { ..file, shift_minutes: 1, income_for_evenness_percent: margin }
     drops = feed.draw(world, 1)
     var search = Search { setup: world, days: one_day(1), drops, speed: 10, rng: random.new(1) }
     _ = search.evaluate(assignment.from_roster(world.assignments[0], world))
@@ -74,7 +76,7 @@ test "evening out always goes on from the leader of all that was tried" (
 ) {
   margin = setup.Percent.units(Int(share) * 20)
   world = Setup {
-    ..parse(example),
+    ..either_example(),
     shift_minutes: 1,
     picks_per_minute: 40 - Int(pace) % 32,
     income_for_evenness_percent: margin,

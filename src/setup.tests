@@ -97,3 +97,10 @@ test "two assignments can't share a name" {
   expect complaint(`"assignments": [`, `"assignments": [{ "name": "Usual", "posts": [] },`)
     == "two assignments are named usual"
 }
+
+test "in the example, everyone but João accepts a rhythm, and the usual assignment has none" {
+  setup = parse(example)
+  expect setup.sorters.filter(sorter => not sorter.accepts_rhythm).map(sorter => sorter.name)
+    == ["João"]
+  expect setup.assignments[0].posts.all(post => post.rhythm is none)
+}

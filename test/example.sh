@@ -1,12 +1,13 @@
 #!/bin/sh
-# With the defaults, the example's recommended plan earns at least R$ 1,150, and show finds nobody
-# over their pace on any of its ten days.
+# With the defaults and no rhythms, the example's recommended plan earns R$ 1,338.25, as it did before
+# there were any, and show finds nobody over their pace on any of its ten days. slow/example.sh has
+# the example as it's printed.
 set -eu
 
-"$PROGRAM" example > coop.json
+"$PROGRAM" example | sed 's/, "accepts_rhythm": true//' > coop.json
 "$PROGRAM" compare coop.json > out
-awk '/^Income: R\$/ { income = $3 + 0 } END { exit !(income >= 1150) }' out ||
-  { echo "the recommended plan earns too little: $(cat out)"; exit 1; }
+grep -qF 'Income: R$ 1338.25,' out ||
+  { echo "the recommended plan's income has changed: $(cat out)"; exit 1; }
 
 speed=$(sed -n 's/^Recommended: .* at \(.*\) m\/min$/\1/p' out)
 sed -n '/^{"name"/,$p' out | sed '$s/$/,/' > roster

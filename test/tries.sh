@@ -8,7 +8,7 @@ set -eu
 
 # In one of these every plan earns enough, and in the other hardly any keeps the pace.
 sed 's/evenness_percent": 2/evenness_percent": 100/' usual.json > generous.json
-sed 's/"picks_per_minute": [0-9]*/"picks_per_minute": 1/' usual.json > tight.json
+sed 's/"picks_per_minute": [0-9]*/"picks_per_minute": 1/; s/, "accepts_rhythm": true//' usual.json > tight.json
 
 for file in usual.json generous.json tight.json; do
   timeout 120 "$PROGRAM" compare "$file" --tries 1000000 --days 1 > out || [ $? = 1 ] ||
