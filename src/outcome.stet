@@ -1,4 +1,6 @@
 // What a plan comes to: where the items went, what the bales earn, and how the work fell.
+part proofs/outcome
+
 import ./bales { Pressing, Stock }
 import ./belt { Piece }
 import ./feed { Drop }
@@ -71,6 +73,18 @@ pub proof fn pace_is_true(outcome: Outcome, setup: Setup, drops: [Drop]) {
   require is_true_to_shift(outcome, setup, drops)
   claim (every work in outcome.workloads { work.peak <= work.pace })
     == keeps_chosen_pace(shift.run(setup, drops, outcome.plan).belt.pieces, setup)
+}
+
+// Someone with a rhythm of N never makes more than N picks in any 60 seconds, whatever is fed.
+pub proof fn rhythms_are_kept(setup: Setup, drops: [Drop], plan: Plan) {
+  require feed.fits_shift(drops, setup) and shift.run(setup, drops, plan) returns _
+  claim every sorter in 0..plan.assignment.posts.size, start_ms: Int {
+    if plan.assignment.posts[sorter].rhythm is some(rhythm) {
+      picks_in_minute(shift.run(setup, drops, plan).belt.pieces, sorter, start_ms) <= rhythm
+    }
+  } by {
+    minute_fits_rhythm(shift.run(setup, drops, plan).belt.pieces, plan, sorter, start_ms)
+  }
 }
 
 // The outcome's figures are those of running its plan for a whole shift, on these drops.

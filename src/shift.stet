@@ -101,8 +101,29 @@ pub spec fn are_fair(pieces: [Piece], drops: [Drop], setup: Setup, plan: Plan) -
   }
 }
 
+pub spec fn rhythm_of(plan: Plan, sorter: Int) -> Pace? {
+  post = try plan.assignment.posts.get(sorter)
+  post.rhythm
+}
+
+// A minute divided by the sorter's rhythm, or 0 if they have none.
+pub spec fn beat_ms(plan: Plan, sorter: Int) -> Int {
+  if rhythm_of(plan, sorter) is some(rhythm) { (60_000 + rhythm - 1) / rhythm } else { 0 }
+}
+
+// Any two picks by one sorter are at least a beat of their rhythm apart.
+pub spec fn are_spaced(pieces: [Piece], plan: Plan) -> Bool {
+  every i in 0..pieces.size, j in 0..pieces.size {
+    if i != j and pieces[i].place is :binned(one) and pieces[j].place is :binned(other) {
+      one.sorter != other.sorter or (one.at_ms - other.at_ms).abs() >= beat_ms(plan, one.sorter)
+    }
+  }
+}
+
 // Returns how long a sorter picks nothing after each pick.
 pub fn seconds_apart(setup: Setup, rhythm: Pace?) -> Tenths {
+  claim if rhythm is some(picks) { result.units * 100 >= (60_000 + picks - 1) / picks }
+
   picks_per_minute = rhythm else return setup.seconds_per_pick
   Tenths.units(max(Int(600).ceil_div(picks_per_minute), setup.seconds_per_pick.units))
 }
@@ -113,6 +134,7 @@ pub fn run(setup: Setup, drops: [Drop], plan: Plan) -> Ending {
   claim result.belt.pieces.size == drops.size and is_fed(result.belt.pieces, drops, plan.speed)
   claim is_settled(result.belt.pieces, travel_mm(plan.speed, setup.shift_minutes * 60_000), setup)
   claim are_fair(result.belt.pieces, drops, setup, plan)
+  claim are_spaced(result.belt.pieces, plan)
 
   var belt = Belt(setup.belt.length_cm * 10), lifted = List<Size>()
   var workers = List.filled_by(setup.sorters.size, sorter => Worker(setup, plan, sorter))
@@ -122,6 +144,7 @@ pub fn run(setup: Setup, drops: [Drop], plan: Plan) -> Ending {
     // The belt and the workers stay as the setup describes them.
     invariant belt.length_mm == setup.belt.length_cm * 10
       and every worker in workers { worker.is_posted(setup, plan) }
+    invariant is_in_step(belt.pieces, workers, plan)
     invariant if glance == 0 { belt.pieces.is_empty() }
     invariant if glance > 0 {
       is_under_way(belt, drops, setup, plan, (glance - 1) * glance_ms)
@@ -134,6 +157,7 @@ pub fn run(setup: Setup, drops: [Drop], plan: Plan) -> Ending {
       // A turn moves nobody from their post.
       invariant every other in workers { other.is_posted(setup, plan) }
       invariant is_under_way(belt, drops, setup, plan, now_ms)
+      invariant is_in_step(belt.pieces, workers, plan)
 
       if now_ms < worker.free_at_ms { continue }
       worker.look(belt, lifted, index => drops[index].seen_as(setup.mistake_percent, plan.speed))
@@ -163,6 +187,9 @@ pub fn run(setup: Setup, drops: [Drop], plan: Plan) -> Ending {
 // by their last grab, and not by when a rhythm's wait ended.
 fn order_turns(edit workers: List<Worker>) {
   claim every worker in workers { (old workers).has(worker) }
+  claim if (old workers).all_distinct(worker => worker.sorter) {
+    workers.all_distinct(worker => worker.sorter)
+  }
 
   workers.sort_by(worker => (worker.free_at_ms, worker.station))
 }

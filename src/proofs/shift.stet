@@ -22,6 +22,17 @@ spec fn is_picked_by(pieces: [Piece], now_ms: Int) -> Bool {
   }
 }
 
+// The picks so far keep the rhythms, and nobody is due within a beat of one of their own.
+spec fn is_in_step(pieces: [Piece], workers: [Worker], plan: Plan) -> Bool {
+  are_spaced(pieces, plan)
+    and workers.all_distinct(worker => worker.sorter)
+    and every worker in workers, piece in pieces {
+      if piece.place is :binned(pick) and pick.sorter == worker.sorter {
+        pick.at_ms + beat_ms(plan, worker.sorter) <= worker.due_at_ms
+      }
+    }
+}
+
 spec fn has_same_picks(before: [Piece], after: [Piece]) -> Bool {
   before.size <= after.size and every i in 0..after.size {
     if i < before.size and before[i].place is :binned(_) {
