@@ -30,8 +30,21 @@ pub fn Assignment.is_workable(self, setup: Setup) -> Bool {
   every sorter in 0..@posts.size { @fault_of(sorter, setup) is none }
 }
 
+// Only those who accept a rhythm have one, and none is above the pace that its sorter chose.
+pub spec fn Assignment.is_agreed(self, setup: Setup) -> Bool {
+  @posts.size == setup.sorters.size and every sorter, post in @posts { post.suits(sorter, setup) }
+}
+
+spec fn Post.suits(self, index: Int, setup: Setup) -> Bool {
+  sorter = setup.sorters.get(index) else return false
+  rhythm = @rhythm else return true
+  sorter.accepts_rhythm and rhythm <= (sorter.picks_per_minute else setup.picks_per_minute)
+}
+
 // Everyone who accepts a rhythm, and has none, gets their own pace as one.
 pub fn Assignment.with_rhythms(self, setup: Setup) -> Assignment {
+  claim if @is_agreed(setup) { result.is_agreed(setup) }
+
   var posts = @posts
   for sorter, edit post in posts {
     if setup.sorters[sorter].accepts_rhythm and post.rhythm is none {
@@ -60,6 +73,8 @@ pub fn unused_name(setup: Setup) -> Text {
 
 // Looks up a roster's names, and fails if the members couldn't work that way.
 pub fn from_roster(roster: Roster, setup: Setup) -> Assignment {
+  claim if succeeds { result.is_agreed(setup) }
+
   resolve(roster, setup) catch e {
     fail Invalid { message: "assignment {roster.name}: {e.message}" }
   }
@@ -78,10 +93,14 @@ pub fn Assignment.roster_lines(self, setup: Setup) -> List<RosterLine> {
 }
 
 fn resolve(roster: Roster, setup: Setup) -> Assignment {
+  claim if succeeds { result.is_agreed(setup) }
+
   sorter_names = setup.sorters.map(sorter => sorter.name)
   material_names = setup.materials.map(material => material.name)
   var by_sorter = Map<Size, Post>()
   for line in roster.posts {
+    invariant every known, post in by_sorter { post.suits(known, setup) }
+
     sorter = find_name("sorter", sorter_names, line.sorter)
     if by_sorter.has(sorter) { fail Invalid { message: "{line.sorter} has two stations" } }
     if not (1 <= line.station <= setup.belt.stations.size) {
@@ -95,6 +114,9 @@ fn resolve(roster: Roster, setup: Setup) -> Assignment {
 
   var assignment = Assignment { posts: [] }
   for sorter, name in sorter_names {
+    invariant assignment.posts.size == sorter
+    invariant every known, post in assignment.posts { post.suits(known, setup) }
+
     assignment.posts.push(by_sorter.get(sorter)
       else fail Invalid { message: "{name} has no station" })
   }

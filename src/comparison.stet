@@ -37,6 +37,11 @@ pub fn compare(setup: Setup, days: Days, tries: Size) -> Comparison {
     }
   }
 
+  // No plan has a rhythm that its sorter doesn't accept, or that's above their pace.
+  claim if succeeds {
+    every row in result.rows { is_agreed(row.trial, setup) }
+  }
+
   // It gives up no more income than the file allows, and is the most even plan that does so.
   claim if succeeds and result.recommended is some(index) {
     is_best(
@@ -56,6 +61,10 @@ spec fn is_fully_tried(plan: Trial, setup: Setup, days: Days) -> Bool {
   trial.is_true_to_days(plan, setup, days) and plan.excesses.size == days.count
 }
 
+spec fn is_agreed(plan: Trial, setup: Setup) -> Bool {
+  plan.outcome.plan.assignment.is_agreed(setup)
+}
+
 spec fn is_always_comfortable(plan: Plan, setup: Setup, days: Days) -> Bool {
   every day in 0..days.count { trial.is_comfortable(plan, setup, days.seed + day) }
 }
@@ -69,6 +78,10 @@ spec fn is_best(chosen: Trial, plans: [Trial], margin: Percent) -> Bool {
 // Returns the file's assignments, and then each with rhythms added, unless that one is there
 // already.
 fn list_entries(setup: Setup) -> List<Entry> {
+  claim if succeeds {
+    every entry in result { entry.assignment.is_agreed(setup) }
+  }
+
   own = setup.assignments.map(roster => Entry {
     name: roster.name,
     assignment: assignment.from_roster(roster, setup),
@@ -86,20 +99,41 @@ fn list_entries(setup: Setup) -> List<Entry> {
 
 fn try_plans(setup: Setup, days: Days, drops: [Drop], given: [Entry], tries: Size) -> List<Row> {
   proved require feed.is_drawn(drops, setup, days.seed)
+  proved require every entry in given { entry.assignment.is_agreed(setup) }
   claim every row in result { is_fully_tried(row.trial, setup, days) }
+  claim every row in result { is_agreed(row.trial, setup) }
 
   found = search_speeds(setup, days, drops, given.map(entry => entry.assignment), tries)
-  by_speed = parallel.map(setup.belt.speeds, speed => {
-    own = given.map(entry => Row {
-      name: entry.name,
-      trial: trial.run(setup, days, drops, Plan { speed, assignment: entry.assignment }),
-    })
+  by_speed =
+    parallel.map(setup.belt.speeds, speed => rows_at(speed, setup, days, drops, given, found))
+  by_speed.flat_map(at_speed => at_speed)
+}
 
-    (best_paid, even) = finds_at(speed, setup, days, found)
-    with_finds(own, best_paid, even)
+fn rows_at(
+  speed: Speed,
+  setup: Setup,
+  days: Days,
+  drops: [Drop],
+  given: [Entry],
+  found: [Trial],
+) -> List<Row> {
+  proved require feed.is_drawn(drops, setup, days.seed)
+  proved require every entry in given { entry.assignment.is_agreed(setup) }
+  proved require every tried in found {
+    trial.is_true_to_days(tried, setup, days) and is_agreed(tried, setup)
+  }
+
+  claim every row in result {
+    is_fully_tried(row.trial, setup, days) and is_agreed(row.trial, setup)
+  }
+
+  own = given.map(entry => Row {
+    name: entry.name,
+    trial: trial.run(setup, days, drops, Plan { speed, assignment: entry.assignment }),
   })
 
-  by_speed.flat_map(at_speed => at_speed)
+  (best_paid, even) = finds_at(speed, setup, days, found)
+  with_finds(own, best_paid, even)
 }
 
 // A good assignment for one speed is often good for the next. So each speed scouts alone, and
@@ -112,7 +146,9 @@ fn search_speeds(
   tries: Size,
 ) -> List<Trial> {
   proved require feed.is_drawn(drops, setup, days.seed)
+  proved require every start in given { start.is_agreed(setup) }
   claim every found in result { trial.is_true_to_days(found, setup, days) }
+  claim every found in result { is_agreed(found, setup) }
 
   margin = setup.income_for_evenness_percent
   scouted = parallel.map(setup.belt.speeds, speed => {
@@ -132,6 +168,10 @@ fn search_speeds(
 fn finds_at(speed: Speed, setup: Setup, days: Days, found: [Trial]) -> (Trial, Trial) {
   claim if (every tried in found { trial.is_true_to_days(tried, setup, days) }) {
     is_fully_tried(result.0, setup, days) and is_fully_tried(result.1, setup, days)
+  }
+
+  claim if (every tried in found { is_agreed(tried, setup) }) {
+    is_agreed(result.0, setup) and is_agreed(result.1, setup)
   }
 
   margin = setup.income_for_evenness_percent

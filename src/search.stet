@@ -37,6 +37,7 @@ type Search {
 }
   claim feed.is_drawn(@drops, @setup, @days.seed)
   claim every known in @tried { trial.is_true_to_days(known, @setup, @days) }
+  claim every known in @tried { known.outcome.plan.assignment.is_agreed(@setup) }
 
 // Returns every plan that was tried, beginning with `starts`. None is run past its first day over
 // the pace, and one that earns too little to be recommended may only be run on the first.
@@ -49,7 +50,9 @@ pub fn explore(
   tries: Size,
 ) -> List<Trial> {
   proved require feed.is_drawn(drops, setup, days.seed)
+  proved require every start in starts { start.is_agreed(setup) }
   claim every tried in result { trial.is_true_to_days(tried, setup, days) }
+  claim every tried in result { tried.outcome.plan.assignment.is_agreed(setup) }
 
   var search = Search { setup, days, drops, speed, rng: random.stream(days.seed, speed.units) }
   for start in starts { _ = search.evaluate(start) }
@@ -81,6 +84,8 @@ pub fn shortlist(tried: [Trial], margin: setup.Percent) -> List<Trial> {
 // Deals one material to each sorter, starting with the one that has the most money in it. Those
 // who accept a rhythm get one, so if everyone does, this plan keeps the pace.
 fn first_guess(setup: Setup) -> Assignment {
+  claim result.is_agreed(setup)
+
   var sold = List<(Int, Size)>()
   for index in setup.mix() {
     material = setup.materials[index]
@@ -101,6 +106,8 @@ fn first_guess(setup: Setup) -> Assignment {
 // Returns the assignment's position in `tried`, and runs it if it's new. The later days take most
 // of the time, so they're left out if it earns too little to be recommended.
 fn Search.evaluate(edit self, assignment: Assignment) -> Size {
+  proved require assignment.is_agreed(@setup)
+
   if @positions.get(assignment) is some(known) { return known }
   @positions[assignment] = @tried.size
   var fresh = trial.run_first_day(@setup, @days, @drops, Plan { speed: @speed, assignment })
@@ -164,6 +171,8 @@ fn Search.try_change(edit self, from: Size) -> Size? {
 }
 
 fn changed(assignment: Assignment, setup: Setup, edit rng: random.Rng) -> Assignment {
+  claim if assignment.is_agreed(setup) { result.is_agreed(setup) }
+
   var posts = assignment.posts
   (sorter, partner) = (rng.below(posts.size), rng.below(posts.size))
   (mine, theirs) = (assignment.posts[sorter], assignment.posts[partner])
