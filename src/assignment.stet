@@ -41,9 +41,16 @@ spec fn Post.suits(self, index: Int, setup: Setup) -> Bool {
   sorter.accepts_rhythm and rhythm <= (sorter.picks_per_minute else setup.picks_per_minute)
 }
 
+pub fn Assignment.is_steady(self) -> Bool {
+  claim result == every post in @posts { post.rhythm is not none }
+
+  @posts.all(post => post.rhythm is not none)
+}
+
 // Everyone who accepts a rhythm, and has none, gets their own pace as one.
 pub fn Assignment.with_rhythms(self, setup: Setup) -> Assignment {
   claim if @is_agreed(setup) { result.is_agreed(setup) }
+  claim if setup.is_all_willing() { result.is_steady() }
 
   var posts = @posts
   for sorter, edit post in posts {

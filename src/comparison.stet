@@ -6,7 +6,7 @@ import ./feed { Drop }
 import ./search
 import ./setup { Percent, Setup, Speed }
 import ./shift { Plan }
-import ./trial { Days, Trial }
+import ./trial { Days, Trial, keeps_pace }
 
 pub data Row { name: Text, trial: Trial }
 
@@ -14,9 +14,7 @@ pub data Row { name: Text, trial: Trial }
 data Entry { name: Text, assignment: Assignment }
 
 pub type Comparison { pub readonly rows: List<Row>, pub readonly recommended: Size? }
-  claim if @recommended is some(index) {
-    index < @rows.size and trial.keeps_pace(@rows[index].trial)
-  }
+  claim if @recommended is some(index) { index < @rows.size and keeps_pace(@rows[index].trial) }
 
 // `tries` is how many changes the search makes at each speed.
 pub fn compare(setup: Setup, days: Days, tries: Size) -> Comparison {
@@ -35,6 +33,11 @@ pub fn compare(setup: Setup, days: Days, tries: Size) -> Comparison {
     every row in result.rows {
       not is_always_comfortable(row.trial.outcome.plan, setup, days)
     }
+  }
+
+  // If everyone accepts a rhythm, there's always a plan to recommend, however few the tries.
+  claim if succeeds and setup.is_all_willing() and setup.belt.speeds.size > 0 {
+    result.recommended is not none
   }
 
   // No plan has a rhythm that its sorter doesn't accept, or that's above their pace.
@@ -63,6 +66,10 @@ spec fn is_fully_tried(plan: Trial, setup: Setup, days: Days) -> Bool {
 
 spec fn is_agreed(plan: Trial, setup: Setup) -> Bool {
   plan.outcome.plan.assignment.is_agreed(setup)
+}
+
+spec fn has_find_at(speed: Speed, found: [Trial]) -> Bool {
+  any tried in found { tried.outcome.plan.speed == speed and keeps_pace(tried) }
 }
 
 spec fn is_always_comfortable(plan: Plan, setup: Setup, days: Days) -> Bool {
@@ -102,6 +109,9 @@ fn try_plans(setup: Setup, days: Days, drops: [Drop], given: [Entry], tries: Siz
   proved require every entry in given { entry.assignment.is_agreed(setup) }
   claim every row in result { is_fully_tried(row.trial, setup, days) }
   claim every row in result { is_agreed(row.trial, setup) }
+  claim if setup.is_all_willing() and setup.belt.speeds.size > 0 {
+    any row in result { keeps_pace(row.trial) }
+  }
 
   found = search_speeds(setup, days, drops, given.map(entry => entry.assignment), tries)
   by_speed =
@@ -127,6 +137,10 @@ fn rows_at(
     is_fully_tried(row.trial, setup, days) and is_agreed(row.trial, setup)
   }
 
+  claim if has_find_at(speed, found) {
+    any row in result { keeps_pace(row.trial) }
+  }
+
   own = given.map(entry => Row {
     name: entry.name,
     trial: trial.run(setup, days, drops, Plan { speed, assignment: entry.assignment }),
@@ -149,6 +163,9 @@ fn search_speeds(
   proved require every start in given { start.is_agreed(setup) }
   claim every found in result { trial.is_true_to_days(found, setup, days) }
   claim every found in result { is_agreed(found, setup) }
+  claim if setup.is_all_willing() {
+    every speed in setup.belt.speeds { has_find_at(speed, result) }
+  }
 
   margin = setup.income_for_evenness_percent
   scouted = parallel.map(setup.belt.speeds, speed => {
@@ -174,6 +191,9 @@ fn finds_at(speed: Speed, setup: Setup, days: Days, found: [Trial]) -> (Trial, T
     is_agreed(result.0, setup) and is_agreed(result.1, setup)
   }
 
+  claim result.0.outcome.plan.speed == speed
+  claim if has_find_at(speed, found) { keeps_pace(result.0) }
+
   margin = setup.income_for_evenness_percent
   overall = found[search.leader(found, margin)]
   here = found.filter(tried => tried.outcome.plan.speed == speed)
@@ -191,6 +211,7 @@ fn finds_at(speed: Speed, setup: Setup, days: Days, found: [Trial]) -> (Trial, T
 // Adds the search's best-paid plan and its most even one, unless they're there already.
 fn with_finds(take rows: List<Row>, best_paid: Trial, even: Trial) -> List<Row> {
   claim (old rows).is_prefix_of(result)
+  claim any row in result { row.trial.outcome.plan == best_paid.outcome.plan }
   claim every row in result {
     (old rows).has(row) or row.trial == best_paid or row.trial == even
   }

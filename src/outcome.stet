@@ -87,6 +87,15 @@ pub proof fn rhythms_are_kept(setup: Setup, drops: [Drop], plan: Plan) {
   }
 }
 
+// If everyone has a rhythm, nobody exceeds their pace, whatever is fed.
+pub proof fn steady_keeps_pace(setup: Setup, drops: [Drop], plan: Plan) {
+  require feed.fits_shift(drops, setup) and shift.run(setup, drops, plan) returns _
+  require plan.assignment.is_agreed(setup) and plan.assignment.is_steady()
+  claim keeps_chosen_pace(shift.run(setup, drops, plan).belt.pieces, setup)
+
+  rhythms_are_kept(setup, drops, plan)
+}
+
 // The outcome's figures are those of running its plan for a whole shift, on these drops.
 pub spec fn is_true_to_shift(outcome: Outcome, setup: Setup, drops: [Drop]) -> Bool {
   opaque

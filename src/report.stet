@@ -45,7 +45,7 @@ pub fn overview(setup: Setup, comparison: Comparison) -> Text {
 }
 
 fn pace_promise(advised: Trial) -> Text {
-  if advised.outcome.plan.assignment.posts.all(post => post.rhythm is not none) {
+  if advised.outcome.plan.assignment.is_steady() {
     return "Everyone has a rhythm, so nobody exceeds their pace on any day.\n"
   }
 

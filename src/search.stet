@@ -6,7 +6,7 @@ import ./assignment { Assignment, Post }
 import ./feed { Drop }
 import ./setup { Pace, Reais, Setup, Speed }
 import ./shift { Plan }
-import ./trial { Days, Trial }
+import ./trial { Days, Trial, any_keeps_pace, keeps_pace }
 
 // These steer the search, and were set by trial.
 const first_temperature = 0.7
@@ -38,6 +38,12 @@ type Search {
   claim feed.is_drawn(@drops, @setup, @days.seed)
   claim every known in @tried { trial.is_true_to_days(known, @setup, @days) }
   claim every known in @tried { known.outcome.plan.assignment.is_agreed(@setup) }
+  claim every known in @tried { known.outcome.plan.speed == @speed }
+
+  // Until a plan keeps the pace, none is passed over, so none with everyone in rhythm has been
+  // tried.
+  claim any_keeps_pace(@tried)
+    or (@best_income == 0 and every known, _ in @positions { not known.is_steady() })
 
 // Returns every plan that was tried, beginning with `starts`. None is run past its first day over
 // the pace, and one that earns too little to be recommended may only be run on the first.
@@ -53,6 +59,8 @@ pub fn explore(
   proved require every start in starts { start.is_agreed(setup) }
   claim every tried in result { trial.is_true_to_days(tried, setup, days) }
   claim every tried in result { tried.outcome.plan.assignment.is_agreed(setup) }
+  claim every tried in result { tried.outcome.plan.speed == speed }
+  claim if setup.is_all_willing() { any_keeps_pace(result) }
 
   var search = Search { setup, days, drops, speed, rng: random.stream(days.seed, speed.units) }
   for start in starts { _ = search.evaluate(start) }
@@ -65,6 +73,8 @@ pub fn explore(
 // Returns the position of the plan that would be recommended of these, or if none keeps the pace,
 // of the one that comes nearest.
 pub fn leader(tried: [Trial], margin: setup.Percent) -> Size {
+  claim if any_keeps_pace(tried) { result < tried.size and keeps_pace(tried[result]) }
+
   advice.recommend(tried, margin)
     else tried.find_min_by(plan => plan.strain())
     else panic("the first guess is always tried")
@@ -73,6 +83,7 @@ pub fn leader(tried: [Trial], margin: setup.Percent) -> Size {
 // Returns the plans that could still be the leader, whatever others they're later set beside.
 pub fn shortlist(tried: [Trial], margin: setup.Percent) -> List<Trial> {
   claim every kept in result { tried.has(kept) }
+  claim if any_keeps_pace(tried) { any_keeps_pace(result) }
 
   best = tried[leader(tried, 0)]
   if not best.is_within_pace() { return [best] }
@@ -85,6 +96,7 @@ pub fn shortlist(tried: [Trial], margin: setup.Percent) -> List<Trial> {
 // who accept a rhythm get one, so if everyone does, this plan keeps the pace.
 fn first_guess(setup: Setup) -> Assignment {
   claim result.is_agreed(setup)
+  claim if setup.is_all_willing() { result.is_steady() }
 
   var sold = List<(Int, Size)>()
   for index in setup.mix() {
@@ -107,12 +119,17 @@ fn first_guess(setup: Setup) -> Assignment {
 // of the time, so they're left out if it earns too little to be recommended.
 fn Search.evaluate(edit self, assignment: Assignment) -> Size {
   proved require assignment.is_agreed(@setup)
+  claim if assignment.is_steady() or any_keeps_pace(old @tried) { any_keeps_pace(@tried) }
 
   if @positions.get(assignment) is some(known) { return known }
   @positions[assignment] = @tried.size
   var fresh = trial.run_first_day(@setup, @days, @drops, Plan { speed: @speed, assignment })
   if advice.is_close(fresh.income(), @best_income, @setup.income_for_evenness_percent) {
     fresh.run_until_over(@setup)
+    prove if assignment.is_steady() { keeps_pace(fresh) } by {
+      trial.steady_is_never_over(fresh, @setup)
+    }
+
     if fresh.is_within_pace() { @best_income = max(@best_income, fresh.income()) }
   }
 
@@ -124,6 +141,8 @@ fn Search.evaluate(edit self, assignment: Assignment) -> Size {
 // beyond. The best plans are just within the pace, so it weaves across that edge. `caution` is the
 // weight of the pace against that of income, and grows for as long as the pace is exceeded.
 fn Search.raise_income(edit self, tries: Size) {
+  claim if any_keeps_pace(old @tried) { any_keeps_pace(@tried) }
+
   var current = leader(@tried, 0), caution = 0.5
   saleable = F64(max((@tried[current].income() + @tried[current].outcome.missed).units, 1))
   for step in 0..tries {
@@ -151,6 +170,8 @@ fn Criteria.allow_step(self, before: Trial, after: Trial, edit rng: random.Rng) 
 }
 
 fn Search.even_out(edit self, tries: Size) {
+  claim if any_keeps_pace(old @tried) { any_keeps_pace(@tried) }
+
   margin = @setup.income_for_evenness_percent
   var current = leader(@tried, margin)
   for _ in 0..tries {

@@ -110,6 +110,10 @@ pub fn Setup.rhythm_takers(self) -> List<Size> {
     .filter(index => @sorters[index].accepts_rhythm)
 }
 
+pub spec fn Setup.is_all_willing(self) -> Bool {
+  every sorter in @sorters { sorter.accepts_rhythm }
+}
+
 // Returns the positions of the materials that come down the belt. One may be listed at 0%.
 pub fn Setup.mix(self) -> List<Size> {
   List

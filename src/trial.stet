@@ -36,6 +36,10 @@ pub spec fn keeps_pace(trial: Trial) -> Bool {
   trial.excesses.size == trial.days.count and every excess in trial.excesses { excess == 0 }
 }
 
+pub spec fn any_keeps_pace(trials: [Trial]) -> Bool {
+  any trial in trials { keeps_pace(trial) }
+}
+
 // Nobody exceeds their pace when the plan is run on the seed's items.
 pub spec fn is_comfortable(plan: Plan, setup: Setup, seed: Int) -> Bool {
   outcome.keeps_chosen_pace(shift.run(setup, feed.draw(setup, seed), plan).belt.pieces, setup)
@@ -61,6 +65,17 @@ spec fn is_excess_of(excess: Int, plan: Plan, setup: Setup, seed: Int) -> Bool {
     and (excess == 0) == is_comfortable(plan, setup, seed)
 }
 
+// A plan in which everyone has a rhythm has no day over the pace.
+pub proof fn steady_is_never_over(trial: Trial, setup: Setup) {
+  require is_true_to_days(trial, setup, trial.days)
+  require trial.outcome.plan.assignment.is_agreed(setup)
+    and trial.outcome.plan.assignment.is_steady()
+  claim every day in 0..trial.excesses.size { trial.excesses[day] == 0 } by {
+    prove is_excess_of(trial.excesses[day], trial.outcome.plan, setup, trial.days.seed + day)
+    outcome.steady_keeps_pace(setup, feed.draw(setup, trial.days.seed + day), trial.outcome.plan)
+  }
+}
+
 // Runs the plan on every day. `drops` are the first day's items.
 pub fn run(setup: Setup, days: Days, drops: [Drop], plan: Plan) -> Trial {
   proved require feed.is_drawn(drops, setup, days.seed)
@@ -83,6 +98,8 @@ pub fn run_first_day(setup: Setup, days: Days, drops: [Drop], plan: Plan) -> Tri
 pub fn Trial.run_until_over(edit self, setup: Setup) {
   claim @days == old @days and @outcome == old @outcome
   claim if is_true_to_days(old self, setup, @days) { is_true_to_days(self, setup, @days) }
+  claim if keeps_pace(old self) { keeps_pace(self) }
+  claim @excesses.size >= @days.count or any excess in @excesses { excess > 0 }
 
   while @days_left() > 0 and @days_over() == 0 { @run_next_day(setup) }
 }
@@ -93,6 +110,8 @@ pub fn finish(take trial: Trial, setup: Setup) -> Trial {
   claim if is_true_to_days(old trial, setup, result.days) {
     is_true_to_days(result, setup, result.days) and result.excesses.size == result.days.count
   }
+
+  claim if keeps_pace(old trial) { keeps_pace(result) }
 
   while trial.days_left() > 0 { trial.run_next_day(setup) }
   trial
