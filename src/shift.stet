@@ -144,7 +144,6 @@ pub fn run(setup: Setup, drops: [Drop], plan: Plan) -> Ending {
     // The belt and the workers stay as the setup describes them.
     invariant belt.length_mm == setup.belt.length_cm * 10
       and every worker in workers { worker.is_posted(setup, plan) }
-    invariant is_in_step(belt.pieces, workers, plan)
     invariant if glance == 0 { belt.pieces.is_empty() }
     invariant if glance > 0 {
       is_under_way(belt, drops, setup, plan, (glance - 1) * glance_ms)

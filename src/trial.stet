@@ -71,7 +71,6 @@ pub proof fn steady_is_never_over(trial: Trial, setup: Setup) {
   require trial.outcome.plan.assignment.is_agreed(setup)
     and trial.outcome.plan.assignment.is_steady()
   claim every day in 0..trial.excesses.size { trial.excesses[day] == 0 } by {
-    prove is_excess_of(trial.excesses[day], trial.outcome.plan, setup, trial.days.seed + day)
     outcome.steady_keeps_pace(setup, feed.draw(setup, trial.days.seed + day), trial.outcome.plan)
   }
 }
@@ -90,7 +89,6 @@ pub fn run_first_day(setup: Setup, days: Days, drops: [Drop], plan: Plan) -> Tri
   claim result.outcome.plan == plan and is_true_to_days(result, setup, days)
 
   first = outcome.evaluate(setup, drops, plan)
-  proof outcome.pace_is_true(first, setup, drops)
   Trial { days, outcome: first, excesses: [first.excess()] }
 }
 

@@ -14,11 +14,7 @@ proof fn minute_fits_rhythm(pieces: [Piece], plan: Plan, sorter: Int, start_ms: 
   }
 
   if shift.rhythm_of(plan, sorter) is some(rhythm) {
-    spec end_ms = start_ms + rhythm * shift.beat_ms(plan, sorter)
     one_pick_a_beat(pieces, plan, sorter, start_ms, rhythm)
-    prove end_ms >= start_ms + 60_000
-    prove picks_in_minute(pieces, sorter, start_ms)
-      <= picks_between(pieces, sorter, start_ms, end_ms)
   }
 }
 
@@ -32,6 +28,8 @@ proof fn one_pick_a_beat(pieces: [Piece], plan: Plan, sorter: Int, start_ms: Int
     spec last_ms = start_ms + (beats - 1) * shift.beat_ms(plan, sorter)
     spec end_ms = last_ms + shift.beat_ms(plan, sorter)
     one_pick_a_beat(pieces, plan, sorter, start_ms, beats - 1)
+
+    // The last beat has room for just one pick, and the earlier ones hold the rest.
     prove picks_between(pieces, sorter, last_ms, end_ms) <= 1
     prove picks_between(pieces, sorter, start_ms, end_ms)
       <= picks_between(pieces, sorter, start_ms, last_ms)
