@@ -31,6 +31,7 @@ None.
 - `NAME + rhythm` keeps the rhythms that NAME has, and gives their own pace to the others who accept
   one. It's left out if an earlier row at that speed has the same plan, rhythms included.
 - The search starts from those plans too, and its first guess has rhythms added in the same way.
+- A plan isn't preferred for having rhythms, so the recommended one may leave a willing sorter without.
 - A plan exceeds the pace if anyone makes more picks than their own in any 60 seconds of a day checked.
 - That decides what can be recommended, which income is the best, the finds' names and exit code 1.
 - The nearest plan is judged by its first day over the pace: the later and the fewer picks, the nearer.

@@ -6,14 +6,14 @@ and how evenly the work falls, and recommends one that keeps everyone within the
 
     stet build -o tmp/belt
     tmp/belt example > coop.json    # then edit it to describe your cooperative
-    tmp/belt compare coop.json      # takes about half a minute
+    tmp/belt compare coop.json      # takes a minute or two
     tmp/belt show coop.json --assignment usual --speed 10 --seed 2
 
 `compare` tries your assignments at each speed, and searches for better ones: `found: income` earned
 the most within the pace, `found: even` shares the work better for nearly as much, and
 `found: nearest` came closest where nothing kept the pace. The search can miss the best plan, most
 of all when the pace is tight. `--tries 5000` looks five times as long, and finds 6% more income in
-the example. `--tries 0` tries only your assignments and one guess.
+the example without its rhythms. `--tries 0` tries only your assignments and one guess.
 
 `show` describes one plan. Each `--seed` is a different day's items.
 
@@ -21,22 +21,45 @@ the example. `--tries 0` tries only your assignments and one guess.
 seeds', each just as `show` runs it. A plan keeps the pace only if everyone does on all of them, and
 `OVER 2/10` means that someone exceeded it on two. Every other figure is the first day's.
 
-**No number of days promises the next one.** More days make it likelier, and cost income. For the
-example, with the 100 seeds after those that were checked:
+**No number of days promises the next one.** More days make it likelier, and cost income. Only a
+rhythm holds on every day. For the example, with the 100 seeds after those that were checked:
 
-| `--days` | The recommended plan's income | Unchecked days over the pace |
-|-|-|-|
-| 1 | R$ 1,970.87 | 92 of 100 |
-| 5 | R$ 1,507.74 | 13 of 100 |
-| 10 | R$ 1,338.25 | 6 of 100 |
+| Who accepts a rhythm | `--days` | The recommended plan's income | Unchecked days over the pace |
+|-|-|-|-|
+| Nobody | 1 | R$ 1,970.87 | 92 of 100 |
+| Nobody | 5 | R$ 1,507.74 | 13 of 100 |
+| Nobody | 10 | R$ 1,338.25 | 6 of 100 |
+| Everyone but João, as printed | 10 | R$ 2,697.36 | 9 of 100 |
 
-The plans for 5 and 10 days leave the PET unsorted.
+Without rhythms, the plans for 5 and 10 days leave the PET unsorted. With them, 87% of it reaches
+its bin, and it's only João who exceeds his pace on those nine days.
 
-Ten days take twice as long as one on the example, and ten to fifteen times as long if nearly every
-plan keeps the pace.
+Ten days take about three times as long as one on the example, and can take ten to fifteen times as
+long if nearly every plan keeps the pace.
 
 The exit code is 1 if no plan can be recommended, 2 for a mistake in the file or the options, and 3
 if the output couldn't be written.
+
+## Rhythms
+Without a rhythm, a sorter grabs as fast as their hands allow, so whoever meets a plentiful material
+first exceeds their pace. With one, they work steadily and let some pass to the next person. A member
+agrees to that with `"accepts_rhythm": true`, and their post can then have a `rhythm`, from 1 to their
+own pace:
+
+    { "station": 4, "sorter": "Davi", "picks": ["PET"], "rhythm": 28 }
+
+After each pick, Davi picks nothing for 60/28 seconds, rounded up to 2.2, or for `seconds_per_pick`
+if that's longer. Idle time isn't saved up, so he never makes more than 28 picks in any 60 seconds.
+His load is still measured against his own pace.
+
+A plan's details list each rhythm. `Seconds apart` is that wait. `Let pass` counts the items that the
+sorter never picked, but could have at some moment if not for the rhythm. `Lost` counts those of
+them that ended in the rejects.
+
+`compare` tries each assignment again as `NAME + rhythm`, where everyone who accepts a rhythm and
+has none gets their own pace as one. The search may also give, change or remove their rhythms, since
+a lower one passes work down the belt. If everyone accepts a rhythm, a plan is always recommended.
+It may still leave someone without one, and the report only promises every day if it doesn't.
 
 ## The setup file
 The example's figures are made up. Write decimals with a point. Defaults are in brackets.
@@ -52,8 +75,8 @@ The example's figures are made up. Write decimals with a point. Defaults are in 
 | `belt.stations` | `at_cm` from the head of the belt, `side`, and how many `bins` fit there [3]. |
 | `materials` | `name`, `percent` of the mix by weight, and a typical `item_grams` and `item_cm`. |
 | a material's `bale` | Its `kg`, `price` per kg, contamination `limit_percent` by weight, and `lower_price`. Leave it out for what nobody buys. |
-| `sorters` | `name`, `reach_cm` from the belt's edge, and a gentler `picks_per_minute` for anyone who wants one. |
-| `assignments` [none] | A `name`, and `posts` that give each `sorter` a `station` (from 1) and what they pick. |
+| `sorters` | `name`, `reach_cm` from the belt's edge, a gentler `picks_per_minute` for anyone who wants one, and `accepts_rhythm` [false]. |
+| `assignments` [none] | A `name`, and `posts` that give each `sorter` a `station` (from 1), what they pick, and a `rhythm` [none]. |
 
 ## What's proved
 These hold for any setup, seed, days and plan, in every run that finishes. They start from the setup as it
@@ -76,25 +99,34 @@ was read and the items as they were drawn, and stop at the figures that are hand
 - **The recommendation.** A plan is recommended only if nobody exceeds their pace on any day checked,
   and one always is if any plan in the table keeps the pace on them all. It gives up no more than
   `income_for_evenness_percent` of the income of any that does, and no plan in the table that meets
-  both conditions is more even. Nothing is proved about a day that wasn't checked, or about plans
-  that aren't in the table.
+  both conditions is more even. Nothing is proved about plans that aren't in the table, or, apart
+  from rhythms, about a day that wasn't checked.
+- **Rhythms.** Someone with a rhythm of N never makes more than N picks in any 60 seconds, on any
+  day. No plan in the table gives a rhythm to someone who doesn't accept one, or one above their own
+  pace. So if everyone in a plan has one, nobody exceeds their pace on any day. If everyone accepts
+  one and the file has a speed, as it must, a plan is always recommended, even with `--tries 0`.
 
 That the items land in order and within the shift is checked as each is drawn, and the proofs rely
 on that check.
 
 ## What's only tested
-- That sorters pick at all, what they choose, who gets an item that two go for, their mistakes and
-  how long a grab takes. These are compared with a slow, plain model, on belts of many sizes.
+- That sorters pick at all, what they choose, who gets an item that two go for, their mistakes, how
+  long a grab takes, that a rhythm's wait is no longer than it should be, and which items it holds
+  them back from. These are compared with a slow, plain model, on belts of many sizes.
+- The counts of `Let pass` and `Lost`.
 - That a plan's figures don't depend on the order in which the sorters are listed.
 - That the drawn items follow the mix, and their sizes, weights and places.
-- Which plans are in the table: each of your assignments at each speed, and what the search finds.
-  That includes the best plan of all those that it tried, the finds' names, and that the search makes all
-  of its `--tries`.
+- Which plans are in the table: each of your assignments at each speed, with and without rhythms
+  added, and what the search finds. That includes the best plan of all those that it tried, the finds'
+  names, that the search makes all of its `--tries`, and that it loses nothing by skipping the later
+  days of a plan that earns too little.
+- That a file in which nobody accepts a rhythm gets the answers that it did before there were any.
 - That each of those plans can be worked, with one sorter to a station and enough bins.
 - Ties between equally even plans.
 - That the Pace column counts the days that were marked as over, and agrees with `show`.
-- That the example's recommended plan earns at least R$ 1,150.
-- Reading the file and the options, including `--seed` and `--days`, and the exit codes.
+- That the example's recommended plan earns R$ 1,338.25 without rhythms. With them, slow/example.sh
+  checks that it sorts the PET and earns at least R$ 2,400. That script is run by hand.
+- Reading the file and the options, including rhythms, `--seed` and `--days`, and the exit codes.
 - The printed report and each sorter's equal share, against a shift that was worked out by hand.
 
 Nothing has been compared with a real belt.

@@ -106,7 +106,7 @@ pub spec fn rhythm_of(plan: Plan, sorter: Int) -> Pace? {
   post.rhythm
 }
 
-// A minute divided by the sorter's rhythm, or 0 if they have none.
+// A minute divided by the sorter's rhythm and rounded up, or 0 if they have none.
 pub spec fn beat_ms(plan: Plan, sorter: Int) -> Int {
   if rhythm_of(plan, sorter) is some(rhythm) { (60_000 + rhythm - 1) / rhythm } else { 0 }
 }
