@@ -1,7 +1,9 @@
 # Notes
 
 ## Open questions
-None.
+- What should `--keep NAME` do when NAME's best-paid row exceeds the pace? The ticket takes that row,
+  but SPEC.md says that such a plan is never recommended. So we take NAME's best-paid row that keeps
+  the pace, and if there's none, the report is as it is without `--keep`, and doesn't say why.
 
 ## Rules that must always hold
 1. Every item ends in one bin, in the rejects or still on the belt. None is lost or counted twice.
@@ -18,6 +20,11 @@ None.
 8. No plan in the table gives a rhythm to someone who doesn't accept one, or one above their own pace.
 9. If nobody in a file accepts a rhythm, every answer is as it was before there were rhythms, apart
    from the line of advice that suggests them.
+10. Staying with an assignment never gives up more than `income_for_habit_percent` of the income of the
+    plan that would be recommended otherwise. Rule 3 holds with `--keep` too.
+11. `--keep` changes none of the table's rows or figures, only where the star is.
+12. Without `--keep`, every comparison is as it was before there was one, whatever the file's
+    `income_for_habit_percent`.
 
 ## Other rules
 - Sorters without a rhythm grab as fast as their hands allow. The chosen pace only rules plans out.
@@ -59,5 +66,12 @@ None.
 - Missed material is what's in the rejects, at its full price. It leaves out items in the wrong bin.
 - Load is a sorter's picks as a whole percentage of what their own pace allows in a shift, whatever their rhythm.
 - Between equally even plans, the higher income wins, then less missed, then the earlier in the table.
+- `--keep NAME` takes NAME's best-paid row that keeps the pace. A tie goes to the smaller gap, then to the
+  earlier row. It's recommended if it's close enough, unless one of NAME's rows is recommended anyway.
+- NAME's rows are that assignment's alone, one at each speed. `NAME + rhythm`, a find and another of
+  the file's assignments don't count, even if they have the same posts or are printed with the same name.
+- Staying is worth 5% of the income, unless the members say otherwise. That's measured from the plan that
+  would be recommended otherwise, so it comes on top of what that plan gives up for even work.
+- A `--keep` name that isn't among the file's assignments is refused before any plan is tried.
 - Names match whatever their case. The mix has to add up to 100%, and an unknown field is refused.
 - A shift is at most 24 hours and 5,000 items a minute, since all its items are held in memory.
