@@ -31,6 +31,7 @@ pub data Setup {
   seconds_per_pick: HandTime = 1,  // how quick a hand can be, comfortable or not
   mistake_percent: Percent = 2,    // of the items, at 10 meters a minute
   income_for_evenness_percent: Percent = 2,
+  income_for_habit_percent: Percent = 5,
   belt: Layout,
   materials: List<Material>,
   sorters: List<Sorter>,

@@ -104,3 +104,17 @@ test "in the example, everyone but João accepts a rhythm, and the usual assignm
     == ["João"]
   expect setup.assignments[0].posts.all(post => post.rhythm is none)
 }
+
+test "the share for habit is from 0 to 100 with up to two decimals, and 5 by default" {
+  expect parse(example).income_for_habit_percent == 5
+
+  field = `"income_for_habit_percent"`
+  for share in [Percent(0), 8.48, 100] {
+    source = example.replace(`"belt"`, "{field}: {share}, \"belt\"")
+    expect parse(source).income_for_habit_percent == share
+  }
+
+  for share in ["-0.01", "100.01", "101", "8.485"] {
+    expect complaint(`"belt"`, "{field}: {share}, \"belt\"").contains(field)
+  }
+}
