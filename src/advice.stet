@@ -42,6 +42,20 @@ pub fn recommend(plans: [Trial], margin: Percent) -> Size? {
   chosen
 }
 
+// Returns the position of the plan to stay with, or none if `advised` stands. `familiar` has the
+// positions of the assignment that the members would rather keep. Habit never excuses exceeding the
+// pace, so it's the best paid of those that keep it. A tie goes to the smaller gap, and then to the
+// earlier plan.
+pub fn stay(plans: [Trial], familiar: [Size], advised: Size, margin: Percent) -> Size? {
+  if familiar.has(advised) { return none }
+  allowed = familiar.filter(index => plans[index].is_within_pace())
+  best = try allowed.min_by(index => {
+    (-plans[index].income().units, plans[index].outcome.load_gap, index)
+  })
+
+  if is_close(plans[best].income(), plans[advised].income(), margin) { best } else { none }
+}
+
 // The plan keeps everyone's pace, and gives up at most `margin` of the income of any that does.
 pub spec fn qualifies(plan: Trial, plans: [Trial], margin: Percent) -> Bool {
   keeps_pace(plan) and every other in plans {

@@ -43,3 +43,30 @@ test "a started bale counts as much as a finished one" {
   started.outcome.takings.started = 99
   expect recommend([plan(99, 5), started], each(0, 2)) == 1
 }
+
+test "staying may cost exactly the members' share, and not a centavo more" {
+  plans = [plan(200, 0), plan(190, 50), plan(189.99, 0), plan(0, 0), plan(201, 90)]
+  expect stay(plans, [1], 0, 5) == 1
+  expect stay(plans, [1], 0, 4.99) is none
+  expect stay(plans, [2], 0, 5) is none
+  expect stay(plans, [3], 0, 100) == 3
+  expect stay(plans, [4], 0, 0) == 4
+  expect stay([plan(0, 0), plan(0, 0)], [1], 0, 0) == 1
+}
+
+test "the plan to stay with is the best paid, then the most even, then the earliest" {
+  expect stay([plan(100, 0), plan(98, 1), plan(99, 50)], [1, 2], 0, 5) == 2
+  expect stay([plan(100, 0), plan(99, 6), plan(99, 5)], [1, 2], 0, 5) == 2
+  expect stay([plan(100, 0), plan(99, 5, missed: 2), plan(99, 5, missed: 1)], [1, 2], 0, 5) == 1
+}
+
+test "a familiar plan that's recommended anyway stands, even beside a better-paid one" {
+  expect stay([plan(99, 0), plan(100, 50)], [0, 1], 0, 5) is none
+}
+
+test "nobody stays with a plan that's over the pace" {
+  plans = [plan(100, 0), plan(500, 0, excess: 1), plan(96, 0)]
+  expect stay(plans, [1], 0, each(0, 100)) is none
+  expect stay(plans, [1, 2], 0, 5) == 2
+  expect stay(plans, [1, 2], 0, 3) is none
+}
