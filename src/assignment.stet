@@ -62,8 +62,9 @@ pub fn Assignment.with_rhythms(self, setup: Setup) -> Assignment {
   Assignment { posts }
 }
 
-pub fn find_roster(setup: Setup, name: Str) -> Roster {
-  setup.assignments[find_name("assignment", setup.assignments.map(roster => roster.name), name)]
+// Returns its position among the file's assignments.
+pub fn find_roster(setup: Setup, name: Str) -> Size {
+  find_name("assignment", setup.assignments.map(roster => roster.name), name)
 }
 
 // Returns the first of new, new2, new3… that isn't the name of one of the file's assignments.

@@ -8,12 +8,18 @@ import ./setup { Percent, Setup, Speed }
 import ./shift { Plan }
 import ./trial { Days, Trial, keeps_pace }
 
-pub data Row { name: Text, trial: Trial }
+// `roster` is a position among the file's assignments, and is none for a find or for one with
+// rhythms added. The name can't tell, since the file may call an assignment "found: income".
+pub data Row { name: Text, trial: Trial, roster: Size? = none }
 
 // An assignment that's tried at every speed.
-data Entry { name: Text, assignment: Assignment }
+data Entry { name: Text, assignment: Assignment, roster: Size? = none }
 
-pub type Comparison { pub readonly rows: List<Row>, pub readonly recommended: Size? }
+pub type Comparison {
+  pub readonly rows: List<Row>,
+  pub readonly recommended: Size?,
+  pub readonly displaced: Size? = none,  // the row that a kept one is recommended in place of
+}
   claim if @recommended is some(index) { index < @rows.size and keeps_pace(@rows[index].trial) }
 
 // `tries` is how many changes the search makes at each speed.
@@ -60,6 +66,15 @@ pub fn compare(setup: Setup, days: Days, tries: Size) -> Comparison {
   Comparison { rows, recommended }
 }
 
+// Recommends the file's assignment at position `roster` instead, if that gives up at most `margin`.
+pub fn Comparison.keep(edit self, roster: Size, margin: Percent) {
+  advised = @recommended else return
+  familiar =
+    List.filled_by(@rows.size, index => Size(index)).filter(index => @rows[index].roster == roster)
+  @recommended = advice.stay(@rows.map(row => row.trial), familiar, advised, margin) else return
+  @displaced = advised
+}
+
 spec fn is_fully_tried(plan: Trial, setup: Setup, days: Days) -> Bool {
   trial.is_true_to_days(plan, setup, days) and plan.excesses.size == days.count
 }
@@ -89,9 +104,10 @@ fn list_entries(setup: Setup) -> List<Entry> {
     every entry in result { entry.assignment.is_agreed(setup) }
   }
 
-  own = setup.assignments.map(roster => Entry {
-    name: roster.name,
-    assignment: assignment.from_roster(roster, setup),
+  own = List.filled_by(setup.assignments.size, roster => Entry {
+    name: setup.assignments[roster].name,
+    assignment: assignment.from_roster(setup.assignments[roster], setup),
+    roster,
   })
 
   var entries = own
@@ -144,6 +160,7 @@ fn rows_at(
   own = given.map(entry => Row {
     name: entry.name,
     trial: trial.run(setup, days, drops, Plan { speed, assignment: entry.assignment }),
+    roster: entry.roster,
   })
 
   (best_paid, even) = finds_at(speed, setup, days, found)

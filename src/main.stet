@@ -21,6 +21,7 @@ data Compare {
   seed: Int = 1,        // which day's items to draw first
   days: DayCount = 10,  // days to check the pace on, each with the next seed
   tries: Tries = 1000,  // changes to try at each speed, in search of assignments
+  keep: Text? = none,   // one of the file's assignments to stay with, if that costs little
 } where seed <= Int.max_value() - (days - 1), "--days runs past the largest seed"
 
 type Tries = Int where 0 <= it <= 1_000_000
@@ -32,6 +33,7 @@ data Show {
 }
 
 Command is cli.Cli
+Compare is cli.Cli { keep as "--keep NAME" }
 Show is cli.Cli { assignment as "--assignment NAME" }
 
 data Answer { text: Text, exit_code: u8 = 0 }
@@ -44,9 +46,11 @@ fn compare(cooperative: Setup, options: Compare) -> Answer {
     checked.seed == options.seed and checked.count == options.days and tries == options.tries
   }
 
+  kept = options.keep.map(name => assignment.find_roster(cooperative, name))
   if Terminal.is_terminal(:output) { Log.line("Trying plans. This can take a minute…") }
   days = Days { seed: options.seed, count: options.days }
-  compared = comparison.compare(cooperative, days, options.tries)
+  var compared = comparison.compare(cooperative, days, options.tries)
+  if kept is some(roster) { compared.keep(roster, cooperative.income_for_habit_percent) }
   Answer {
     text: report.overview(cooperative, compared),
     exit_code: if compared.recommended is none { 1 } else { 0 },
@@ -54,7 +58,7 @@ fn compare(cooperative: Setup, options: Compare) -> Answer {
 }
 
 fn show(cooperative: Setup, options: Show) -> Text {
-  roster = assignment.find_roster(cooperative, options.assignment)
+  roster = cooperative.assignments[assignment.find_roster(cooperative, options.assignment)]
   plan = Plan { speed: options.speed, assignment: assignment.from_roster(roster, cooperative) }
   shown = outcome.evaluate(cooperative, feed.draw(cooperative, options.seed), plan)
   "{report.title(roster.name, plan.speed)}\n\n{report.details(cooperative, shown)}"

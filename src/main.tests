@@ -417,3 +417,51 @@ test "a plan that the search gave rhythms, pasted into the file, gives the same 
       == "\"new\" at 10 m/min\n\n{paragraphs[3..8].join("\n\n")}\n"
   })
 }
+
+const habit: Str = embed "../test/habit.json"
+const keep_usual: Str = embed "../test/keep-usual.out"
+const keep_faster: Str = embed "../test/keep-faster.out"
+const keep_tied: Str = embed "../test/keep-tied.out"
+
+fn habit_worth(share: setup.Percent) -> Setup {
+  Setup { ..setup.parse(habit), income_for_habit_percent: share }
+}
+
+test "a kept assignment's best-paid row is recommended, if it's close enough" with scenarios {
+  with_tool(() => {
+    write_file("habit.json", habit)
+    expect run_command("compare habit.json --tries 0 --seed 3 --keep usual")
+      == CommandResult { stdout: keep_usual }
+    expect run_on(habit_worth(8.5), "compare", "--tries 0 --seed 2 --keep USUAL")
+      == CommandResult { stdout: keep_faster }
+    expect run_on(habit_worth(25), "compare", "--tries 0 --seed 3 --keep light")
+      == CommandResult { stdout: keep_tied }
+  })
+}
+
+test "--keep changes nothing if staying costs too much, or is recommended anyway" with scenarios {
+  with_tool(() => {
+    for (world, seed, name) in [
+      (habit_worth(5), 1, "usual"),
+      (habit_worth(8.48), 2, "usual"),
+      (habit_worth(5), 2, "all"),
+    ] {
+      plain = run_on(world, "compare", "--tries 0 --seed {seed}")
+      expect plain.stdout.contains(`Recommended: "all" at 6 m/min`)
+      expect run_on(world, "compare", "--tries 0 --seed {seed} --keep {name}") == plain
+    }
+  })
+}
+
+test "only one of the file's assignments can be kept, and for at most 100%" with scenarios {
+  with_tool(() => {
+    write_file("habit.json", habit)
+    expect run_command("compare habit.json --keep sunday")
+      == refusal("there's no assignment named sunday")
+
+    write_file("habit.json", habit.replace(`"belt"`, `"income_for_habit_percent": 101, "belt"`))
+    result = run_command("compare habit.json --keep usual")
+    expect result.exit_code == 2 and result.stdout == ""
+    expect result.stderr.contains("income_for_habit_percent")
+  })
+}

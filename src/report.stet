@@ -4,7 +4,7 @@ import unicode { Align }
 import ./assignment { Assignment }
 import ./comparison { Comparison }
 import ./outcome { Outcome }
-import ./setup { Reais, Setup, Speed }
+import ./setup { Percent, Reais, Setup, Speed }
 import ./shift
 import ./trial { Days, Trial }
 
@@ -37,11 +37,22 @@ pub fn overview(setup: Setup, comparison: Comparison) -> Text {
   plans = "{plan_table(comparison)}\n{legend}\n"
   row = comparison.rows[comparison.recommended else return plans + no_advice]
   "{plans}Recommended: {title(row.name, row.trial.outcome.plan.speed)}\n"
-    + "Of the plans above that keep everyone's pace, it shares the work most evenly\n"
-    + "while giving up at most {setup.income_for_evenness_percent.text().without_trailing_zeros()}% of the best income.\n\n"
+    + "{reason(setup, comparison)}\n"
     + details(setup, row.trial.outcome)
     + "\n{pace_promise(row.trial)}\n"
     + roster_json(setup, row.trial.outcome.plan.assignment)
+}
+
+fn reason(setup: Setup, comparison: Comparison) -> Text {
+  if comparison.displaced is some(index) {
+    other = comparison.rows[index]
+    margin = percent_text(setup.income_for_habit_percent)
+    return "You asked to keep this assignment. It gives up at most {margin} of the income of\n"
+      + "{title(other.name, other.trial.outcome.plan.speed)}, which would be recommended otherwise.\n"
+  }
+
+  "Of the plans above that keep everyone's pace, it shares the work most evenly\n"
+    + "while giving up at most {percent_text(setup.income_for_evenness_percent)} of the best income.\n"
 }
 
 fn pace_promise(advised: Trial) -> Text {
@@ -201,5 +212,7 @@ fn seeds_text(days: Days) -> Text {
 }
 
 fn money(amount: Reais) -> Text { "R$ {amount}" }
+
+fn percent_text(share: Percent) -> Text { "{share.text().without_trailing_zeros()}%" }
 
 fn speed_text(speed: Speed) -> Text { speed.text().without_trailing_zeros() }
