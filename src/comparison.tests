@@ -272,3 +272,46 @@ test "a rhythm below someone's pace is found when it shares the work more evenly
   expect advised.load_gap < 10
   expect advised.plan.assignment.posts.any(post => post.rhythm is some(rhythm) and rhythm < 60)
 }
+
+// The row that gets the star with --keep, worked out the plain way from the table.
+fn star_when_keeping(name: Str, plain: Comparison, share: Percent) -> Size? {
+  advised = try plain.recommended
+  if plain.rows[advised].name == name { return advised }
+  var own = List<(Int, Int, Size)>()
+  for index, row in plain.rows {
+    if row.name != name or row.trial.days_over() > 0 { continue }
+    cost = plain.rows[advised].trial.income().units - row.trial.income().units
+    own.push((cost, row.trial.outcome.load_gap, index))
+  }
+
+  (cost, _, index) = own.min() else return advised
+  if cost * 10_000 <= plain.rows[advised].trial.income().units * share.units {
+    index
+  } else {
+    advised
+  }
+}
+
+test "keeping an assignment only moves the star, as the plain model does" (
+  days: FewDays,
+  share: Share,
+  pace: u8,
+) {
+  margin = Percent.units(share * share)
+  var world = Setup { ..either_example(), shift_minutes: 1, picks_per_minute: 26 + Int(pace) % 20 }
+  world.belt.speeds = [6, 14, 24]
+  var lighter = setup.Roster { ..world.assignments[0], name: "lighter" }
+  lighter.posts[3].picks = ["PEAD"]
+  world.assignments.push(lighter)
+  plain = compare(world, days, 8)
+  expect compare(Setup { ..world, income_for_habit_percent: margin }, days, 8) == plain
+
+  for index, roster in world.assignments {
+    var kept = copy plain
+    kept.keep(index, margin)
+    expect kept.rows == plain.rows
+    expect kept.recommended == star_when_keeping(roster.name, plain, margin)
+    expect kept.displaced
+      == if kept.recommended == plain.recommended { none } else { plain.recommended }
+  }
+}

@@ -465,3 +465,46 @@ test "only one of the file's assignments can be kept, and for at most 100%" with
     expect result.stderr.contains("income_for_habit_percent")
   })
 }
+
+test "--keep never recommends a row that's over the pace" with scenarios {
+  with_tool(() => {
+    var world = Setup { ..willing_pair(120, ["Zé"]), income_for_habit_percent: 100 }
+    options = "--tries 0 --seed 2"
+
+    // "full" earns the most, but is over at both speeds.
+    expect run_on(world, "compare", "{options} --keep full") == run_on(world, "compare", options)
+
+    // "light" earns more at 12 m/min, but is over on one day there.
+    kept = run_on(world, "compare", "{options} --keep light").stdout
+    expect kept.contains("9.43       3.34  19%  OVER 1/10")
+    expect kept.contains("Recommended: \"light\" at 6 m/min\nYou asked to keep")
+
+    world.belt.feed_kg_per_hour = 240
+    plain = run_on(world, "compare", options)
+    expect plain.exit_code == 1 and run_on(world, "compare", "{options} --keep light") == plain
+  })
+}
+
+test "only the kept assignment's own rows count, whatever others are called" with scenarios {
+  with_tool(() => {
+    var world = Setup { ..willing_pair(120, ["Zé"]), income_for_habit_percent: 100 }
+    world.assignments[1].name = "full + rhythm"
+    kept = run_on(world, "compare", "--tries 0 --seed 2 --keep 'full + rhythm'").stdout
+    expect kept.contains("Income: R$ 9.33,")
+    expect kept.contains(`"full + rhythm" at 6 m/min, which would be recommended otherwise`)
+
+    for name in ["full + rhythm", "found: income"] {
+      expect run_on(willing_pair(120, ["Zé"]), "compare", "--keep '{name}'")
+        == refusal("there's no assignment named {name}")
+    }
+  })
+}
+
+test "an assignment can be kept in place of another with the same posts" with scenarios {
+  with_tool(() => {
+    var world = habit_worth(2)
+    world.assignments.push(Roster { ..world.assignments[1], name: "twin" })
+    expect run_on(world, "compare", "--tries 0 --keep twin").stdout
+      .contains("Recommended: \"twin\" at 6 m/min\nYou asked to keep")
+  })
+}
