@@ -47,6 +47,15 @@ pub fn recommend(plans: [Trial], margin: Percent) -> Size? {
 // pace, so it's the best paid of those that keep it. A tie goes to the smaller gap, and then to the
 // earlier plan.
 pub fn stay(plans: [Trial], familiar: [Size], advised: Size, margin: Percent) -> Size? {
+  require advised < plans.size
+  claim (result is none)
+    == (familiar.has(advised)
+      or every index in familiar { not can_replace(plans[index], plans[advised], margin) })
+
+  claim if result is some(kept) {
+    familiar.has(kept) and can_replace(plans[kept], plans[advised], margin)
+  }
+
   if familiar.has(advised) { return none }
   allowed = familiar.filter(index => plans[index].is_within_pace())
   best = try allowed.min_by(index => {
@@ -63,6 +72,11 @@ pub spec fn qualifies(plan: Trial, plans: [Trial], margin: Percent) -> Bool {
       (earned(other) - earned(plan)) * 10_000 <= earned(other) * margin.units
     }
   }
+}
+
+// The plan keeps everyone's pace, and gives up at most `margin` of the advised one's income.
+pub spec fn can_replace(plan: Trial, advised: Trial, margin: Percent) -> Bool {
+  keeps_pace(plan) and (earned(advised) - earned(plan)) * 10_000 <= earned(advised) * margin.units
 }
 
 spec fn earned(plan: Trial) -> Int {

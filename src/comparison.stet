@@ -68,11 +68,43 @@ pub fn compare(setup: Setup, days: Days, tries: Size) -> Comparison {
 
 // Recommends the file's assignment at position `roster` instead, if that gives up at most `margin`.
 pub fn Comparison.keep(edit self, roster: Size, margin: Percent) {
+  // Only the star moves, and it never comes or goes.
+  claim identical(@rows, old @rows)
+  claim (@recommended is none) == (old @recommended is none)
+
+  // Staying never has anyone exceed their pace, or costs more than the members agreed to.
+  claim if old @recommended is some(before) and @recommended is some(after) {
+    advice.can_replace(@rows[after].trial, @rows[before].trial, margin)
+  }
+
+  // The star only moves to that assignment from another, and does whenever one of its rows allows.
+  claim if old @recommended is some(before) and @recommended is some(after) {
+    if @rows[before].roster != roster and can_stay(@rows, roster, @rows[before].trial, margin) {
+      @rows[after].roster == roster and @displaced == before
+    } else {
+      after == before and @displaced == old @displaced
+    }
+  }
+
   advised = @recommended else return
-  familiar =
-    List.filled_by(@rows.size, index => Size(index)).filter(index => @rows[index].roster == roster)
+  var familiar = List<Size>()
+  for index, row in @rows {
+    invariant every known in familiar { known < index and @rows[known].roster == roster }
+    invariant every earlier in 0..index {
+      if @rows[earlier].roster == roster { familiar.has(earlier) }
+    }
+
+    if row.roster == roster { familiar.push(index) }
+  }
+
   @recommended = advice.stay(@rows.map(row => row.trial), familiar, advised, margin) else return
   @displaced = advised
+}
+
+spec fn can_stay(rows: [Row], roster: Size, advised: Trial, margin: Percent) -> Bool {
+  any row in rows {
+    row.roster == roster and advice.can_replace(row.trial, advised, margin)
+  }
 }
 
 spec fn is_fully_tried(plan: Trial, setup: Setup, days: Days) -> Bool {

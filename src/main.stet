@@ -46,6 +46,17 @@ fn compare(cooperative: Setup, options: Compare) -> Answer {
     checked.seed == options.seed and checked.count == options.days and tries == options.tries
   }
 
+  // The star is only moved if that was asked for, once, and by the file's share for habit.
+  claim comparison.Comparison.keep.calls.size <= if options.keep is none { 0 } else { 1 }
+  claim before comparison.Comparison.keep(_, _, margin) {
+    margin == cooperative.income_for_habit_percent
+  }
+
+  // A wrong name is refused before any plan is tried.
+  claim before comparison.compare(_, _, _) {
+    options.keep is none or assignment.find_roster returned _
+  }
+
   kept = options.keep.map(name => assignment.find_roster(cooperative, name))
   if Terminal.is_terminal(:output) { Log.line("Trying plans. This can take a minute…") }
   days = Days { seed: options.seed, count: options.days }
