@@ -61,6 +61,23 @@ has none gets their own pace as one. The search may also give, change or remove 
 a lower one passes work down the belt. If everyone accepts a rhythm, a plan is always recommended.
 It may still leave someone without one, and the report only promises every day if it doesn't.
 
+## Staying with an assignment
+A new routine takes effort to learn, and may earn very little more. To stay with one of the file's
+assignments unless that costs too much, give its name, in upper or lower case:
+
+    tmp/belt compare coop.json --keep usual
+
+`compare` takes that assignment's best-paid row that keeps the pace, at whichever speed. A tie goes
+to the smaller gap, and then to the earlier row. That row is recommended if it gives up at most
+`income_for_habit_percent`, 5 by default, of the income of the plan that would be recommended
+otherwise, and the report then names both. That plan may itself give up some income for even work.
+The table stays the same, apart from its star.
+
+The report is as it is without `--keep` if staying costs more than that, if the assignment is
+recommended anyway, or if it exceeds the pace at every speed, as the example's `usual` does.
+`NAME + rhythm` counts as another assignment, so to keep it, write it in the file with its rhythms.
+A name that isn't in the file is refused before any plan is tried.
+
 ## The setup file
 The example's figures are made up. Write decimals with a point. Defaults are in brackets.
 
@@ -71,6 +88,7 @@ The example's figures are made up. Write decimals with a point. Defaults are in 
 | `seconds_per_pick` [1] | How long one grab takes. |
 | `mistake_percent` [2] | Items taken for another material at 10 m/min. Twice the speed doubles it. |
 | `income_for_evenness_percent` [2] | How much income you'd give up to share the work more evenly. |
+| `income_for_habit_percent` [5] | How much income you'd give up to stay with the assignment that `--keep` names, from 0 to 100 with up to two decimals. |
 | `belt` | `length_cm`, `width_cm`, `feed_kg_per_hour`, and the speeds to compare in `meters_per_minute`. |
 | `belt.stations` | `at_cm` from the head of the belt, `side`, and how many `bins` fit there [3]. |
 | `materials` | `name`, `percent` of the mix by weight, and a typical `item_grams` and `item_cm`. |
@@ -97,10 +115,14 @@ was read and the items as they were drawn, and stop at the figures that are hand
   for, and has the first day's figures. A day is marked as over exactly if someone exceeds their pace
   in some 60 seconds of it.
 - **The recommendation.** A plan is recommended only if nobody exceeds their pace on any day checked,
-  and one always is if any plan in the table keeps the pace on them all. It gives up no more than
-  `income_for_evenness_percent` of the income of any that does, and no plan in the table that meets
-  both conditions is more even. Nothing is proved about plans that aren't in the table, or, apart
-  from rhythms, about a day that wasn't checked.
+  and one always is if any plan in the table keeps the pace on them all. Unless `--keep` moves the
+  star, it gives up no more than `income_for_evenness_percent` of the income of any that does, and no
+  plan in the table that meets both conditions is more even. Nothing is proved about plans that aren't
+  in the table, or, apart from rhythms, about a day that wasn't checked.
+- **Staying.** `--keep` changes none of the table's rows or figures. It never moves the star to a plan
+  that exceeds the pace, or that gives up more than `income_for_habit_percent` of the income of the
+  plan that had it. The star moves exactly if it's on another assignment and one of the kept one's
+  rows meets both conditions, and it goes to such a row. Finding that assignment's rows is only tested.
 - **Rhythms.** Someone with a rhythm of N never makes more than N picks in any 60 seconds, on any
   day. No plan in the table gives a rhythm to someone who doesn't accept one, or one above their own
   pace. So if everyone in a plan has one, nobody exceeds their pace on any day. If everyone accepts
@@ -123,10 +145,12 @@ on that check.
 - That a file in which nobody accepts a rhythm gets the answers that it did before there were any.
 - That each of those plans can be worked, with one sorter to a station and enough bins.
 - Ties between equally even plans.
+- Which rows belong to the assignment that `--keep` names, that the best paid of them is taken, and
+  ties between them. That without `--keep`, the answers are those from before there was one.
 - That the Pace column counts the days that were marked as over, and agrees with `show`.
 - That the example's recommended plan earns R$ 1,338.25 without rhythms. With them, slow/example.sh
   checks that it sorts the PET and earns at least R$ 2,400. That script is run by hand.
-- Reading the file and the options, including rhythms, `--seed` and `--days`, and the exit codes.
+- Reading the file and the options, including rhythms, `--seed`, `--days` and `--keep`, and the exit codes.
 - The printed report and each sorter's equal share, against a shift that was worked out by hand.
 
 Nothing has been compared with a real belt.
