@@ -150,6 +150,7 @@ on that check.
 - That the Pace column counts the days that were marked as over, and agrees with `show`.
 - That the example's recommended plan earns R$ 1,338.25 without rhythms. With them, slow/example.sh
   checks that it sorts the PET and earns at least R$ 2,400. That script is run by hand.
+- That a million tries finish quickly on a short shift, by slow/tries.sh, which is also run by hand.
 - Reading the file and the options, including rhythms, `--seed`, `--days` and `--keep`, and the exit codes.
 - The printed report and each sorter's equal share, against a shift that was worked out by hand.
 
