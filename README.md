@@ -97,36 +97,37 @@ The example's figures are made up. Write decimals with a point. Defaults are in 
 | `assignments` [none] | A `name`, and `posts` that give each `sorter` a `station` (from 1), what they pick, and a `rhythm` [none]. |
 
 ## What's proved
-These hold for any setup, seed, days and plan, in every run that finishes. They start from the setup as it
-was read and the items as they were drawn, and stop at the figures that are handed to the report.
+These rules hold for any setup, seed and plan, in every run that finishes. The proofs cover the
+simulation and the choice among the table's plans. The steps around those are only tested: reading
+your file and its assignments, drawing the items, and printing the report.
 
-- **Items.** Each drawn item is fed exactly once. It ends in one bin, or else in the rejects if it
-  went over the end and on the belt if it didn't. It's counted once, under its own material and that
-  ending. A reject is marked as covered exactly if it was hidden as it fell.
-- **Picks.** Nobody picks an item that's covered, already taken, or outside their own reach from
-  their own station. It goes into one of the bins that they were assigned.
-- **Bales.** Each binned item goes into the bale of its bin's material, as foreign weight if it's
-  something else. A bale over its limit earns exactly the lower price, and any other the full price.
-  The income is the sum of the finished and started bales' values, and what's missed is the full
-  price of the saleable rejects.
-- **Work.** A sorter's picks and busiest minute are exactly those that they made on the belt, and are
-  judged by the pace that they chose. The loads and the gap follow from those.
-- **The days.** Every plan in the table is run on the same days, those that `--seed` and `--days` ask
-  for, and has the first day's figures. A day is marked as over exactly if someone exceeds their pace
-  in some 60 seconds of it.
-- **The recommendation.** A plan is recommended only if nobody exceeds their pace on any day checked,
-  and one always is if any plan in the table keeps the pace on them all. Unless `--keep` moves the
-  star, it gives up no more than `income_for_evenness_percent` of the income of any that does, and no
-  plan in the table that meets both conditions is more even. Nothing is proved about plans that aren't
-  in the table, or, apart from rhythms, about a day that wasn't checked.
-- **Staying.** `--keep` changes none of the table's rows or figures. It never moves the star to a plan
-  that exceeds the pace, or that gives up more than `income_for_habit_percent` of the income of the
-  plan that had it. The star moves exactly if it's on another assignment and one of the kept one's
-  rows meets both conditions, and it goes to such a row. Finding that assignment's rows is only tested.
+- **Items.** Every item ends in one bin, in the rejects if it went over the end, or still on the belt.
+  It's counted once, under its own material and where it ended. A reject counts as covered if it was
+  covered as it fell, and only then.
+- **Picks.** Nobody picks an item that's already taken, out of their reach, or covered by another
+  lying over its center. Each pick goes into one of that sorter's own bins.
+- **Bales.** What goes into a material's bins goes into its bales, and counts as contamination if it's
+  something else. A bale over its limit earns the lower price, and any other the full price. Income
+  is the value of the finished and started bales. What's missed is the saleable rejects at full price.
+- **Work.** A sorter's picks, busiest minute and load come from the picks that they made, and are
+  measured against their own pace. The gap is the highest load less the lowest.
+- **The days.** Every plan in the table is run on the days that `--seed` and `--days` ask for. A day is
+  marked as over if someone exceeds their pace in any 60 seconds of it, and only then.
+- **The pace.** A plan is recommended only if everyone keeps their pace on every day checked. If the
+  table has such a plan, one is always recommended.
+- **The choice.** Among the plans that keep the pace and earn within `income_for_evenness_percent` of
+  the best paid that does, one with the smallest gap is recommended, unless `--keep` replaces it.
+- **Staying.** A plan that `--keep` puts in its place keeps the pace too, and gives up at most
+  `income_for_habit_percent` of the replaced plan's income. The rest of what `--keep` does is only
+  partly proved, and is listed below as tested.
 - **Rhythms.** Someone with a rhythm of N never makes more than N picks in any 60 seconds, on any
   day. No plan in the table gives a rhythm to someone who doesn't accept one, or one above their own
   pace. So if everyone in a plan has one, nobody exceeds their pace on any day. If everyone accepts
-  one and the file has a speed, as it must, a plan is always recommended, even with `--tries 0`.
+  one, a plan is always recommended, even with `--tries 0`.
+
+Incomes and gaps are the first day's, so both percentages hold for that day alone. On other days the
+recommended plan may give up more, and someone without a rhythm may exceed their pace on a day that
+wasn't checked. A plan that isn't in the table may be better, or keep the pace when none in it does.
 
 That the items land in order and within the shift is checked as each is drawn, and the proofs rely
 on that check.
@@ -145,12 +146,15 @@ on that check.
 - That a file in which nobody accepts a rhythm gets the answers that it did before there were any.
 - That each of those plans can be worked, with one sorter to a station and enough bins.
 - Ties between equally even plans.
-- Which rows belong to the assignment that `--keep` names, that the best paid of them is taken, and
-  ties between them. That without `--keep`, the answers are those from before there was one.
+- That `--keep` stays with the assignment that you named whenever it can, takes its best-paid row,
+  settles ties, and leaves the table's rows and figures as they were. That without `--keep`, the
+  answers are those from before there was one.
 - That the Pace column counts the days that were marked as over, and agrees with `show`.
 - That the example's recommended plan earns R$ 1,338.25 without rhythms. With them, slow/example.sh
   checks that it sorts the PET and earns at least R$ 2,400. That script is run by hand.
 - That a million tries finish quickly on a short shift, by slow/tries.sh, which is also run by hand.
+- That your assignments are run with the stations, materials and rhythms that you wrote, and that
+  `show` runs the assignment, speed and seed that you ask for.
 - Reading the file and the options, including rhythms, `--seed`, `--days` and `--keep`, and the exit codes.
 - The printed report and each sorter's equal share, against a shift that was worked out by hand.
 
