@@ -44,3 +44,52 @@ and README.md now says that those parts are only tested.
 - It compared a different setup when `--keep` was given.
 - `show` drew another seed's items.
 - The file's assignments got other stations, and lost their rhythms.
+
+## 2027-01-08, a second review, at 7cef4bd
+No bug was found. Three more gaps are below for the owner to decide.
+
+### What was tried
+- 3,000 random small shifts, most with rhythms, against a separate simulator that was given the same
+  drawn items. Every figure of `show` agreed, including `Let pass`, `Lost`, the bales and the shares.
+- Rules 6, 9 and 12 of NOTES.md, against the programs built from before `--days`, rhythms and `--keep`.
+  Each held on 600 random setups.
+- 150 setups with one thing changed: the order of the sorters or the speeds, one more speed, everyone
+  accepting a rhythm, or more tries. None lost its recommendation, and each find deserved its name.
+- README.md's three rows without rhythms, and its 6% for `--tries 5000`. They're as it says.
+- About 40 odd values and options, such as `1.000`, exponents, extra decimals, nulls and repeats. No
+  number was silently rounded. Also one core, a terminal, the C locale and a full disk.
+- 60 speeds, 70 materials, 200 assignments and 30 sorters, in turn. All finished, on a 20-minute shift.
+
+### For the owner to decide, worst first
+1. **Mistakes can earn money. Should there be a contamination at which a bale earns nothing?**
+   A bale earns the lower price on its whole weight, however little of it is the material. SPEC.md
+   allows that, but on a very poor mix it rewards a faster belt for putting rubbish in the bales.
+   Take test/habit.json with a 240-minute shift, no assignments, and only lata at 1% and rejeito at 99%.
+   All the cans fed are worth R$ 33.34 at full price, yet `compare` recommends 12 m/min for R$ 71.88,
+   in bales that are about 70% rubbish. With `"mistake_percent": 0` it earns R$ 31.85. The report says
+   that a bale is over its limit, but not by how much. On the richer mixes tried, mistakes lost money.
+2. **A larger crew waits far longer than it's told. Should `compare` show its progress?**
+   Take the example with a 480-minute shift, 1,200 kg an hour, a 1,400 cm belt and no assignments. Give
+   it 12 stations, from 150 cm and a meter apart on alternate sides, and 12 sorters who reach 60 cm and
+   accept a rhythm. It took 16 minutes on four cores, where the example takes 98 s. README.md says "a
+   minute or two", and a terminal shows only "This can take a minute…". `--tries 0` takes 5 s, but
+   its plan earns 31% less.
+3. **More tries can give a worse plan. Should README.md say to paste in the last plan first?**
+   In 2 of the 150 setups, 3,000 tries found over 2% less than 1,000. In this one, the worse of the two,
+   the default recommends R$ 16.52 and `--tries 5000` recommends R$ 12.88. With the first plan pasted
+   in, it's R$ 16.63. Listing the sorters in the other order also loses 22%.
+
+       {"shift_minutes":10,"picks_per_minute":32,
+        "belt":{"length_cm":800,"width_cm":80,"feed_kg_per_hour":60,"meters_per_minute":[6,12],
+         "stations":[{"at_cm":794,"side":"left","bins":2},{"at_cm":800,"side":"right","bins":2},
+          {"at_cm":400,"side":"right","bins":2}]},
+        "materials":[{"name":"A","percent":10.68,"item_grams":400,"item_cm":30,
+          "bale":{"kg":3,"price":6.85,"limit_percent":5,"lower_price":5.48}},
+         {"name":"B","percent":15.37,"item_grams":15,"item_cm":30,
+          "bale":{"kg":3,"price":7.34,"limit_percent":3,"lower_price":2.95}},
+         {"name":"C","percent":73.95,"item_grams":15,"item_cm":15}],
+        "sorters":[{"name":"Ana","reach_cm":61,"accepts_rhythm":true},{"name":"Zé","reach_cm":68}],
+        "assignments":[{"name":"one","posts":[{"station":2,"sorter":"Ana","picks":["A","B"],"rhythm":7},
+          {"station":3,"sorter":"Zé","picks":["A"]}]},
+         {"name":"two","posts":[{"station":1,"sorter":"Ana","picks":["A","B"],"rhythm":27},
+          {"station":3,"sorter":"Zé","picks":["A","B"]}]}]}
