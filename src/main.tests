@@ -508,3 +508,12 @@ test "an assignment can be kept in place of another with the same posts" with sc
       .contains("Recommended: \"twin\" at 6 m/min\nYou asked to keep")
   })
 }
+
+test "one lucky day doesn't choose the speed" with scenarios {
+  with_tool(() => {
+    // "all" earns more at 6 m/min on seed 5, but more at 12 over seeds 5 to 14.
+    write_file("habit.json", habit)
+    advice = run_command("compare habit.json --tries 0 --seed 5").stdout
+    expect words_after(advice, "Recommended:") == [`"all"`, "at", "12", "m/min"]
+  })
+}
