@@ -60,6 +60,20 @@ pub fn compare(setup: Setup, days: Days, tries: Size) -> Comparison {
     )
   }
 
+  // Over all the days, no plan that keeps the pace earns much more than the recommended one.
+  claim if succeeds and result.recommended is some(index) {
+    every row in result.rows {
+      if keeps_pace(row.trial) {
+        earns_nearly_as_much(
+          result.rows[index].trial.outcome.plan,
+          row.trial.outcome.plan,
+          setup,
+          days,
+        )
+      }
+    }
+  }
+
   given = list_entries(setup)
   rows = try_plans(setup, days, feed.draw(setup, days.seed), given, tries)
   recommended = advice.recommend(rows.map(row => row.trial), setup.income_for_evenness_percent)
@@ -121,6 +135,11 @@ spec fn has_find_at(speed: Speed, found: [Trial]) -> Bool {
 
 spec fn is_always_comfortable(plan: Plan, setup: Setup, days: Days) -> Bool {
   every day in 0..days.count { trial.is_comfortable(plan, setup, days.seed + day) }
+}
+
+spec fn earns_nearly_as_much(plan: Plan, other: Plan, setup: Setup, days: Days) -> Bool {
+  (trial.average_earned(other, setup, days) - trial.average_earned(plan, setup, days)) * 10_000
+    <= trial.average_earned(other, setup, days) * setup.income_for_evenness_percent.units
 }
 
 spec fn is_best(chosen: Trial, plans: [Trial], margin: Percent) -> Bool {

@@ -45,6 +45,21 @@ pub spec fn is_comfortable(plan: Plan, setup: Setup, seed: Int) -> Bool {
   outcome.keeps_chosen_pace(shift.run(setup, feed.draw(setup, seed), plan).belt.pieces, setup)
 }
 
+// What the plan earns on an average one of the days, in centavos and rounded down.
+pub spec fn average_earned(plan: Plan, setup: Setup, days: Days) -> Int {
+  total_earned(plan, setup, days.seed, days.count) / days.count
+}
+
+spec fn total_earned(plan: Plan, setup: Setup, first_seed: Int, count: Int) -> Int {
+  range_list(0, count).sum(day => earned_on(plan, setup, first_seed + day))
+}
+
+spec fn earned_on(plan: Plan, setup: Setup, seed: Int) -> Int {
+  opaque
+  takings = outcome.evaluate(setup, feed.draw(setup, seed), plan).takings
+  takings.finished.units + takings.started.units
+}
+
 // The figures are the first day's, and a day has an excess exactly if someone exceeds their pace.
 pub spec fn is_true_to_days(trial: Trial, setup: Setup, days: Days) -> Bool {
   opaque
