@@ -12,19 +12,18 @@
    if a plan in the table keeps it on them all.
 4. A bale over its contamination limit earns only the lower price.
 5. Plans are compared fairly: each is judged on the same days' items, `show` with those seeds agrees
-   with its Pace column, and the same seed gives the same answer.
-6. With `--days 1`, the plans, their figures and the recommendation are those of the seed's day alone,
-   just as they were before there was a `--days`.
+   with its Average and Pace columns, and the same seed gives the same answer.
+6. With `--days 1`, the plans, their figures and the recommendation are those of the seed's day alone.
 7. Someone with a rhythm of N never makes more than N picks in any 60 seconds, on any day, checked or
    not. So if everyone accepts a rhythm, a plan is always recommended, even with `--tries 0`.
 8. No plan in the table gives a rhythm to someone who doesn't accept one, or one above their own pace.
-9. If nobody in a file accepts a rhythm, every answer is as it was before there were rhythms, apart
-   from the line of advice that suggests them.
-10. Staying with an assignment never gives up more than `income_for_habit_percent` of the income of the
-    plan that would be recommended otherwise. Rule 3 holds with `--keep` too.
+9. If nobody in a file accepts a rhythm, rhythms play no part in any answer, apart from the line of
+   advice that suggests them.
+10. Even work never gives up more than `income_for_evenness_percent` of the best average income within
+    the pace. Staying with an assignment never gives up more than `income_for_habit_percent` of the
+    average income of the plan that would be recommended otherwise. Rule 3 holds with `--keep` too.
 11. `--keep` changes none of the table's rows or figures, only where the star is.
-12. Without `--keep`, every comparison is as it was before there was one, whatever the file's
-    `income_for_habit_percent`.
+12. Without `--keep`, habit plays no part in a comparison, whatever the file's `income_for_habit_percent`.
 
 ## Other rules
 - Sorters without a rhythm grab as fast as their hands allow. The chosen pace only rules plans out.
@@ -65,7 +64,8 @@
 - The income is shared equally among the sorters, and each share is rounded down to the centavo.
 - Missed material is what's in the rejects, at its full price. It leaves out items in the wrong bin.
 - Load is a sorter's picks as a whole percentage of what their own pace allows in a shift, whatever their rhythm.
-- Between equally even plans, the higher income wins, then less missed, then the earlier in the table.
+- Rows are chosen by their average as it's printed, rounded down. It includes any days over the pace.
+- Between equally even rows, the higher average wins, then less missed, then the earlier in the table.
 - `--keep NAME` takes NAME's best-paid row that keeps the pace. A tie goes to the smaller gap, then to the
   earlier row. It's recommended if it's close enough, unless one of NAME's rows is recommended anyway.
 - NAME's rows are that assignment's alone, one at each speed. `NAME + rhythm`, a find and another of

@@ -19,7 +19,11 @@ the example without its rhythms. `--tries 0` tries only your assignments and one
 
 `compare` checks the pace on `--days` days, from 1 to 30 and 10 by default: the seed's and the next
 seeds', each just as `show` runs it. A plan keeps the pace only if everyone does on all of them, and
-`OVER 2/10` means that someone exceeded it on two. Every other figure is the first day's.
+`OVER 2/10` means that someone exceeded it on two.
+
+`Average R$` is a plan's mean income over those days, rounded down to the centavo. The choice among the
+table's rows goes by it: the best paid, both percentages, ties and `--keep`. Every other figure is the
+first day's, and so is the income that the search and the names of its finds go by.
 
 **No number of days promises the next one.** More days make it likelier, and cost income. Only a
 rhythm holds on every day. For the example, with the 100 seeds after those that were checked:
@@ -69,7 +73,7 @@ assignments unless that costs too much, give its name, in upper or lower case:
 
 `compare` takes that assignment's best-paid row that keeps the pace, at whichever speed. A tie goes
 to the smaller gap, and then to the earlier row. That row is recommended if it gives up at most
-`income_for_habit_percent`, 5 by default, of the income of the plan that would be recommended
+`income_for_habit_percent`, 5 by default, of the average income of the plan that would be recommended
 otherwise, and the report then names both. That plan may itself give up some income for even work.
 The table stays the same, apart from its star.
 
@@ -112,20 +116,21 @@ your file and its assignments, drawing the items, and printing the report.
 - **Work.** A sorter's picks, busiest minute and load come from the picks that they made, and are
   measured against their own pace. The gap is the highest load less the lowest.
 - **The days.** Every plan in the table is run on the days that `--seed` and `--days` ask for. A day is
-  marked as over if someone exceeds their pace in any 60 seconds of it, and only then.
+  marked as over if someone exceeds their pace in any 60 seconds of it, and only then. A plan's
+  average is the mean of what it earns on those days, rounded down.
 - **The pace.** A plan is recommended only if everyone keeps their pace on every day checked. If the
   table has such a plan, one is always recommended.
-- **The choice.** Among the plans that keep the pace and earn within `income_for_evenness_percent` of
+- **The choice.** Among the plans that keep the pace and average within `income_for_evenness_percent` of
   the best paid that does, one with the smallest gap is recommended, unless `--keep` replaces it.
 - **Staying.** A plan that `--keep` puts in its place keeps the pace too, and gives up at most
-  `income_for_habit_percent` of the replaced plan's income. The rest of what `--keep` does is only
-  partly proved, and is listed below as tested.
+  `income_for_habit_percent` of the replaced plan's average income. The rest of what `--keep` does is
+  only partly proved, and is listed below as tested.
 - **Rhythms.** Someone with a rhythm of N never makes more than N picks in any 60 seconds, on any
   day. No plan in the table gives a rhythm to someone who doesn't accept one, or one above their own
   pace. So if everyone in a plan has one, nobody exceeds their pace on any day. If everyone accepts
   one, a plan is always recommended, even with `--tries 0`.
 
-Incomes and gaps are the first day's, so both percentages hold for that day alone. On other days the
+Gaps are the first day's, and both percentages hold for the average of the days checked. On any one day the
 recommended plan may give up more, and someone without a rhythm may exceed their pace on a day that
 wasn't checked. A plan that isn't in the table may be better, or keep the pace when none in it does.
 
@@ -140,16 +145,17 @@ on that check.
 - That a plan's figures don't depend on the order in which the sorters are listed.
 - That the drawn items follow the mix, and their sizes, weights and places.
 - Which plans are in the table: each of your assignments at each speed, with and without rhythms
-  added, and what the search finds. That includes the best plan of all those that it tried, the finds'
-  names, that the search makes all of its `--tries`, and that it loses nothing by skipping the later
-  days of a plan that earns too little.
-- That a file in which nobody accepts a rhythm gets the answers that it did before there were any.
+  added, and what the search finds. That includes the first day's best plan of all that it tried, the
+  finds' names, that the search makes all of its `--tries`, and that it loses nothing by skipping the
+  later days of a plan that earns too little.
+- That a file in which nobody accepts a rhythm gets the finds that it did before there were any.
 - That each of those plans can be worked, with one sorter to a station and enough bins.
 - Ties between equally even plans.
 - That `--keep` stays with the assignment that you named whenever it can, takes its best-paid row,
-  settles ties, and leaves the table's rows and figures as they were. That without `--keep`, the
-  answers are those from before there was one.
-- That the Pace column counts the days that were marked as over, and agrees with `show`.
+  settles ties, and leaves the table's rows and figures as they were. That without `--keep`,
+  `income_for_habit_percent` changes nothing.
+- That the Pace column counts the days that were marked as over, and that it and the Average column
+  agree with `show`.
 - That the example's recommended plan earns R$ 1,338.25 without rhythms. With them, slow/example.sh
   checks that it sorts the PET and earns at least R$ 2,400. That script is run by hand.
 - That a million tries finish quickly on a short shift, by slow/tries.sh, which is also run by hand.

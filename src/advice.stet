@@ -2,6 +2,10 @@
 import ./setup { Percent, Reais }
 import ./trial { Trial, keeps_pace }
 
+// Which income plans are ranked by. The search goes by the first day's, and the table by the
+// average.
+pub type Basis = first_day | average
+
 // Returns true if `income` falls short of `best` by no more than `margin`.
 pub fn is_close(income: Reais, best: Reais, margin: Percent) -> Bool {
   income.units * 10_000 >= best.units * (10_000 - margin.units)
@@ -10,7 +14,7 @@ pub fn is_close(income: Reais, best: Reais, margin: Percent) -> Bool {
 // Returns the position of the plan to recommend. Of those that keep everyone's pace and earn within
 // `margin` of the best such plan, it's the one that shares the work most evenly. A tie goes to the
 // higher income, then to less material missed, and then to the earlier plan.
-pub fn recommend(plans: [Trial], margin: Percent) -> Size? {
+pub fn recommend(plans: [Trial], basis: Basis, margin: Percent) -> Size? {
   claim (result is none) == every plan in plans { not keeps_pace(plan) }
   claim if result is some(chosen) { chosen < plans.size and keeps_pace(plans[chosen]) }
 
@@ -18,7 +22,8 @@ pub fn recommend(plans: [Trial], margin: Percent) -> Size? {
   claim if result is some(chosen) {
     every other in plans {
       if keeps_pace(other) {
-        (earned(other) - earned(plans[chosen])) * 10_000 <= earned(other) * margin.units
+        (earned(other, basis) - earned(plans[chosen], basis)) * 10_000
+          <= earned(other, basis) * margin.units
       }
     }
   }
@@ -26,17 +31,17 @@ pub fn recommend(plans: [Trial], margin: Percent) -> Size? {
   // No plan that qualifies shares the work more evenly.
   claim if result is some(chosen) {
     every other in plans {
-      if qualifies(other, plans, margin) {
+      if qualifies(other, plans, basis, margin) {
         plans[chosen].outcome.load_gap <= other.outcome.load_gap
       }
     }
   }
 
-  var chosen = try best_paid(plans)
-  best = plans[chosen].income()
+  var chosen = try best_paid(plans, basis)
+  best = income_of(plans[chosen], basis)
   for index, plan in plans {
-    if not plan.is_within_pace() or not is_close(plan.income(), best, margin) { continue }
-    if preference(plan) < preference(plans[chosen]) { chosen = index }
+    if not plan.is_within_pace() or not is_close(income_of(plan, basis), best, margin) { continue }
+    if preference(plan, basis) < preference(plans[chosen], basis) { chosen = index }
   }
 
   chosen
@@ -44,8 +49,8 @@ pub fn recommend(plans: [Trial], margin: Percent) -> Size? {
 
 // Returns the position of the plan to stay with, or none if `advised` stands. `familiar` has the
 // positions of the assignment that the members would rather keep. Habit never excuses exceeding the
-// pace, so it's the best paid of those that keep it. A tie goes to the smaller gap, and then to the
-// earlier plan.
+// pace, so it's the best paid on average of those that keep it. A tie goes to the smaller gap, and
+// then to the earlier plan.
 pub fn stay(plans: [Trial], familiar: [Size], advised: Size, margin: Percent) -> Size? {
   require advised < plans.size
   claim (result is none)
@@ -59,48 +64,71 @@ pub fn stay(plans: [Trial], familiar: [Size], advised: Size, margin: Percent) ->
   if familiar.has(advised) { return none }
   allowed = familiar.filter(index => plans[index].is_within_pace())
   best = try allowed.min_by(index => {
-    (-plans[index].income().units, plans[index].outcome.load_gap, index)
+    (-plans[index].average_income().units, plans[index].outcome.load_gap, index)
   })
 
-  if is_close(plans[best].income(), plans[advised].income(), margin) { best } else { none }
+  if is_close(plans[best].average_income(), plans[advised].average_income(), margin) {
+    best
+  } else {
+    none
+  }
 }
 
 // The plan keeps everyone's pace, and gives up at most `margin` of the income of any that does.
-pub spec fn qualifies(plan: Trial, plans: [Trial], margin: Percent) -> Bool {
+pub spec fn qualifies(plan: Trial, plans: [Trial], basis: Basis, margin: Percent) -> Bool {
   keeps_pace(plan) and every other in plans {
     if keeps_pace(other) {
-      (earned(other) - earned(plan)) * 10_000 <= earned(other) * margin.units
+      (earned(other, basis) - earned(plan, basis)) * 10_000 <= earned(other, basis) * margin.units
     }
   }
 }
 
-// The plan keeps everyone's pace, and gives up at most `margin` of the advised one's income.
+// The plan keeps everyone's pace, and gives up at most `margin` of the advised one's average
+// income.
 pub spec fn can_replace(plan: Trial, advised: Trial, margin: Percent) -> Bool {
-  keeps_pace(plan) and (earned(advised) - earned(plan)) * 10_000 <= earned(advised) * margin.units
+  keeps_pace(plan)
+    and (earned(advised, :average) - earned(plan, :average)) * 10_000
+      <= earned(advised, :average) * margin.units
 }
 
-spec fn earned(plan: Trial) -> Int {
-  plan.outcome.takings.finished.units + plan.outcome.takings.started.units
+spec fn earned(plan: Trial, basis: Basis) -> Int {
+  match basis {
+    :first_day => plan.outcome.takings.finished.units + plan.outcome.takings.started.units
+    :average => plan.total_income.units / plan.days.count
+  }
 }
 
-fn best_paid(plans: [Trial]) -> Size? {
+fn income_of(plan: Trial, basis: Basis) -> Reais {
+  claim result.units == earned(plan, basis)
+
+  match basis {
+    :first_day => plan.income()
+    :average => plan.average_income()
+  }
+}
+
+fn best_paid(plans: [Trial], basis: Basis) -> Size? {
   claim (result is none) == every plan in plans { not keeps_pace(plan) }
   claim if result is some(top) {
     top < plans.size and keeps_pace(plans[top]) and every other in plans {
-      if keeps_pace(other) { earned(other) <= earned(plans[top]) }
+      if keeps_pace(other) { earned(other, basis) <= earned(plans[top], basis) }
     }
   }
 
   var best: Size? = none
   for index, plan in plans {
-    if best is some(leader) and plans[leader].income() >= plan.income() { continue }
-    if plan.is_within_pace() { best = index }
+    if not plan.is_within_pace() { continue }
+    if best is some(leader) and income_of(plans[leader], basis) >= income_of(plan, basis) {
+      continue
+    }
+
+    best = index
   }
 
   best
 }
 
 // Lower is better.
-fn preference(plan: Trial) -> (Int, Int, Int) {
-  (plan.outcome.load_gap, -plan.income().units, plan.outcome.missed.units)
+fn preference(plan: Trial, basis: Basis) -> (Int, Int, Int) {
+  (plan.outcome.load_gap, -income_of(plan, basis).units, plan.outcome.missed.units)
 }

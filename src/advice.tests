@@ -3,7 +3,7 @@ import ./outcome { Earned, Outcome, Takings }
 import ./shift { Plan }
 import ./trial { Days }
 
-// `excess` is on the second of three days.
+// It earns `income` on each of three days, and `excess` is on the second.
 fn plan(income: Earned, load_gap: Int, excess: Size = 0, missed: Reais = 0) -> Trial {
   outcome = Outcome {
     plan: Plan { speed: 10, assignment: Assignment { posts: [] } },
@@ -16,32 +16,41 @@ fn plan(income: Earned, load_gap: Int, excess: Size = 0, missed: Reais = 0) -> T
     load_gap,
   }
 
-  Trial { days: Days { seed: 1, count: 3 }, outcome, excesses: [0, excess, 0] }
+  Trial {
+    days: Days { seed: 1, count: 3 },
+    outcome,
+    excesses: [0, excess, 0],
+    total_income: income * 3,
+  }
+}
+
+fn uneven_days(first_day: Earned, total: Earned, load_gap: Int) -> Trial {
+  Trial { ..plan(first_day, load_gap), total_income: total }
 }
 
 test "one pick over the pace on one day rules a plan out, whatever it earns" {
-  expect recommend([plan(9000, 0, excess: 1), plan(1, 90)], each(0, 100)) == 1
-  expect recommend([plan(9000, 0, excess: 1)], 2) is none
-  expect recommend([], 2) is none
+  expect recommend([plan(9000, 0, excess: 1), plan(1, 90)], each(Basis.all), each(0, 100)) == 1
+  expect recommend([plan(9000, 0, excess: 1)], each(Basis.all), 2) is none
+  expect recommend([], each(Basis.all), 2) is none
 }
 
 test "evenness wins only within the members' margin" {
   plans = [plan(97.99, 0), plan(98, 10), plan(100, 50), plan(500, 0, excess: 1)]
-  expect recommend(plans, 2) == 1
-  expect recommend(plans, 0) == 2
-  expect recommend(plans, 100) == 0
+  expect recommend(plans, each(Basis.all), 2) == 1
+  expect recommend(plans, each(Basis.all), 0) == 2
+  expect recommend(plans, each(Basis.all), 100) == 0
 }
 
 test "ties" {
-  expect recommend([plan(99, 5), plan(100, 5)], 2) == 1
-  expect recommend([plan(100, 5, missed: 2), plan(100, 5, missed: 1)], 2) == 1
-  expect recommend([plan(0, 5), plan(0, 5)], 2) == 0
+  expect recommend([plan(99, 5), plan(100, 5)], each(Basis.all), 2) == 1
+  expect recommend([plan(100, 5, missed: 2), plan(100, 5, missed: 1)], each(Basis.all), 2) == 1
+  expect recommend([plan(0, 5), plan(0, 5)], each(Basis.all), 2) == 0
 }
 
 test "a started bale counts as much as a finished one" {
   var started = plan(1, 5)
   started.outcome.takings.started = 99
-  expect recommend([plan(99, 5), started], each(0, 2)) == 1
+  expect recommend([plan(99, 5), started], :first_day, each(0, 2)) == 1
 }
 
 test "staying may cost exactly the members' share, and not a centavo more" {
@@ -69,4 +78,31 @@ test "nobody stays with a plan that's over the pace" {
   expect stay(plans, [1], 0, each(0, 100)) is none
   expect stay(plans, [1, 2], 0, 5) == 2
   expect stay(plans, [1, 2], 0, 3) is none
+}
+
+test "the best paid, the margin and ties all go by the income that's asked for" {
+  (lucky, steady) =
+    (uneven_days(200, total: 294, load_gap: 5), uneven_days(100, total: 300, load_gap: 5))
+  margin = each(Percent(0), 2, 100)
+  expect recommend([lucky, steady], :first_day, margin) == 0
+  expect recommend([lucky, steady], :average, margin) == 1
+
+  expect recommend([steady, uneven_days(1, total: 294, load_gap: 0)], :average, 2) == 1
+  expect recommend([steady, uneven_days(200, total: 293.99, load_gap: 0)], :average, 2) == 0
+}
+
+test "averages are compared as they're printed, rounded down to the centavo" {
+  plans = [plan(100, 5), uneven_days(100, total: 300.02, load_gap: 5)]
+  expect recommend(plans, :average, 0) == 0
+  expect stay(plans, [0], 1, 0) == 0
+}
+
+test "staying goes by the average" {
+  plans = [
+    uneven_days(10, total: 300, load_gap: 0),
+    uneven_days(200, total: 284.99, load_gap: 0),
+    uneven_days(1, total: 285, load_gap: 0),
+  ]
+  expect stay(plans, [1], 0, 5) is none
+  expect stay(plans, [1, 2], 0, 5) == 2
 }

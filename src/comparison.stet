@@ -24,7 +24,8 @@ pub type Comparison {
 
 // `tries` is how many changes the search makes at each speed.
 pub fn compare(setup: Setup, days: Days, tries: Size) -> Comparison {
-  // Every plan is judged on the same days, and has the first day's figures.
+  // Every plan is judged on the same days, and has the first day's figures and all the days'
+  // income.
   claim if succeeds {
     every row in result.rows { is_fully_tried(row.trial, setup, days) }
   }
@@ -51,7 +52,8 @@ pub fn compare(setup: Setup, days: Days, tries: Size) -> Comparison {
     every row in result.rows { is_agreed(row.trial, setup) }
   }
 
-  // It gives up no more income than the file allows, and is the most even plan that does so.
+  // It gives up no more average income than the file allows, and is the most even plan that does
+  // so.
   claim if succeeds and result.recommended is some(index) {
     is_best(
       result.rows[index].trial,
@@ -76,7 +78,8 @@ pub fn compare(setup: Setup, days: Days, tries: Size) -> Comparison {
 
   given = list_entries(setup)
   rows = try_plans(setup, days, feed.draw(setup, days.seed), given, tries)
-  recommended = advice.recommend(rows.map(row => row.trial), setup.income_for_evenness_percent)
+  recommended =
+    advice.recommend(rows.map(row => row.trial), :average, setup.income_for_evenness_percent)
   Comparison { rows, recommended }
 }
 
@@ -143,8 +146,10 @@ spec fn earns_nearly_as_much(plan: Plan, other: Plan, setup: Setup, days: Days) 
 }
 
 spec fn is_best(chosen: Trial, plans: [Trial], margin: Percent) -> Bool {
-  advice.qualifies(chosen, plans, margin) and every other in plans {
-    if advice.qualifies(other, plans, margin) { chosen.outcome.load_gap <= other.outcome.load_gap }
+  advice.qualifies(chosen, plans, :average, margin) and every other in plans {
+    if advice.qualifies(other, plans, :average, margin) {
+      chosen.outcome.load_gap <= other.outcome.load_gap
+    }
   }
 }
 

@@ -139,14 +139,22 @@ fn all_tried(world: Setup, days: Days, tries_a_round: Size) -> List<Trial> {
 type Share = Int where 0 <= it <= 100
 type FewDays = Days where it.count <= 3
 
-test "no plan that was tried is better than the recommended one" (days: FewDays, share: Share) {
+test "on the first day, no plan that was tried is better than the table's best" (
+  days: FewDays,
+  share: Share,
+) {
   margin = Percent.units(share * share)
   var world = Setup { ..either_example(), shift_minutes: 1, income_for_evenness_percent: margin }
   world.belt.speeds = [14, 18, 24]
   compared = compare(world, days, 24)
   tried = all_tried(world, days, 12)
-  advised = compared.recommended.map(index => compared.rows[index].trial)
-  best = advice.recommend(tried, margin).map(index => tried[index])
+  listed = compared.rows.map(row => row.trial)
+  advised = advice.recommend(listed, :first_day, margin).map(index => listed[index])
+  best = advice.recommend(tried, :first_day, margin).map(index => tried[index])
+  if days.count == 1 {
+    expect advised == compared.recommended.map(index => listed[index])
+  }
+
   expect advised?.outcome.load_gap == best?.outcome.load_gap and advised?.income() == best?.income()
 }
 
@@ -280,12 +288,12 @@ fn star_when_keeping(name: Str, plain: Comparison, share: Percent) -> Size? {
   var own = List<(Int, Int, Size)>()
   for index, row in plain.rows {
     if row.name != name or row.trial.days_over() > 0 { continue }
-    cost = plain.rows[advised].trial.income().units - row.trial.income().units
+    cost = plain.rows[advised].trial.average_income().units - row.trial.average_income().units
     own.push((cost, row.trial.outcome.load_gap, index))
   }
 
   (cost, _, index) = own.min() else return advised
-  if cost * 10_000 <= plain.rows[advised].trial.income().units * share.units {
+  if cost * 10_000 <= plain.rows[advised].trial.average_income().units * share.units {
     index
   } else {
     advised

@@ -90,6 +90,10 @@ fn words_after(text: Str, start: Str) -> List<Text> {
   line.trim_prefix(start).words().map(word => "{word}")
 }
 
+fn centavos_in(amount: Str) -> Int {
+  amount.replace(".", "").replace(",", "").to_int() else panic("it's an amount")
+}
+
 test "compare and show draw the same day's items for a seed, and 1 is the default" with scenarios {
   with_tool(() => {
     var incomes = List<Text>()
@@ -121,8 +125,7 @@ test "the income is shared among the sorters, and an empty station gets none" wi
     moved = short_example().replace(`"stations": [`, spare).replace(`"station": 1`, `"station": 7`)
     write_file("spare.json", moved)
     plan = run_command("show spare.json --assignment usual --speed 12.5").stdout
-    centavos = words_after(plan, "Income: R$")[0].replace(".", "").replace(",", "").to_int()
-    share = (centavos else panic("the income is a number")) / 6
+    share = centavos_in(words_after(plan, "Income: R$")[0]) / 6
     expect share > 100
     expect plan.contains("equal share: R$ {share / 100}.{(share % 100).zero_pad(2)}.\n")
     expect words_after(plan, "7 ")[0] == "Ana" and not plan.contains("\n1 ")
@@ -145,7 +148,7 @@ test "each row of the table has the figures that show gives for its name and spe
         expect plan.starts_with("\"{name}\" at {speed} m/min\n")
         expect plan.contains("Income: R$ {row[5]}, of which R$ {row[4]} is in finished bales.")
         expect plan.contains("Missed in the rejects: R$ {row[6]}.")
-        expect row[8] == if plan.contains("OVER") { "OVER" } else { "ok" }
+        expect row[9] == if plan.contains("OVER") { "OVER" } else { "ok" }
         _ = incomes.add(row[5])
       }
     }
@@ -258,20 +261,22 @@ test "a plan that's over on later days isn't recommended, and the search finds o
   })
 }
 
-test "for every number of days, the Pace column agrees with show on those seeds" with scenarios {
+test "for every number of days, Average and Pace agree with show on those seeds" with scenarios {
   with_tool(() => {
     write_file("pair.json", pair)
     plans = [("full", "6"), ("light", "6"), ("full", "12"), ("light", "12")]
-    var days_over = [0; 4]
+    var days_over = [0; 4], centavos = [0; 4]
     for days in 1..=30 {
       table = run_command("compare pair.json --tries 0 --seed -3 --days {days}").stdout
       rows = table.lines().map(line => line.trim_prefix("*").words().list())
       for index, (name, speed) in plans {
         plan = run_command("show pair.json --assignment {name} --speed {speed} --seed {days - 4}")
         if plan.stdout.contains("OVER") { days_over[index] += 1 }
+        centavos[index] += centavos_in(words_after(plan.stdout, "Income: R$")[0])
         row = rows.first_where(row => row.get(0) == name and row.get(1) == speed)
           else panic("every assignment is tried at every speed")
-        expect row[8..].join(" ")
+        expect centavos_in(row[8]) == centavos[index] / days
+        expect row[9..].join(" ")
           == if days_over[index] == 0 { "ok" } else { "OVER {days_over[index]}/{days}" }
       }
     }
@@ -429,12 +434,11 @@ fn habit_worth(share: setup.Percent) -> Setup {
 
 test "a kept assignment's best-paid row is recommended, if it's close enough" with scenarios {
   with_tool(() => {
-    write_file("habit.json", habit)
-    expect run_command("compare habit.json --tries 0 --seed 3 --keep usual")
+    expect run_on(habit_worth(9.85), "compare", "--tries 0 --seed 3 --keep USUAL")
       == CommandResult { stdout: keep_usual }
-    expect run_on(habit_worth(8.5), "compare", "--tries 0 --seed 2 --keep USUAL")
+    expect run_on(habit_worth(10.16), "compare", "--tries 0 --seed 5 --keep USUAL")
       == CommandResult { stdout: keep_faster }
-    expect run_on(habit_worth(25), "compare", "--tries 0 --seed 3 --keep light")
+    expect run_on(habit_worth(25), "compare", "--tries 0 --seed 3 --days 1 --keep light")
       == CommandResult { stdout: keep_tied }
   })
 }
@@ -443,7 +447,11 @@ test "--keep changes nothing if staying costs too much, or is recommended anyway
   with_tool(() => {
     for (world, seed, name) in [
       (habit_worth(5), 1, "usual"),
+      (habit_worth(5), 3, "usual"),
+      (habit_worth(9.84), 3, "usual"),
+      (habit_worth(25), 3, "light"),
       (habit_worth(8.48), 2, "usual"),
+      (habit_worth(8.5), 2, "usual"),
       (habit_worth(5), 2, "all"),
     ] {
       plain = run_on(world, "compare", "--tries 0 --seed {seed}")
@@ -476,7 +484,7 @@ test "--keep never recommends a row that's over the pace" with scenarios {
 
     // "light" earns more at 12 m/min, but is over on one day there.
     kept = run_on(world, "compare", "{options} --keep light").stdout
-    expect kept.contains("9.43       3.34  19%  OVER 1/10")
+    expect kept.contains("9.43       3.34  19%        9.35  OVER 1/10")
     expect kept.contains("Recommended: \"light\" at 6 m/min\nYou asked to keep")
 
     world.belt.feed_kg_per_hour = 240
@@ -509,11 +517,14 @@ test "an assignment can be kept in place of another with the same posts" with sc
   })
 }
 
+const lucky_day: Str = embed "../test/lucky-day.out"
+
 test "one lucky day doesn't choose the speed" with scenarios {
   with_tool(() => {
     // "all" earns more at 6 m/min on seed 5, but more at 12 over seeds 5 to 14.
     write_file("habit.json", habit)
     advice = run_command("compare habit.json --tries 0 --seed 5").stdout
     expect words_after(advice, "Recommended:") == [`"all"`, "at", "12", "m/min"]
+    expect advice == lucky_day
   })
 }

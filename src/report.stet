@@ -14,6 +14,7 @@ const legend = """
   Missed: saleable material in the rejects.
   Gap: the busiest sorter's load less the least busy one's. 100% is a whole
   shift at one's chosen pace.
+  Average: income per day checked. The recommendation goes by it.
   Pace: days over it, of those checked. The other figures are the first day's.
 
   """
@@ -47,12 +48,12 @@ fn reason(setup: Setup, comparison: Comparison) -> Text {
   if comparison.displaced is some(index) {
     other = comparison.rows[index]
     margin = percent_text(setup.income_for_habit_percent)
-    return "You asked to keep this assignment. It gives up at most {margin} of the income of\n"
+    return "You asked to keep this assignment. It gives up at most {margin} of the average income of\n"
       + "{title(other.name, other.trial.outcome.plan.speed)}, which would be recommended otherwise.\n"
   }
 
   "Of the plans above that keep everyone's pace, it shares the work most evenly\n"
-    + "while giving up at most {percent_text(setup.income_for_evenness_percent)} of the best income.\n"
+    + "while giving up at most {percent_text(setup.income_for_evenness_percent)} of the best average income.\n"
 }
 
 fn pace_promise(advised: Trial) -> Text {
@@ -84,13 +85,14 @@ fn plan_table(comparison: Comparison) -> Text {
       "{outcome.income()}",
       "{outcome.missed}",
       "{outcome.load_gap}%",
+      "{row.trial.average_income()}",
       pace_text(row.trial),
     ])
   }
 
   tabulate(
     ["  Assignment"],
-    ["m/min", "Bales", "Low", "Bales R$", "Income R$", "Missed R$", "Gap", "Pace"],
+    ["m/min", "Bales", "Low", "Bales R$", "Income R$", "Missed R$", "Gap", "Average R$", "Pace"],
     rows,
   )
 }

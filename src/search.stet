@@ -46,7 +46,7 @@ type Search {
     or (@best_income == 0 and every known, _ in @positions { not known.is_steady() })
 
 // Returns every plan that was tried, beginning with `starts`. None is run past its first day over
-// the pace, and one that earns too little to be recommended may only be run on the first.
+// the pace, and one that earns too little to be a find may only be run on the first.
 pub fn explore(
   setup: Setup,
   days: Days,
@@ -70,12 +70,12 @@ pub fn explore(
   search.tried
 }
 
-// Returns the position of the plan that would be recommended of these, or if none keeps the pace,
-// of the one that comes nearest.
+// Returns the position of the plan that would be recommended of these by the first day's income, or
+// if none keeps the pace, of the one that comes nearest.
 pub fn leader(tried: [Trial], margin: setup.Percent) -> Size {
   claim if any_keeps_pace(tried) { result < tried.size and keeps_pace(tried[result]) }
 
-  advice.recommend(tried, margin)
+  advice.recommend(tried, :first_day, margin)
     else tried.find_min_by(plan => plan.strain())
     else panic("the first guess is always tried")
 }
@@ -116,7 +116,7 @@ fn first_guess(setup: Setup) -> Assignment {
 }
 
 // Returns the assignment's position in `tried`, and runs it if it's new. The later days take most
-// of the time, so they're left out if it earns too little to be recommended.
+// of the time, so they're left out if it earns too little to be a find.
 fn Search.evaluate(edit self, assignment: Assignment) -> Size {
   proved require assignment.is_agreed(@setup)
   claim if assignment.is_steady() or any_keeps_pace(old @tried) { any_keeps_pace(@tried) }

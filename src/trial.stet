@@ -1,6 +1,6 @@
 // Runs a plan on several days' items, to see whether it keeps the pace on them all.
 import ./feed { Drop }
-import ./outcome { Outcome }
+import ./outcome { Earned, Outcome }
 import ./setup { Reais, Setup }
 import ./shift { Plan }
 
@@ -13,9 +13,19 @@ pub data Trial {
   days: Days,
   outcome: Outcome,      // the first day's
   excesses: List<Size>,  // by day, as far as they've been run
+  total_income: Earned,  // of those days
 }
 
+// Returns the first day's income.
 pub fn Trial.income(self) -> Reais { @outcome.income() }
+
+// Returns the income per day checked, rounded down to the centavo.
+pub fn Trial.average_income(self) -> Reais {
+  require @excesses.size == @days.count
+  claim result.units == @total_income.units / @days.count
+
+  Reais.units(@total_income.units / @days.count)
+}
 
 pub fn Trial.days_over(self) -> Int { @excesses.count(excess => excess > 0) }
 
@@ -60,13 +70,16 @@ spec fn earned_on(plan: Plan, setup: Setup, seed: Int) -> Int {
   takings.finished.units + takings.started.units
 }
 
-// The figures are the first day's, and a day has an excess exactly if someone exceeds their pace.
+// The outcome is the first day's, the total is that of the days run, and a day has an excess
+// exactly if someone exceeds their pace.
 pub spec fn is_true_to_days(trial: Trial, setup: Setup, days: Days) -> Bool {
   opaque
   trial.days == days
     and feed.draw(setup, days.seed) returns _
     and outcome.is_true_to_shift(trial.outcome, setup, feed.draw(setup, days.seed))
     and trial.excesses.size <= days.count
+    and trial.total_income.units
+      == total_earned(trial.outcome.plan, setup, days.seed, trial.excesses.size)
     and every day in 0..trial.excesses.size {
       is_excess_of(trial.excesses[day], trial.outcome.plan, setup, days.seed + day)
     }
@@ -104,7 +117,7 @@ pub fn run_first_day(setup: Setup, days: Days, drops: [Drop], plan: Plan) -> Tri
   claim result.outcome.plan == plan and is_true_to_days(result, setup, days)
 
   first = outcome.evaluate(setup, drops, plan)
-  Trial { days, outcome: first, excesses: [first.excess()] }
+  Trial { days, outcome: first, excesses: [first.excess()], total_income: first.income() }
 }
 
 // Runs the days that are left, but stops after the first on which anyone exceeds their pace.
@@ -142,4 +155,5 @@ fn Trial.run_next_day(edit self, setup: Setup) {
   day = outcome.evaluate(setup, drops, @outcome.plan)
   proof outcome.pace_is_true(day, setup, drops)
   @excesses.push(day.excess())
+  @total_income += day.income()
 }

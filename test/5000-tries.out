@@ -1,17 +1,18 @@
-  Assignment     m/min  Bales  Low  Bales R$  Income R$  Missed R$  Gap      Pace
-  usual             10      0    0      0.00      42.26      14.17  80%  OVER 1/1
-* found: income     10      0    0      0.00      58.43       3.01  15%        ok
+  Assignment     m/min  Bales  Low  Bales R$  Income R$  Missed R$  Gap  Average R$      Pace
+  usual             10      0    0      0.00      42.26      14.17  80%       42.26  OVER 1/1
+* found: income     10      0    0      0.00      58.43       3.01  15%       58.43        ok
 
 Low: finished bales over their contamination limit, sold at the lower price.
 Income: finished bales, plus what the started ones are worth.
 Missed: saleable material in the rejects.
 Gap: the busiest sorter's load less the least busy one's. 100% is a whole
 shift at one's chosen pace.
+Average: income per day checked. The recommendation goes by it.
 Pace: days over it, of those checked. The other figures are the first day's.
 
 Recommended: "found: income" at 10 m/min
 Of the plans above that keep everyone's pace, it shares the work most evenly
-while giving up at most 2% of the best income.
+while giving up at most 2% of the best average income.
 
 Station  Sorter  Materials             Picks  Load  Busiest minute
 1        Edna    PET                     109   68%        32 of 32

@@ -1,17 +1,18 @@
-  Assignment     m/min  Bales  Low  Bales R$  Income R$  Missed R$  Gap       Pace
-  usual              6      1    0      6.46       6.98       8.09   0%  OVER 4/10
-* found: income      6      0    0      0.00       3.06      11.65   0%         ok
+  Assignment     m/min  Bales  Low  Bales R$  Income R$  Missed R$  Gap  Average R$       Pace
+  usual              6      1    0      6.46       6.98       8.09   0%        6.79  OVER 4/10
+* found: income      6      0    0      0.00       3.06      11.65   0%        2.62         ok
 
 Low: finished bales over their contamination limit, sold at the lower price.
 Income: finished bales, plus what the started ones are worth.
 Missed: saleable material in the rejects.
 Gap: the busiest sorter's load less the least busy one's. 100% is a whole
 shift at one's chosen pace.
+Average: income per day checked. The recommendation goes by it.
 Pace: days over it, of those checked. The other figures are the first day's.
 
 Recommended: "found: income" at 6 m/min
 Of the plans above that keep everyone's pace, it shares the work most evenly
-while giving up at most 2% of the best income.
+while giving up at most 2% of the best average income.
 
 Station  Sorter  Materials  Picks  Load  Busiest minute
 1        Rita    lata          20   27%         8 of 15

@@ -1,11 +1,12 @@
-  Assignment  m/min  Bales  Low  Bales R$  Income R$  Missed R$  Gap       Pace
-  usual           6      1    0      6.46       6.98       8.09   0%  OVER 4/10
+  Assignment  m/min  Bales  Low  Bales R$  Income R$  Missed R$  Gap  Average R$       Pace
+  usual           6      1    0      6.46       6.98       8.09   0%        6.79  OVER 4/10
 
 Low: finished bales over their contamination limit, sold at the lower price.
 Income: finished bales, plus what the started ones are worth.
 Missed: saleable material in the rejects.
 Gap: the busiest sorter's load less the least busy one's. 100% is a whole
 shift at one's chosen pace.
+Average: income per day checked. The recommendation goes by it.
 Pace: days over it, of those checked. The other figures are the first day's.
 
 No plan is recommended: in each one, somebody exceeds their chosen pace.

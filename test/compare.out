@@ -1,27 +1,28 @@
-  Assignment     m/min  Bales  Low  Bales R$  Income R$  Missed R$  Gap      Pace
-  usual              6      6    0     14.64      30.62      17.92  50%        ok
-  found: income      6      7    0     17.05      33.54      15.41  52%        ok
-  found: even        6      7    0     17.02      33.24      15.50  50%        ok
-  usual             10      7    1     16.21      32.96      17.35  54%  OVER 1/1
-  found: income     10      8    1     18.49      34.71      17.01  36%        ok
-  usual             14      8    3     16.06      31.98      14.77  62%  OVER 1/1
-  found: income     14      9    3     18.83      36.92      13.40  49%        ok
-  found: even       14     10    3     20.03      36.65      11.78  39%        ok
-  usual             18      8    5     14.41      33.48      13.67  65%  OVER 1/1
-* found: income     18     10    4     18.76      39.66       9.53  31%        ok
-  usual             24      8    6     12.52      33.32      12.75  71%  OVER 1/1
-  found: income     24     11    5     20.77      39.62      11.51  40%        ok
+  Assignment     m/min  Bales  Low  Bales R$  Income R$  Missed R$  Gap  Average R$      Pace
+  usual              6      6    0     14.64      30.62      17.92  50%       30.62        ok
+  found: income      6      7    0     17.05      33.54      15.41  52%       33.54        ok
+  found: even        6      7    0     17.02      33.24      15.50  50%       33.24        ok
+  usual             10      7    1     16.21      32.96      17.35  54%       32.96  OVER 1/1
+  found: income     10      8    1     18.49      34.71      17.01  36%       34.71        ok
+  usual             14      8    3     16.06      31.98      14.77  62%       31.98  OVER 1/1
+  found: income     14      9    3     18.83      36.92      13.40  49%       36.92        ok
+  found: even       14     10    3     20.03      36.65      11.78  39%       36.65        ok
+  usual             18      8    5     14.41      33.48      13.67  65%       33.48  OVER 1/1
+* found: income     18     10    4     18.76      39.66       9.53  31%       39.66        ok
+  usual             24      8    6     12.52      33.32      12.75  71%       33.32  OVER 1/1
+  found: income     24     11    5     20.77      39.62      11.51  40%       39.62        ok
 
 Low: finished bales over their contamination limit, sold at the lower price.
 Income: finished bales, plus what the started ones are worth.
 Missed: saleable material in the rejects.
 Gap: the busiest sorter's load less the least busy one's. 100% is a whole
 shift at one's chosen pace.
+Average: income per day checked. The recommendation goes by it.
 Pace: days over it, of those checked. The other figures are the first day's.
 
 Recommended: "found: income" at 18 m/min
 Of the plans above that keep everyone's pace, it shares the work most evenly
-while giving up at most 2% of the best income.
+while giving up at most 2% of the best average income.
 
 Station  Sorter  Materials       Picks  Load  Busiest minute
 1        Edna    filme, latinha    119   74%        32 of 32

@@ -1,42 +1,43 @@
-  Assignment  m/min  Bales  Low  Bales R$  Income R$  Missed R$  Gap  Pace
-  usual           6      1    0      6.40      11.13       1.48  23%    ok
-  all             6      1    0      6.40      12.26       0.29  11%    ok
-  light           6      1    0      6.43       9.33       3.16  11%    ok
-* usual          12      1    0      6.40      11.22       1.52  25%    ok
-  all            12      1    0      6.40      12.35       0.27  12%    ok
-  light          12      1    0      6.42       9.43       3.34  11%    ok
+  Assignment  m/min  Bales  Low  Bales R$  Income R$  Missed R$  Gap  Average R$  Pace
+  usual           6      1    0      6.46      13.70       1.90  23%       11.85    ok
+  all             6      1    0      6.55      15.35       0.38   6%       13.15    ok
+  light           6      1    0      6.60      10.99       4.61  11%        9.62    ok
+* usual          12      1    0      6.40      13.64       2.32  23%       11.95    ok
+  all            12      1    0      6.40      15.20       0.76   6%       13.30    ok
+  light          12      1    0      6.52      10.91       4.81  11%        9.80    ok
 
 Low: finished bales over their contamination limit, sold at the lower price.
 Income: finished bales, plus what the started ones are worth.
 Missed: saleable material in the rejects.
 Gap: the busiest sorter's load less the least busy one's. 100% is a whole
 shift at one's chosen pace.
+Average: income per day checked. The recommendation goes by it.
 Pace: days over it, of those checked. The other figures are the first day's.
 
 Recommended: "usual" at 12 m/min
-You asked to keep this assignment. It gives up at most 8.5% of the income of
-"all" at 6 m/min, which would be recommended otherwise.
+You asked to keep this assignment. It gives up at most 10.16% of the average income of
+"all" at 12 m/min, which would be recommended otherwise.
 
 Station  Sorter  Materials  Picks  Load  Busiest minute
-1        Rita    PET, lata     65   33%        20 of 40
-2        Zé      PET, lata     15    8%         6 of 36
+1        Rita    PET, lata     68   34%        22 of 40
+2        Zé      PET, lata     19   11%         9 of 36
 
 Material  Bales  Over limit  Bales R$  Started kg  Started R$  Started price
-PET           1           0      6.40      0 of 2        2.06           full
+PET           1           0      6.40      0 of 2        3.13           full
 papel         0           0      0.00      0 of 5        0.00           full
-lata          0           0      0.00      0 of 1        2.76          lower
+lata          0           0      0.00      0 of 1        4.11           full
 
 Items    Fed  Right bin  Wrong bin  Rejects: in view  covered  On belt
-PET       58         55          2                 0        0        1
-papel     25          0          0                22        1        2
-lata      26         23          0                 2        0        1
-rejeito   32          0          0                29        1        2
+PET       64         59          0                 2        0        3
+papel     41          0          0                38        0        3
+lata      28         28          0                 0        0        0
+rejeito   27          0          0                26        0        1
 
-Income: R$ 11.22, of which R$ 6.40 is in finished bales.
-Each sorter's equal share: R$ 5.61.
-Missed in the rejects: R$ 1.52.
+Income: R$ 13.64, of which R$ 6.40 is in finished bales.
+Each sorter's equal share: R$ 6.82.
+Missed in the rejects: R$ 2.32.
 
-Everyone kept their pace on each day checked (seeds 2 to 11).
+Everyone kept their pace on each day checked (seeds 5 to 14).
 Another day may still exceed it. To try this plan on more, put it among
 the file's assignments, and use show with other seeds.
 

@@ -1,20 +1,21 @@
-  Assignment  m/min  Bales  Low  Bales R$  Income R$  Missed R$  Gap  Pace
-  usual           6      1    0      6.51      11.24       1.33  23%    ok
-  all             6      1    0      6.51      11.75       0.12   9%    ok
-* light           6      0    0      0.00       9.39       3.01   9%    ok
-  usual          12      1    0      6.53      11.23       1.57  23%    ok
-  all            12      1    0      6.53      11.74       0.36   9%    ok
-  light          12      0    0      0.00       9.39       3.25   9%    ok
+  Assignment  m/min  Bales  Low  Bales R$  Income R$  Missed R$  Gap  Average R$  Pace
+  usual           6      1    0      6.51      11.24       1.33  23%       11.24    ok
+  all             6      1    0      6.51      11.75       0.12   9%       11.75    ok
+* light           6      0    0      0.00       9.39       3.01   9%        9.39    ok
+  usual          12      1    0      6.53      11.23       1.57  23%       11.23    ok
+  all            12      1    0      6.53      11.74       0.36   9%       11.74    ok
+  light          12      0    0      0.00       9.39       3.25   9%        9.39    ok
 
 Low: finished bales over their contamination limit, sold at the lower price.
 Income: finished bales, plus what the started ones are worth.
 Missed: saleable material in the rejects.
 Gap: the busiest sorter's load less the least busy one's. 100% is a whole
 shift at one's chosen pace.
+Average: income per day checked. The recommendation goes by it.
 Pace: days over it, of those checked. The other figures are the first day's.
 
 Recommended: "light" at 6 m/min
-You asked to keep this assignment. It gives up at most 25% of the income of
+You asked to keep this assignment. It gives up at most 25% of the average income of
 "all" at 6 m/min, which would be recommended otherwise.
 
 Station  Sorter  Materials  Picks  Load  Busiest minute
@@ -36,7 +37,7 @@ Income: R$ 9.39, of which R$ 0.00 is in finished bales.
 Each sorter's equal share: R$ 4.69.
 Missed in the rejects: R$ 3.01.
 
-Everyone kept their pace on each day checked (seeds 3 to 12).
+Everyone kept their pace on each day checked (seed 3).
 Another day may still exceed it. To try this plan on more, put it among
 the file's assignments, and use show with other seeds.
 

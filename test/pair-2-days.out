@@ -1,19 +1,20 @@
-  Assignment  m/min  Bales  Low  Bales R$  Income R$  Missed R$  Gap  Pace
-* full            6      1    0      6.43      10.46       1.97   5%    ok
-  light           6      1    0      6.43       9.33       3.16  21%    ok
-  full           12      1    0      6.42      10.56       2.09   7%    ok
-  light          12      1    0      6.42       9.43       3.34  19%    ok
+  Assignment  m/min  Bales  Low  Bales R$  Income R$  Missed R$  Gap  Average R$  Pace
+* full            6      1    0      6.43      10.46       1.97   5%       10.18    ok
+  light           6      1    0      6.43       9.33       3.16  21%        9.36    ok
+  full           12      1    0      6.42      10.56       2.09   7%       10.23    ok
+  light          12      1    0      6.42       9.43       3.34  19%        9.41    ok
 
 Low: finished bales over their contamination limit, sold at the lower price.
 Income: finished bales, plus what the started ones are worth.
 Missed: saleable material in the rejects.
 Gap: the busiest sorter's load less the least busy one's. 100% is a whole
 shift at one's chosen pace.
+Average: income per day checked. The recommendation goes by it.
 Pace: days over it, of those checked. The other figures are the first day's.
 
 Recommended: "full" at 6 m/min
 Of the plans above that keep everyone's pace, it shares the work most evenly
-while giving up at most 2% of the best income.
+while giving up at most 2% of the best average income.
 
 Station  Sorter  Materials    Picks  Load  Busiest minute
 1        Rita    PET             46   46%        16 of 20

@@ -1,16 +1,17 @@
-  Assignment     m/min  Bales  Low  Bales R$  Income R$  Missed R$  Gap  Pace
-* found: income      6      1    0      6.41       6.41       8.66   0%    ok
+  Assignment     m/min  Bales  Low  Bales R$  Income R$  Missed R$  Gap  Average R$  Pace
+* found: income      6      1    0      6.41       6.41       8.66   0%        6.31    ok
 
 Low: finished bales over their contamination limit, sold at the lower price.
 Income: finished bales, plus what the started ones are worth.
 Missed: saleable material in the rejects.
 Gap: the busiest sorter's load less the least busy one's. 100% is a whole
 shift at one's chosen pace.
+Average: income per day checked. The recommendation goes by it.
 Pace: days over it, of those checked. The other figures are the first day's.
 
 Recommended: "found: income" at 6 m/min
 Of the plans above that keep everyone's pace, it shares the work most evenly
-while giving up at most 2% of the best income.
+while giving up at most 2% of the best average income.
 
 Station  Sorter  Materials  Picks  Load  Busiest minute
 1        Rita    PET           39   52%        12 of 15

@@ -1,23 +1,24 @@
-  Assignment      m/min  Bales  Low  Bales R$  Income R$  Missed R$  Gap        Pace
-  full                6      1    0      6.43      17.69       4.07  15%  OVER 10/10
-  light               6      1    0      6.43      15.61       6.21  31%   OVER 8/10
-* full + rhythm       6      1    0      6.42      15.71       5.99   8%          ok
-  light + rhythm      6      1    0      6.42      14.09       7.59  24%          ok
-  full               12      1    0      6.42      18.21       4.05  17%  OVER 10/10
-  light              12      1    0      6.42      16.00       6.39  31%   OVER 9/10
-  full + rhythm      12      1    0      6.47      15.19       7.25   8%          ok
-  light + rhythm     12      1    0      6.47      13.70       8.69  24%          ok
+  Assignment      m/min  Bales  Low  Bales R$  Income R$  Missed R$  Gap  Average R$        Pace
+  full                6      1    0      6.43      17.69       4.07  15%       17.69  OVER 10/10
+  light               6      1    0      6.43      15.61       6.21  31%       15.49   OVER 8/10
+* full + rhythm       6      1    0      6.42      15.71       5.99   8%       15.78          ok
+  light + rhythm      6      1    0      6.42      14.09       7.59  24%       14.29          ok
+  full               12      1    0      6.42      18.21       4.05  17%       17.81  OVER 10/10
+  light              12      1    0      6.42      16.00       6.39  31%       15.71   OVER 9/10
+  full + rhythm      12      1    0      6.47      15.19       7.25   8%       14.59          ok
+  light + rhythm     12      1    0      6.47      13.70       8.69  24%       13.49          ok
 
 Low: finished bales over their contamination limit, sold at the lower price.
 Income: finished bales, plus what the started ones are worth.
 Missed: saleable material in the rejects.
 Gap: the busiest sorter's load less the least busy one's. 100% is a whole
 shift at one's chosen pace.
+Average: income per day checked. The recommendation goes by it.
 Pace: days over it, of those checked. The other figures are the first day's.
 
 Recommended: "full + rhythm" at 6 m/min
 Of the plans above that keep everyone's pace, it shares the work most evenly
-while giving up at most 2% of the best income.
+while giving up at most 2% of the best average income.
 
 Station  Sorter  Materials    Picks  Load  Busiest minute
 1        Rita    PET             66   66%        19 of 20
