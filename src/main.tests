@@ -528,3 +528,13 @@ test "one lucky day doesn't choose the speed" with scenarios {
     expect advice == lucky_day
   })
 }
+
+const trio: Str = embed "../test/trio.json"
+const trio_found: Str = embed "../test/trio-found.out"
+
+test "a simple plan that the search misses is recommended" with scenarios {
+  with_tool(() => {
+    write_file("trio.json", trio)
+    expect run_command("compare trio.json --tries 162") == CommandResult { stdout: trio_found }
+  })
+}
