@@ -323,3 +323,55 @@ test "keeping an assignment only moves the star, as the plain model does" (
       == if kept.recommended == plain.recommended { none } else { plain.recommended }
   }
 }
+
+const trio: Str = embed "../test/trio.json"
+
+// Every way to give each of three sorters a station and one material, worked out the plain way.
+fn one_material_each(world: Setup) -> List<Assignment> {
+  var all = List<Assignment>()
+  for stations in [[0, 1, 2], [0, 2, 1], [1, 0, 2], [1, 2, 0], [2, 0, 1], [2, 1, 0]] {
+    for digits in 0..27 {
+      materials = [digits / 9, digits / 3 % 3, digits % 3]
+      all.push(Assignment {
+        posts: List.filled_by(3, sorter => assignment.Post {
+          station: stations[sorter],
+          materials: [materials[sorter]],
+          rhythm: if world.sorters[sorter].accepts_rhythm { world.picks_per_minute } else { none },
+        }),
+      })
+    }
+  }
+
+  all
+}
+
+test "if the search keeps the pace nowhere, each speed's best-paid simple plan is found" (
+  days: FewDays,
+  pace: u8,
+  is_rita_willing: Bool,
+) {
+  var world = Setup { ..parse(trio), shift_minutes: 2, picks_per_minute: 24 - Int(pace) % 12 }
+  world.sorters[0].accepts_rhythm = is_rita_willing
+  compared = compare(world, days, 162)
+  if all_tried(world, days, 81).any(tried => tried.is_within_pace()) {
+    expect compared.recommended is not none
+    return
+  }
+
+  drops = feed.draw(world, days.seed)
+  for speed in world.belt.speeds {
+    best = one_material_each(world)
+      .map(posts => trial.run(world, days, drops, Plan { speed, assignment: posts }))
+      .filter(tried => tried.is_within_pace())
+      .map(tried => tried.income())
+      .max()
+    [row] = compared.rows.filter(row => row.trial.outcome.plan.speed == speed)
+      else panic("each speed has one find")
+    if best is some(income) {
+      expect row.name == "found: income" and row.trial.income() == income
+      expect compared.recommended is not none
+    } else {
+      expect row.name == "found: nearest"
+    }
+  }
+}
