@@ -24,6 +24,9 @@
     average income of the plan that would be recommended otherwise. Rule 3 holds with `--keep` too.
 11. `--keep` changes none of the table's rows or figures, only where the star is.
 12. Without `--keep`, habit plays no part in a comparison, whatever the file's `income_for_habit_percent`.
+13. If a simple plan keeps the pace, and they number at most `--tries`, a plan is recommended. A simple
+    plan gives each sorter a station and one saleable material above 0%, and their own pace as a rhythm
+    if they accept one.
 
 ## Other rules
 - Sorters without a rhythm grab as fast as their hands allow. The chosen pace only rules plans out.
@@ -41,6 +44,10 @@
 - A plan exceeds the pace if anyone makes more picks than their own in any 60 seconds of a day checked.
 - That decides what can be recommended, which income is the best, the finds' names and exit code 1.
 - The nearest plan is judged by its first day over the pace: the later and the fewer picks, the nearer.
+- Simple plans are counted once, whatever the number of speeds. Of two that earn the same, the find is
+  the one that gives the first sorter the lower station, then the earlier material, and so on.
+- A simple plan never replaces one of the file's rows. If a speed has no nearest find, it's added.
+- With no plan, the advice always says that the search may have missed one, even if every simple one was tried.
 - Days that would run past the largest seed are refused, even the default ten.
 - A plan may leave someone nearly idle, however little it earns, since the report shows each load.
 - Plans are ranked by finished and started bales together. A started one is priced by its

@@ -15,6 +15,11 @@ the most within the pace, `found: even` shares the work better for nearly as muc
 of all when the pace is tight. `--tries 5000` looks five times as long, and finds 6% more income in
 the example without its rhythms. `--tries 0` tries only your assignments and one guess.
 
+If no row keeps the pace, `compare` counts the *simple plans*: the ways to give each sorter a station
+and one saleable material above 0%, with their own pace as a rhythm if they accept one. Three sorters,
+three stations and three materials make 162. If there are at most `--tries`, it tries them all at every
+speed, and the one that earns most on the first day within the pace becomes that speed's `found: income`.
+
 `show` describes one plan. Each `--seed` is a different day's items.
 
 `compare` checks the pace on `--days` days, from 1 to 30 and 10 by default: the seed's and the next

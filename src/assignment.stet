@@ -35,7 +35,7 @@ pub spec fn Assignment.is_agreed(self, setup: Setup) -> Bool {
   @posts.size == setup.sorters.size and every sorter, post in @posts { post.suits(sorter, setup) }
 }
 
-spec fn Post.suits(self, index: Int, setup: Setup) -> Bool {
+pub spec fn Post.suits(self, index: Int, setup: Setup) -> Bool {
   sorter = setup.sorters.get(index) else return false
   rhythm = @rhythm else return true
   sorter.accepts_rhythm and rhythm <= (sorter.picks_per_minute else setup.picks_per_minute)

@@ -6,6 +6,7 @@ import ./feed { Drop }
 import ./search
 import ./setup { Percent, Setup, Speed }
 import ./shift { Plan }
+import ./simple
 import ./trial { Days, Trial, keeps_pace }
 
 // `roster` is a position among the file's assignments, and is none for a find or for one with
@@ -22,7 +23,7 @@ pub type Comparison {
 }
   claim if @recommended is some(index) { index < @rows.size and keeps_pace(@rows[index].trial) }
 
-// `tries` is how many changes the search makes at each speed.
+// `tries` is how many changes the search makes at each speed, and the most simple plans to try.
 pub fn compare(setup: Setup, days: Days, tries: Size) -> Comparison {
   // Every plan is judged on the same days, and has the first day's figures and all the days'
   // income.
@@ -185,7 +186,13 @@ fn try_plans(setup: Setup, days: Days, drops: [Drop], given: [Entry], tries: Siz
     any row in result { keeps_pace(row.trial) }
   }
 
-  found = search_speeds(setup, days, drops, given.map(entry => entry.assignment), tries)
+  var found = search_speeds(setup, days, drops, given.map(entry => entry.assignment), tries)
+
+  // The search starts from `given`, so if none of its finds keeps the pace, no row would.
+  if not found.any(tried => tried.is_within_pace()) {
+    found += try_simple_plans(setup, days, drops, tries)
+  }
+
   by_speed =
     parallel.map(setup.belt.speeds, speed => rows_at(speed, setup, days, drops, given, found))
   by_speed.flat_map(at_speed => at_speed)
@@ -251,6 +258,20 @@ fn search_speeds(
   })
 
   (refined + scouted).flat_map(found => found)
+}
+
+// Returns the best-paid simple plan at each speed where any keeps the pace.
+fn try_simple_plans(setup: Setup, days: Days, drops: [Drop], tries: Size) -> List<Trial> {
+  proved require feed.is_drawn(drops, setup, days.seed)
+  claim every found in result { trial.is_true_to_days(found, setup, days) }
+  claim every found in result { is_agreed(found, setup) }
+
+  candidates = simple.assignments(setup, tries)
+  by_speed = parallel.map(
+    setup.belt.speeds,
+    speed => simple.best_paid(setup, days, drops, speed, candidates),
+  )
+  by_speed.filter_map(found => found)
 }
 
 // Returns the best-paid plan that was found at this speed, and the most even one. The table counts

@@ -350,7 +350,7 @@ test "if the search keeps the pace nowhere, each speed's best-paid simple plan i
   pace: u8,
   is_rita_willing: Bool,
 ) {
-  var world = Setup { ..parse(trio), shift_minutes: 2, picks_per_minute: 24 - Int(pace) % 12 }
+  var world = Setup { ..parse(trio), shift_minutes: 2, picks_per_minute: 24 - Int(pace) % 18 }
   world.sorters[0].accepts_rhythm = is_rita_willing
   compared = compare(world, days, 162)
   if all_tried(world, days, 81).any(tried => tried.is_within_pace()) {
@@ -374,4 +374,18 @@ test "if the search keeps the pace nowhere, each speed's best-paid simple plan i
       expect row.name == "found: nearest"
     }
   }
+}
+
+test "a simple plan never takes the place of one of the file's, whatever that's called" {
+  var world = parse(trio)
+  days = Days { seed: 1, count: 10 }
+  nearest = compare(world, days, 161).rows[0].trial.outcome.plan.assignment
+  world.assignments = [setup.Roster { name: "found: nearest", posts: nearest.roster_lines(world) }]
+  expect compare(world, days, 161).recommended is none
+  expect compare(world, days, 162).rows.map(row => (row.name, row.roster)) == [
+    ("found: nearest", 0),
+    ("found: income", none),
+    ("found: nearest", 0),
+    ("found: income", none),
+  ]
 }

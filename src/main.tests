@@ -531,10 +531,20 @@ test "one lucky day doesn't choose the speed" with scenarios {
 
 const trio: Str = embed "../test/trio.json"
 const trio_found: Str = embed "../test/trio-found.out"
+const trio_over: Str = embed "../test/trio-over.out"
 
 test "a simple plan that the search misses is recommended" with scenarios {
   with_tool(() => {
     write_file("trio.json", trio)
     expect run_command("compare trio.json --tries 162") == CommandResult { stdout: trio_found }
+  })
+}
+
+test "simple plans aren't tried if they outnumber the tries, and the advice says to try more"
+    with scenarios {
+  with_tool(() => {
+    write_file("trio.json", trio)
+    expect run_command("compare trio.json --tries 161")
+      == CommandResult { exit_code: 1, stdout: trio_over }
   })
 }

@@ -30,6 +30,7 @@ const no_advice = """
   Try a lower feed_kg_per_hour, a slower belt, or stations that face each other,
   so that two sorters can share a material.
   Or ask who would keep a steady rhythm, and set their accepts_rhythm to true.
+  The search may have missed a plan. More --tries look further.
 
   """
 

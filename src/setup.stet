@@ -122,6 +122,11 @@ pub fn Setup.mix(self) -> List<Size> {
     .filter(index => @materials[index].percent > 0)
 }
 
+// Returns the positions of those in the mix that somebody buys.
+pub fn Setup.saleable(self) -> List<Size> {
+  @mix().filter(index => @materials[index].bale is not none)
+}
+
 pub fn Setup.items_per_minute(self, material: Material) -> F64 {
   grams_per_minute = F64(@belt.feed_kg_per_hour) * 1000.0 / 60.0
   share = F64(material.percent.units) / 10_000.0
@@ -135,7 +140,7 @@ fn Setup.check_materials(self) {
     fail Invalid { message: "the materials add up to {total}%, and not to 100%" }
   }
 
-  if @mix().all(index => @materials[index].bale is none) {
+  if @saleable().is_empty() {
     fail Invalid { message: "no material in the mix has a bale, so there's nothing to sell" }
   }
 

@@ -13,3 +13,4 @@ No plan is recommended: in each one, somebody exceeds their chosen pace.
 Try a lower feed_kg_per_hour, a slower belt, or stations that face each other,
 so that two sorters can share a material.
 Or ask who would keep a steady rhythm, and set their accepts_rhythm to true.
+The search may have missed a plan. More --tries look further.
