@@ -548,3 +548,21 @@ test "simple plans aren't tried if they outnumber the tries, and the advice says
       == CommandResult { exit_code: 1, stdout: trio_over }
   })
 }
+
+const rubbish: Str = embed "../test/rubbish.out"
+
+test "income from bales that are mostly rubbish comes with a warning" with scenarios {
+  with_tool(() => {
+    var world = Setup { ..setup.parse(habit), shift_minutes: 60 }
+    world.materials = [
+      setup.Material { ..world.materials[2], percent: 1 },
+      setup.Material { ..world.materials[3], percent: 99 },
+    ]
+    world.assignments = [Roster { ..world.assignments[0], name: "cans" }]
+    for edit post in world.assignments[0].posts { post.picks = ["lata"] }
+    expect run_on(world, "show", "--assignment cans --speed 12")
+      == CommandResult { stdout: rubbish }
+    expect run_on(world, "compare", "--tries 0").stdout
+      .contains(rubbish.trim_prefix("\"cans\" at 12 m/min"))
+  })
+}
