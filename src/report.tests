@@ -119,3 +119,45 @@ test "the printed assignment keeps its rhythms" {
     `  {"station":3,"sorter":"Rita","picks":["lata"],"rhythm":1}`,
   ]
 }
+
+// An item that's taken for a can, or else for glass. Few weights make exact quarters likely.
+data Binned { is_can: Bool, is_foreign: Bool, quarter_kilos: Int where 1 <= it <= 4 }
+
+test "under the bales, there's a warning for just the materials with over a quarter of something else" (
+  items: List<Binned>,
+) {
+  // There's time to pick 20 of these.
+  picked = List.filled_by(min(items.size, 20), index => {
+    item = items[index]
+    (bin, across_mm) = if item.is_can { (can, far) } else { (glass, near) }
+    material = if item.is_foreign { organic } else { bin }
+    Drop { ..drop(index * 2, material, item.quarter_kilos * 250, across_mm), lookalike: bin }
+  })
+
+  var expected = List<Text>()
+  for (bin, name) in [(glass, "vidro"), (can, "lata")] {
+    inside = picked.filter(one => one.lookalike == bin)
+    grams = inside.sum(one => one.item.grams)
+    foreign = inside.filter(one => one.item.material != bin).sum(one => one.item.grams)
+    if foreign > grams / 4 {
+      expected.push(
+        "{100 * foreign / grams}% of the weight in the {name} bins is something else. A buyer may refuse it."
+      )
+    }
+  }
+
+  expect lines_under_bales(picked) == expected
+}
+
+test "exactly a quarter gets no warning, and a gram more gets one that's rounded down" {
+  (grams, percents) = each((250, ""), (251, "25%"), (1499, "66%"))
+  picked = [drop(0, can, 750, far), Drop { ..drop(5, organic, grams, far), lookalike: can }]
+  expect lines_under_bales(picked).map(line => "{line.cut(' ').0}").join(" ") == percents
+}
+
+fn lines_under_bales(picked: [Drop]) -> List<Text> {
+  world = setup.parse(small)
+  plan = Plan { speed: 6, assignment: assignment.from_roster(world.assignments[0], world) }
+  report = details(world, outcome.evaluate(world, picked, plan))
+  report.split_text("\n\n").list()[1].lines()[3..].map(line => "{line}")
+}
