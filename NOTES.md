@@ -67,6 +67,8 @@
 - A material's bins are baled together, in the order that the items were fed. The item that brings a
   bale up to weight finishes it, and it's paid by its whole weight, rounded down to the centavo.
 - A bale exactly at its limit earns the full price. A started bale is valued by the same rule.
+- The warning about a buyer goes by the first day's exact weights, finished and started bales together.
+  So exactly 25% gets none, and 25.4% gets one that says 25%.
 - The recommended assignment is printed as `new`, or as `new2` and so on if the file has that name.
 - The income is shared equally among the sorters, and each share is rounded down to the centavo.
 - Missed material is what's in the rejects, at its full price. It leaves out items in the wrong bin.

@@ -22,6 +22,9 @@ speed, and the one that earns most on the first day within the pace becomes that
 
 `show` describes one plan. Each `--seed` is a different day's items.
 
+A bale over its limit is valued at the lower price, however much of it is rubbish. So if more than 25%
+of the weight in a material's bins is something else, a plan's details warn that a buyer may refuse it.
+
 `compare` checks the pace on `--days` days, from 1 to 30 and 10 by default: the seed's and the next
 seeds', each just as `show` runs it. A plan keeps the pace only if everyone does on all of them, and
 `OVER 2/10` means that someone exceeded it on two.
@@ -147,6 +150,7 @@ on that check.
   long a grab takes, that a rhythm's wait is no longer than it should be, and which items it holds
   them back from. These are compared with a slow, plain model, on belts of many sizes.
 - The counts of `Let pass` and `Lost`.
+- That the details warn of just those materials that a buyer may refuse.
 - That a plan's figures don't depend on the order in which the sorters are listed.
 - That the drawn items follow the mix, and their sizes, weights and places.
 - Which plans are in the table: each of your assignments at each speed, with and without rhythms

@@ -1,6 +1,9 @@
 // Presses what was binned into bales, and prices them.
 import ./setup { Reais, Terms }
 
+// With more contamination than this, a buyer may not take a material even at the lower price.
+const tolerated_percent = 25
+
 // `foreign_grams` is the part of the weight that's some other material.
 pub data Bale { grams: Size = 0, foreign_grams: Size = 0 }
 
@@ -114,4 +117,17 @@ pub fn Stock.over_limit_count(self) -> Size {
   claim result == @finished.count(bale => bale.is_marked_down(@terms))
 
   @finished.count(bale => bale.is_over_limit(@terms))
+}
+
+// If a buyer may refuse the stock, returns the percentage of its whole weight that's something
+// else, rounded down.
+pub fn Stock.refusable_percent(self) -> Int? {
+  claim (result is not none) == (@total_foreign() * 4 > @total_grams())
+  claim if result is some(percent) {
+    percent * @total_grams() <= 100 * @total_foreign() < (percent + 1) * @total_grams()
+  }
+
+  grams = @finished.sum(bale => bale.grams) + @started.grams
+  foreign_grams = @finished.sum(bale => bale.foreign_grams) + @started.foreign_grams
+  if foreign_grams * 100 > tolerated_percent * grams { foreign_grams * 100 / grams } else { none }
 }

@@ -107,7 +107,8 @@ pub fn details(setup: Setup, outcome: Outcome) -> Text {
       + "Missed in the rejects: {money(outcome.missed)}.\n"
   var parts: List<Text> = [work_table(setup, outcome)]
   if rhythm_table(setup, outcome) is some(rhythms) { parts.push(rhythms + rhythm_legend) }
-  parts.extend([bale_table(setup, outcome), item_table(setup, outcome), totals])
+  parts.push(bale_table(setup, outcome) + buyer_warnings(setup, outcome))
+  parts.extend([item_table(setup, outcome), totals])
   parts.join("\n")
 }
 
@@ -172,6 +173,18 @@ fn bale_table(setup: Setup, outcome: Outcome) -> Text {
     ["Bales", "Over limit", "Bales R$", "Started kg", "Started R$", "Started price"],
     rows,
   )
+}
+
+fn buyer_warnings(setup: Setup, outcome: Outcome) -> Text {
+  var warnings = ""
+  for index, material in setup.materials {
+    stock = outcome.stocks[index] else continue
+    percent = stock.refusable_percent() else continue
+    warnings += "{percent}% of the weight in the {material.name} bins is something else. "
+      + "A buyer may refuse it.\n"
+  }
+
+  warnings
 }
 
 fn item_table(setup: Setup, outcome: Outcome) -> Text {
