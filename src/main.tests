@@ -566,3 +566,21 @@ test "income from bales that are mostly rubbish comes with a warning" with scena
       .contains(rubbish.trim_prefix("\"cans\" at 12 m/min"))
   })
 }
+
+const keep_costly: Str = embed "../test/keep-costly.out"
+const keep_over: Str = embed "../test/keep-over.out"
+const keep_no_plan: Str = embed "../test/keep-no-plan.out"
+
+test "the report says why an assignment isn't kept" with scenarios {
+  with_tool(() => {
+    expect run_on(habit_worth(9.84), "compare", "--tries 0 --seed 3 --keep USUAL")
+      == CommandResult { stdout: keep_costly }
+
+    var gentle = Setup { ..habit_worth(100), picks_per_minute: 20 }
+    gentle.sorters[1].picks_per_minute = none
+    expect run_on(gentle, "compare", "--tries 0 --keep usual")
+      == CommandResult { stdout: keep_over }
+    expect run_on(setup.parse(alone), "compare", "--tries 0 --keep usual")
+      == CommandResult { exit_code: 1, stdout: keep_no_plan }
+  })
+}

@@ -1,0 +1,49 @@
+  Assignment  m/min  Bales  Low  Bales R$  Income R$  Missed R$  Gap  Average R$  Pace
+  usual           6      1    0      6.51      11.24       1.33  23%       11.99    ok
+* all             6      1    0      6.51      11.75       0.12   9%       13.30    ok
+  light           6      0    0      0.00       9.39       3.01   9%        9.64    ok
+  usual          12      1    0      6.53      11.23       1.57  23%       11.70    ok
+  all            12      1    0      6.53      11.74       0.36   9%       13.04    ok
+  light          12      0    0      0.00       9.39       3.25   9%        9.42    ok
+
+Low: finished bales over their contamination limit, sold at the lower price.
+Income: finished bales, plus what the started ones are worth.
+Missed: saleable material in the rejects.
+Gap: the busiest sorter's load less the least busy one's. 100% is a whole
+shift at one's chosen pace.
+Average: income per day checked. The recommendation goes by it.
+Pace: days over it, of those checked. The other figures are the first day's.
+
+"usual" isn't kept: within the pace, it gives up more than 9.84%.
+
+Recommended: "all" at 6 m/min
+Of the plans above that keep everyone's pace, it shares the work most evenly
+while giving up at most 2% of the best average income.
+
+Station  Sorter  Materials         Picks  Load  Busiest minute
+1        Rita    PET, lata            59   30%        17 of 40
+2        Zé      PET, papel, lata     38   21%        13 of 36
+
+Material  Bales  Over limit  Bales R$  Started kg  Started R$  Started price
+PET           1           0      6.51      0 of 2        0.56           full
+papel         0           0      0.00      2 of 5        0.51          lower
+lata          0           0      0.00      0 of 1        4.17           full
+
+Items    Fed  Right bin  Wrong bin  Rejects: in view  covered  On belt
+PET       47         46          0                 0        0        1
+papel     27         24          0                 3        0        0
+lata      28         25          1                 0        0        2
+rejeito   34          0          1                29        0        4
+
+Income: R$ 11.75, of which R$ 6.51 is in finished bales.
+Each sorter's equal share: R$ 5.87.
+Missed in the rejects: R$ 0.12.
+
+Everyone kept their pace on each day checked (seeds 3 to 12).
+Another day may still exceed it. To try this plan on more, put it among
+the file's assignments, and use show with other seeds.
+
+{"name":"new","posts":[
+  {"station":1,"sorter":"Rita","picks":["PET","lata"]},
+  {"station":2,"sorter":"Zé","picks":["PET","papel","lata"]}
+]}

@@ -1,0 +1,18 @@
+  Assignment  m/min  Bales  Low  Bales R$  Income R$  Missed R$  Gap  Average R$       Pace
+  usual           6      1    0      6.46       6.98       8.09   0%        6.79  OVER 4/10
+
+Low: finished bales over their contamination limit, sold at the lower price.
+Income: finished bales, plus what the started ones are worth.
+Missed: saleable material in the rejects.
+Gap: the busiest sorter's load less the least busy one's. 100% is a whole
+shift at one's chosen pace.
+Average: income per day checked. The recommendation goes by it.
+Pace: days over it, of those checked. The other figures are the first day's.
+
+"usual" isn't kept: someone exceeds their pace at every speed.
+
+No plan is recommended: in each one, somebody exceeds their chosen pace.
+Try a lower feed_kg_per_hour, a slower belt, or stations that face each other,
+so that two sorters can share a material.
+Or ask who would keep a steady rhythm, and set their accepts_rhythm to true.
+The search may have missed a plan. More --tries look further.
