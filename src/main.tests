@@ -584,3 +584,29 @@ test "the report says why an assignment isn't kept" with scenarios {
       == CommandResult { exit_code: 1, stdout: keep_no_plan }
   })
 }
+
+test "--keep either recommends the assignment, or gives the reason that the table shows" (
+  seed: u8,
+  pace: u8,
+  share: u8,
+) with scenarios {
+  with_tool(() => {
+    var world = habit_worth(setup.Percent.units(Int(share) % 32 * 100))
+    world.picks_per_minute = 28 - Int(pace) % 16
+    world.sorters[1].picks_per_minute = none
+    for roster in world.assignments {
+      name = roster.name
+      report = run_on(world, "compare", "--tries 0 --days 2 --seed {seed} --keep {name}").stdout
+      paragraphs = report.split_text("\n\n").list()
+      own = paragraphs[0].lines().filter(row => row.contains(" {name} "))
+      if own.any(row => row.starts_with("*")) {
+        expect paragraphs[2].starts_with("Recommended: \"{name}\"")
+      } else if own.any(row => row.ends_with(" ok")) {
+        expect paragraphs[2]
+          == "\"{name}\" isn't kept: within the pace, it gives up more than {share % 32}%."
+      } else {
+        expect paragraphs[2] == "\"{name}\" isn't kept: someone exceeds their pace at every speed."
+      }
+    }
+  })
+}
