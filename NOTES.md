@@ -1,10 +1,5 @@
 # Notes
 
-## Open questions
-- What should `--keep NAME` do when NAME's best-paid row exceeds the pace? The ticket takes that row,
-  but SPEC.md says that such a plan is never recommended. So we take NAME's best-paid row that keeps
-  the pace, and if there's none, the report is as it is without `--keep`, and doesn't say why.
-
 ## Rules that must always hold
 1. Every item ends in one bin, in the rejects or still on the belt. None is lost or counted twice.
 2. Nobody picks an item that's covered, or that's out of their reach.

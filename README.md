@@ -85,8 +85,8 @@ to the smaller gap, and then to the earlier row. That row is recommended if it g
 otherwise, and the report then names both. That plan may itself give up some income for even work.
 The table stays the same, apart from its star.
 
-The report is as it is without `--keep` if staying costs more than that, if the assignment is
-recommended anyway, or if it exceeds the pace at every speed, as the example's `usual` does.
+If staying costs more than that, or the assignment exceeds the pace at every speed, as the example's
+`usual` does, the report says so before its advice. If it's recommended anyway, nothing changes.
 `NAME + rhythm` counts as another assignment, so to keep it, write it in the file with its rhythms.
 A name that isn't in the file is refused before any plan is tried.
 
@@ -161,8 +161,8 @@ on that check.
 - That each of those plans can be worked, with one sorter to a station and enough bins.
 - Ties between equally even plans.
 - That `--keep` stays with the assignment that you named whenever it can, takes its best-paid row,
-  settles ties, and leaves the table's rows and figures as they were. That without `--keep`,
-  `income_for_habit_percent` changes nothing.
+  settles ties, prints the right reason when it can't, and leaves the table's rows and figures as they
+  were. That without `--keep`, `income_for_habit_percent` changes nothing.
 - That the Pace column counts the days that were marked as over, and that it and the Average column
   agree with `show`.
 - That the example's recommended plan earns R$ 1,338.25 without rhythms. With them, slow/example.sh

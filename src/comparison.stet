@@ -16,10 +16,16 @@ pub data Row { name: Text, trial: Trial, roster: Size? = none }
 // An assignment that's tried at every speed.
 data Entry { name: Text, assignment: Assignment, roster: Size? = none }
 
+// What came of asking to keep an assignment that wasn't recommended anyway.
+pub type Staying =
+  | kept(displaced: Size)     // in place of the row at that position
+  | over_pace(roster: Size)   // none of its rows keeps the pace
+  | too_costly(roster: Size)  // those that do give up too much
+
 pub type Comparison {
   pub readonly rows: List<Row>,
   pub readonly recommended: Size?,
-  pub readonly displaced: Size? = none,  // the row that a kept one is recommended in place of
+  pub readonly staying: Staying? = none,
 }
   claim if @recommended is some(index) { index < @rows.size and keeps_pace(@rows[index].trial) }
 
@@ -98,13 +104,25 @@ pub fn Comparison.keep(edit self, roster: Size, margin: Percent) {
   // The star only moves to that assignment from another, and does whenever one of its rows allows.
   claim if old @recommended is some(before) and @recommended is some(after) {
     if @rows[before].roster != roster and can_stay(@rows, roster, @rows[before].trial, margin) {
-      @rows[after].roster == roster and @displaced == before
+      @rows[after].roster == roster and @staying == :kept(before)
     } else {
-      after == before and @displaced == old @displaced
+      after == before
     }
   }
 
-  advised = @recommended else return
+  // Unless that assignment was recommended anyway or is now, the true reason is given.
+  claim if old @recommended is some(before) and @rows[before].roster == roster {
+    @staying == old @staying
+  }
+
+  claim if not (@recommended is some(after) and @rows[after].roster == roster) {
+    if (every row in @rows { row.roster != roster or not keeps_pace(row.trial) }) {
+      @staying == :over_pace(roster)
+    } else {
+      @staying == :too_costly(roster)
+    }
+  }
+
   var familiar = List<Size>()
   for index, row in @rows {
     invariant every known in familiar { known < index and @rows[known].roster == roster }
@@ -115,8 +133,17 @@ pub fn Comparison.keep(edit self, roster: Size, margin: Percent) {
     if row.roster == roster { familiar.push(index) }
   }
 
-  @recommended = advice.stay(@rows.map(row => row.trial), familiar, advised, margin) else return
-  @displaced = advised
+  if @recommended is some(advised) {
+    if familiar.has(advised) { return }
+    if advice.stay(@rows.map(row => row.trial), familiar, advised, margin) is some(kept) {
+      @staying = :kept(advised)
+      @recommended = kept
+      return
+    }
+  }
+
+  is_ever_within_pace = familiar.any(index => @rows[index].trial.is_within_pace())
+  @staying = if is_ever_within_pace { :too_costly(roster) } else { :over_pace(roster) }
 }
 
 spec fn can_stay(rows: [Row], roster: Size, advised: Trial, margin: Percent) -> Bool {

@@ -319,8 +319,8 @@ test "keeping an assignment only moves the star, as the plain model does" (
     kept.keep(index, margin)
     expect kept.rows == plain.rows
     expect kept.recommended == star_when_keeping(roster.name, plain, margin)
-    expect kept.displaced
-      == if kept.recommended == plain.recommended { none } else { plain.recommended }
+    displaced = if kept.staying is some(:kept(row)) { some(row) } else { none }
+    expect displaced == if kept.recommended == plain.recommended { none } else { plain.recommended }
   }
 }
 

@@ -443,21 +443,38 @@ test "a kept assignment's best-paid row is recommended, if it's close enough" wi
   })
 }
 
-test "--keep changes nothing if staying costs too much, or is recommended anyway" with scenarios {
+// Returns the same result, with the reason that `name` isn't kept after the legend.
+fn not_kept(plain: CommandResult, name: Str, why: Str) -> CommandResult {
+  end = "the first day's.\n\n"
+  CommandResult {
+    ..plain,
+    stdout: plain.stdout.replace(end, "{end}\"{name}\" isn't kept: {why}.\n\n"),
+  }
+}
+
+test "--keep only adds its reason if staying costs too much" with scenarios {
   with_tool(() => {
-    for (world, seed, name) in [
-      (habit_worth(5), 1, "usual"),
-      (habit_worth(5), 3, "usual"),
-      (habit_worth(9.84), 3, "usual"),
-      (habit_worth(25), 3, "light"),
-      (habit_worth(8.48), 2, "usual"),
-      (habit_worth(8.5), 2, "usual"),
-      (habit_worth(5), 2, "all"),
+    for (world, seed, name, share) in [
+      (habit_worth(5), 1, "usual", "5%"),
+      (habit_worth(5), 3, "usual", "5%"),
+      (habit_worth(9.84), 3, "usual", "9.84%"),
+      (habit_worth(25), 3, "light", "25%"),
+      (habit_worth(8.48), 2, "usual", "8.48%"),
+      (habit_worth(8.5), 2, "usual", "8.5%"),
     ] {
       plain = run_on(world, "compare", "--tries 0 --seed {seed}")
       expect plain.stdout.contains(`Recommended: "all" at 6 m/min`)
-      expect run_on(world, "compare", "--tries 0 --seed {seed} --keep {name}") == plain
+      expect run_on(world, "compare", "--tries 0 --seed {seed} --keep {name}")
+        == not_kept(plain, name, "within the pace, it gives up more than {share}")
     }
+  })
+}
+
+test "--keep changes nothing if the assignment is recommended anyway" with scenarios {
+  with_tool(() => {
+    plain = run_on(habit_worth(5), "compare", "--tries 0 --seed 2")
+    expect plain.stdout.contains(`Recommended: "all" at 6 m/min`)
+    expect run_on(habit_worth(5), "compare", "--tries 0 --seed 2 --keep all") == plain
   })
 }
 
@@ -478,9 +495,11 @@ test "--keep never recommends a row that's over the pace" with scenarios {
   with_tool(() => {
     var world = Setup { ..willing_pair(120, ["Zé"]), income_for_habit_percent: 100 }
     options = "--tries 0 --seed 2"
+    why = "someone exceeds their pace at every speed"
 
     // "full" earns the most, but is over at both speeds.
-    expect run_on(world, "compare", "{options} --keep full") == run_on(world, "compare", options)
+    expect run_on(world, "compare", "{options} --keep full")
+      == not_kept(run_on(world, "compare", options), "full", why)
 
     // "light" earns more at 12 m/min, but is over on one day there.
     kept = run_on(world, "compare", "{options} --keep light").stdout
@@ -489,7 +508,8 @@ test "--keep never recommends a row that's over the pace" with scenarios {
 
     world.belt.feed_kg_per_hour = 240
     plain = run_on(world, "compare", options)
-    expect plain.exit_code == 1 and run_on(world, "compare", "{options} --keep light") == plain
+    expect plain.exit_code == 1
+    expect run_on(world, "compare", "{options} --keep light") == not_kept(plain, "light", why)
   })
 }
 

@@ -36,7 +36,7 @@ const no_advice = """
 
 // Sets the plans side by side, and describes the one that's recommended.
 pub fn overview(setup: Setup, comparison: Comparison) -> Text {
-  plans = "{plan_table(comparison)}\n{legend}\n"
+  plans = "{plan_table(comparison)}\n{legend}\n{why_not_kept(setup, comparison)}"
   row = comparison.rows[comparison.recommended else return plans + no_advice]
   "{plans}Recommended: {title(row.name, row.trial.outcome.plan.speed)}\n"
     + "{reason(setup, comparison)}\n"
@@ -45,8 +45,19 @@ pub fn overview(setup: Setup, comparison: Comparison) -> Text {
     + roster_json(setup, row.trial.outcome.plan.assignment)
 }
 
+fn why_not_kept(setup: Setup, comparison: Comparison) -> Text {
+  margin = percent_text(setup.income_for_habit_percent)
+  (roster, why) = match comparison.staying {
+    some(:over_pace(roster)) => (roster, "someone exceeds their pace at every speed")
+    some(:too_costly(roster)) => (roster, "within the pace, it gives up more than {margin}")
+    some(:kept(_)) | none => return ""
+  }
+
+  "\"{setup.assignments[roster].name}\" isn't kept: {why}.\n\n"
+}
+
 fn reason(setup: Setup, comparison: Comparison) -> Text {
-  if comparison.displaced is some(index) {
+  if comparison.staying is some(:kept(index)) {
     other = comparison.rows[index]
     margin = percent_text(setup.income_for_habit_percent)
     return "You asked to keep this assignment. It gives up at most {margin} of the average income of\n"
