@@ -1,5 +1,8 @@
 // These tests run the real main on a simulated machine.
+import clock { FakeClock }
 import json
+import system { FakeLog }
+import unix { FakeTerminal }
 import server/scenarios { CommandResult, run_command, write_file }
 import ./helpers { without_rhythms }
 import ./setup { Roster, RosterLine }
@@ -629,4 +632,22 @@ test "--keep either recommends the assignment, or gives the reason that the tabl
       }
     }
   })
+}
+
+test "however slow the machine, a terminal hears of each try and row, and nothing else does" (
+  seed: u8,
+  tries: u8,
+  attached: Bool,
+  has_piped_output: Bool,
+)
+    with Clock = FakeClock { step: 60_000 },
+      Log = FakeLog {},
+      Terminal = FakeTerminal { attached, has_piped_output } {
+  world = Setup { ..setup.parse(trio), shift_minutes: 1 }
+  _ = compare(world, Compare { seed, days: 2, tries })
+  if attached {
+    expect Set.of(Log.lines).size >= (Int(tries) + 1) * world.belt.speeds.size
+  } else {
+    expect Log.lines.is_empty()
+  }
 }
