@@ -6,7 +6,7 @@ and how evenly the work falls, and recommends one that keeps everyone within the
 
     stet build -o tmp/belt
     tmp/belt example > coop.json    # then edit it to describe your cooperative
-    tmp/belt compare coop.json      # takes a minute or two
+    tmp/belt compare coop.json      # about two minutes for the example
     tmp/belt show coop.json --assignment usual --speed 10 --seed 2
 
 `compare` tries your assignments at each speed, and searches for better ones: `found: income` earned
@@ -46,11 +46,19 @@ rhythm holds on every day. For the example, with the 100 seeds after those that 
 Without rhythms, the plans for 5 and 10 days leave the PET unsorted. With them, 87% of it reaches
 its bin, and it's only João who exceeds his pace on those nine days.
 
-Ten days take about three times as long as one on the example, and can take ten to fifteen times as
-long if nearly every plan keeps the pace.
-
 The exit code is 1 if no plan can be recommended, 2 for a mistake in the file or the options, and 3
 if the output couldn't be written.
+
+## How long it takes
+Each try simulates at least one whole shift. So a run gets longer with more sorters, a longer shift,
+more items fed, more speeds, more `--tries` and more `--days`. On four cores the example takes about two
+minutes, but twelve sorters on an 8-hour shift at 1,200 kg an hour take over a quarter of an hour. Each
+speed uses one core. `--tries 0` gives a first answer in seconds, though usually a poorer one.
+
+Ten days take about three times as long as one on the example, and can take ten to fifteen times as
+long if nearly every plan keeps the pace. Trying the simple plans adds up to `--tries` more at each speed.
+
+When standard error is a terminal, `compare` shows there how far it has got, about every five seconds.
 
 ## Rhythms
 Without a rhythm, a sorter grabs as fast as their hands allow, so whoever meets a plentiful material
@@ -159,6 +167,7 @@ on that check.
   later days of a plan that earns too little.
 - That a file in which nobody accepts a rhythm gets the finds that it did before there were any.
 - That each of those plans can be worked, with one sorter to a station and enough bins.
+- That progress is shown on a terminal and nowhere else, and counts every plan.
 - Ties between equally even plans.
 - That `--keep` stays with the assignment that you named whenever it can, takes its best-paid row,
   settles ties, prints the right reason when it can't, and leaves the table's rows and figures as they

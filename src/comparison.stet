@@ -1,8 +1,9 @@
 // Tries the members' assignments and searches for others, at each speed and all on the same days.
-import parallel
+import cores
 import ./advice
 import ./assignment { Assignment }
 import ./feed { Drop }
+import ./progress { Progress, Stage }
 import ./search
 import ./setup { Percent, Setup, Speed }
 import ./shift { Plan }
@@ -220,8 +221,9 @@ fn try_plans(setup: Setup, days: Days, drops: [Drop], given: [Entry], tries: Siz
     found += try_simple_plans(setup, days, drops, tries)
   }
 
-  by_speed =
-    parallel.map(setup.belt.speeds, speed => rows_at(speed, setup, days, drops, given, found))
+  // Each speed's finds count as one.
+  Progress.begin(:rows, setup.belt.speeds.size * (given.size + 1))
+  by_speed = cores.map(setup.belt.speeds, speed => rows_at(speed, setup, days, drops, given, found))
   by_speed.flat_map(at_speed => at_speed)
 }
 
@@ -247,13 +249,14 @@ fn rows_at(
     any row in result { keeps_pace(row.trial) }
   }
 
-  own = given.map(entry => Row {
-    name: entry.name,
-    trial: trial.run(setup, days, drops, Plan { speed, assignment: entry.assignment }),
-    roster: entry.roster,
+  own = given.map(entry => {
+    tried = trial.run(setup, days, drops, Plan { speed, assignment: entry.assignment })
+    Progress.count_plan()
+    Row { name: entry.name, trial: tried, roster: entry.roster }
   })
 
   (best_paid, even) = finds_at(speed, setup, days, found)
+  Progress.count_plan()
   with_finds(own, best_paid, even)
 }
 
@@ -274,17 +277,38 @@ fn search_speeds(
     every speed in setup.belt.speeds { has_find_at(speed, result) }
   }
 
-  margin = setup.income_for_evenness_percent
-  scouted = parallel.map(setup.belt.speeds, speed => {
-    search.shortlist(search.explore(setup, days, drops, speed, given, tries / 2), margin)
-  })
-
+  scouted = search_round(:scouting, setup, days, drops, given, tries / 2)
   starts = given + scouted.map(found => found[search.leader(found, 0)].outcome.plan.assignment)
-  refined = parallel.map(setup.belt.speeds, speed => {
-    search.shortlist(search.explore(setup, days, drops, speed, starts, tries - tries / 2), margin)
-  })
-
+  refined = search_round(:refining, setup, days, drops, starts, tries - tries / 2)
   (refined + scouted).flat_map(found => found)
+}
+
+// Returns a shortlist for each speed.
+fn search_round(
+  stage: Stage,
+  setup: Setup,
+  days: Days,
+  drops: [Drop],
+  starts: [Assignment],
+  tries: Size,
+) -> List<List<Trial>> {
+  proved require feed.is_drawn(drops, setup, days.seed)
+  proved require every start in starts { start.is_agreed(setup) }
+  claim every shortlist in result, found in shortlist {
+    trial.is_true_to_days(found, setup, days) and is_agreed(found, setup)
+  }
+
+  claim result.size == setup.belt.speeds.size
+  claim if setup.is_all_willing() {
+    every index, speed in setup.belt.speeds { has_find_at(speed, result[index]) }
+  }
+
+  // Each speed tries the starts and a first guess, and then makes its changes.
+  Progress.begin(stage, setup.belt.speeds.size * (starts.size + 1 + tries))
+  cores.map(setup.belt.speeds, speed => {
+    tried = search.explore(setup, days, drops, speed, starts, tries)
+    search.shortlist(tried, setup.income_for_evenness_percent)
+  })
 }
 
 // Returns the best-paid simple plan at each speed where any keeps the pace.
@@ -294,10 +318,10 @@ fn try_simple_plans(setup: Setup, days: Days, drops: [Drop], tries: Size) -> Lis
   claim every found in result { is_agreed(found, setup) }
 
   candidates = simple.assignments(setup, tries)
-  by_speed = parallel.map(
-    setup.belt.speeds,
-    speed => simple.best_paid(setup, days, drops, speed, candidates),
-  )
+  if candidates.is_empty() { return [] }
+  Progress.begin(:simple_plans, setup.belt.speeds.size * candidates.size)
+  by_speed =
+    cores.map(setup.belt.speeds, speed => simple.best_paid(setup, days, drops, speed, candidates))
   by_speed.filter_map(found => found)
 }
 

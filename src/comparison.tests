@@ -389,3 +389,16 @@ test "a simple plan never takes the place of one of the file's, whatever that's 
     ("found: income", none),
   ]
 }
+
+test "progress counts as many plans as it said that there would be" (
+  seed: u8,
+  tries: u8,
+  pace: u8,
+) {
+  var world = Setup { ..parse(trio), shift_minutes: 1, picks_per_minute: 1 + Int(pace) % 30 }
+  world.assignments = [
+    setup.Roster { name: "usual", posts: one_material_each(world)[0].roster_lines(world) },
+  ]
+  _ = compare(world, one_day(seed), tries)
+  expect Progress.count_plan.calls.size == Progress.begin.calls.sum(call => call.args.plans)
+}

@@ -1,4 +1,4 @@
-// The command line. Only this module reads a file or prints.
+// The command line. Only this module reads a file or prints a report.
 import cli
 import io
 import system
@@ -6,6 +6,7 @@ import ./assignment
 import ./comparison
 import ./feed
 import ./outcome
+import ./progress { Meter, Progress }
 import ./report
 import ./setup { Invalid, Setup, Speed }
 import ./shift { Plan }
@@ -58,9 +59,11 @@ fn compare(cooperative: Setup, options: Compare) -> Answer {
   }
 
   kept = options.keep.map(name => assignment.find_roster(cooperative, name))
-  if Terminal.is_terminal(:output) { Log.line("Trying plans. This can take a minute…") }
   days = Days { seed: options.seed, count: options.days }
-  var compared = comparison.compare(cooperative, days, options.tries)
+  var compared = with Progress = Meter(is_shown: Terminal.is_terminal(:error)) {
+    comparison.compare(cooperative, days, options.tries)
+  }
+
   if kept is some(roster) { compared.keep(roster, cooperative.income_for_habit_percent) }
   Answer {
     text: report.overview(cooperative, compared),

@@ -4,6 +4,7 @@ import random
 import ./advice
 import ./assignment { Assignment, Post }
 import ./feed { Drop }
+import ./progress { Progress }
 import ./setup { Pace, Reais, Setup, Speed }
 import ./shift { Plan }
 import ./trial { Days, Trial, any_keeps_pace, keeps_pace }
@@ -63,8 +64,13 @@ pub fn explore(
   claim if setup.is_all_willing() { any_keeps_pace(result) }
 
   var search = Search { setup, days, drops, speed, rng: random.stream(days.seed, speed.units) }
-  for start in starts { _ = search.evaluate(start) }
+  for start in starts {
+    _ = search.evaluate(start)
+    Progress.count_plan()
+  }
+
   _ = search.evaluate(first_guess(setup))
+  Progress.count_plan()
   search.raise_income(tries - tries / 4)
   search.even_out(tries / 4)
   search.tried
@@ -187,6 +193,7 @@ fn Search.even_out(edit self, tries: Size) {
 
 // Tries a small change to a known plan. Returns none if the members couldn't work that way.
 fn Search.try_change(edit self, from: Size) -> Size? {
+  Progress.count_plan()
   candidate = changed(@tried[from].outcome.plan.assignment, @setup, edit @rng)
   if candidate.is_workable(@setup) { @evaluate(candidate) } else { none }
 }

@@ -2,6 +2,7 @@
 // them to try them all, when the search finds nothing that keeps the pace.
 import ./assignment { Assignment, Post }
 import ./feed { Drop }
+import ./progress { Progress }
 import ./setup { Setup, Speed }
 import ./shift { Plan }
 import ./trial { Days, Trial, keeps_pace }
@@ -33,6 +34,7 @@ pub fn best_paid(
 
   var best: Trial? = none
   for candidate in candidates {
+    Progress.count_plan()
     var tried = trial.run_first_day(setup, days, drops, Plan { speed, assignment: candidate })
     if best is some(leader) and leader.income() >= tried.income() { continue }
     tried.run_until_over(setup)
