@@ -136,6 +136,8 @@ your file and its assignments, drawing the items, and printing the report.
   average is the mean of what it earns on those days, rounded down.
 - **The pace.** A plan is recommended only if everyone keeps their pace on every day checked. If the
   table has such a plan, one is always recommended.
+- **Simple plans.** If one keeps the pace at one of the speeds on every day checked, and they number
+  at most `--tries`, a plan is recommended.
 - **The choice.** Among the plans that keep the pace and average within `income_for_evenness_percent` of
   the best paid that does, one with the smallest gap is recommended, unless `--keep` replaces it.
 - **Staying.** A plan that `--keep` puts in its place keeps the pace too, and gives up at most
@@ -165,6 +167,8 @@ on that check.
   added, and what the search finds. That includes the first day's best plan of all that it tried, the
   finds' names, that the search makes all of its `--tries`, and that it loses nothing by skipping the
   later days of a plan that earns too little.
+- That the simple plan which is found is the best paid at its speed, and that none is tried when a
+  row keeps the pace or there are too many.
 - That a file in which nobody accepts a rhythm gets the finds that it did before there were any.
 - That each of those plans can be worked, with one sorter to a station and enough bins.
 - That progress is shown on a terminal and nowhere else, and counts every plan.

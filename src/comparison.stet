@@ -55,6 +55,9 @@ pub fn compare(setup: Setup, days: Days, tries: Size) -> Comparison {
     result.recommended is not none
   }
 
+  // A plan is also recommended if any simple one keeps the pace, and they number at most the tries.
+  claim if succeeds and result.recommended is none { has_no_simple_way(setup, days, tries) }
+
   // No plan has a rhythm that its sorter doesn't accept, or that's above their pace.
   claim if succeeds {
     every row in result.rows { is_agreed(row.trial, setup) }
@@ -169,6 +172,16 @@ spec fn is_always_comfortable(plan: Plan, setup: Setup, days: Days) -> Bool {
   every day in 0..days.count { trial.is_comfortable(plan, setup, days.seed + day) }
 }
 
+// There are more simple plans than tries, or each exceeds the pace at every speed.
+spec fn has_no_simple_way(setup: Setup, days: Days, tries: Int) -> Bool {
+  simple.ways(setup, setup.sorters.size) > tries
+    or every speed in setup.belt.speeds, way: Assignment {
+      if way.posts.size == setup.sorters.size and simple.are_simple(way.posts, setup) {
+        simple.is_over(way, speed, setup, days)
+      }
+    }
+}
+
 spec fn earns_nearly_as_much(plan: Plan, other: Plan, setup: Setup, days: Days) -> Bool {
   (trial.average_earned(other, setup, days) - trial.average_earned(plan, setup, days)) * 10_000
     <= trial.average_earned(other, setup, days) * setup.income_for_evenness_percent.units
@@ -213,6 +226,8 @@ fn try_plans(setup: Setup, days: Days, drops: [Drop], given: [Entry], tries: Siz
   claim if setup.is_all_willing() and setup.belt.speeds.size > 0 {
     any row in result { keeps_pace(row.trial) }
   }
+
+  claim (any row in result { keeps_pace(row.trial) }) or has_no_simple_way(setup, days, tries)
 
   var found = search_speeds(setup, days, drops, given.map(entry => entry.assignment), tries)
 
@@ -273,6 +288,7 @@ fn search_speeds(
   proved require every start in given { start.is_agreed(setup) }
   claim every found in result { trial.is_true_to_days(found, setup, days) }
   claim every found in result { is_agreed(found, setup) }
+  claim every found in result { setup.belt.speeds.has(found.outcome.plan.speed) }
   claim if setup.is_all_willing() {
     every speed in setup.belt.speeds { has_find_at(speed, result) }
   }
@@ -295,7 +311,9 @@ fn search_round(
   proved require feed.is_drawn(drops, setup, days.seed)
   proved require every start in starts { start.is_agreed(setup) }
   claim every shortlist in result, found in shortlist {
-    trial.is_true_to_days(found, setup, days) and is_agreed(found, setup)
+    trial.is_true_to_days(found, setup, days)
+      and is_agreed(found, setup)
+      and setup.belt.speeds.has(found.outcome.plan.speed)
   }
 
   claim result.size == setup.belt.speeds.size
@@ -316,12 +334,18 @@ fn try_simple_plans(setup: Setup, days: Days, drops: [Drop], tries: Size) -> Lis
   proved require feed.is_drawn(drops, setup, days.seed)
   claim every found in result { trial.is_true_to_days(found, setup, days) }
   claim every found in result { is_agreed(found, setup) }
+  claim every found in result { setup.belt.speeds.has(found.outcome.plan.speed) }
+  claim trial.any_keeps_pace(result) or has_no_simple_way(setup, days, tries)
 
   candidates = simple.assignments(setup, tries)
   if candidates.is_empty() { return [] }
   Progress.begin(:simple_plans, setup.belt.speeds.size * candidates.size)
   by_speed =
     cores.map(setup.belt.speeds, speed => simple.best_paid(setup, days, drops, speed, candidates))
+  prove every index, speed in setup.belt.speeds {
+    if by_speed[index] is none { simple.are_all_over(candidates, speed, setup, days) }
+  }
+
   by_speed.filter_map(found => found)
 }
 

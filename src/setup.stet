@@ -122,8 +122,13 @@ pub fn Setup.mix(self) -> List<Size> {
     .filter(index => @materials[index].percent > 0)
 }
 
+pub spec fn Material.is_saleable(self) -> Bool { @percent > 0 and @bale is not none }
+
 // Returns the positions of those in the mix that somebody buys.
 pub fn Setup.saleable(self) -> List<Size> {
+  claim result.size == @materials.count(material => material.is_saleable())
+  claim every index, material in @materials { result.has(index) == material.is_saleable() }
+
   @mix().filter(index => @materials[index].bale is not none)
 }
 

@@ -7,9 +7,57 @@ import ./setup { Setup, Speed }
 import ./shift { Plan }
 import ./trial { Days, Trial, keeps_pace }
 
+// Each of these posts is at a station of its own, and picks one saleable material.
+pub spec fn are_simple(posts: [Post], setup: Setup) -> Bool {
+  (every sorter, post in posts { is_simple(post, sorter, setup) })
+    and every later in 0..posts.size, earlier in 0..later {
+      posts[earlier].station != posts[later].station
+    }
+}
+
+spec fn is_simple(post: Post, index: Int, setup: Setup) -> Bool {
+  sorter = setup.sorters.get(index) else return false
+  [picked] = post.materials else return false
+  material = setup.materials.get(picked) else return false
+  post.station < setup.belt.stations.size
+    and material.is_saleable()
+    and if sorter.accepts_rhythm {
+      post.rhythm == (sorter.picks_per_minute else setup.picks_per_minute)
+    } else {
+      post.rhythm is none
+    }
+}
+
+// The number of ways to give that many sorters a simple post each.
+pub spec fn ways(setup: Setup, sorters: Int) -> Int {
+  claim result >= 0
+
+  if sorters <= 0 { return 1 }
+  free_stations = max(setup.belt.stations.size - (sorters - 1), 0)
+  ways(setup, sorters - 1) * free_stations
+    * setup.materials.count(material => material.is_saleable())
+}
+
+// With each of the assignments, someone exceeds their pace on one of the days.
+pub spec fn are_all_over(candidates: [Assignment], speed: Speed, setup: Setup, days: Days) -> Bool {
+  every candidate in candidates { is_over(candidate, speed, setup, days) }
+}
+
+pub spec fn is_over(candidate: Assignment, speed: Speed, setup: Setup, days: Days) -> Bool {
+  opaque
+  trial.is_ever_over(Plan { speed, assignment: candidate }, setup, days)
+}
+
 // Returns every simple assignment, or an empty list if there are more than `limit`.
 pub fn assignments(setup: Setup, limit: Size) -> List<Assignment> {
   claim every listed in result { listed.is_agreed(setup) }
+  claim if ways(setup, setup.sorters.size) <= limit {
+    every wanted: Assignment {
+      if wanted.posts.size == setup.sorters.size and are_simple(wanted.posts, setup) {
+        result.has(wanted)
+      }
+    }
+  }
 
   if not are_at_most(limit, setup) { return [] }
   placings(setup, setup.sorters.size).map(posts => Assignment { posts })
@@ -32,8 +80,12 @@ pub fn best_paid(
       and candidates.has(found.outcome.plan.assignment)
   }
 
+  claim if result is none { are_all_over(candidates, speed, setup, days) }
+
   var best: Trial? = none
-  for candidate in candidates {
+  for done, candidate in candidates {
+    invariant if best is none { are_all_over(candidates[..done], speed, setup, days) }
+
     Progress.count_plan()
     var tried = trial.run_first_day(setup, days, drops, Plan { speed, assignment: candidate })
     if best is some(leader) and leader.income() >= tried.income() { continue }
@@ -46,10 +98,15 @@ pub fn best_paid(
 
 // The count stops just past the limit, since a large crew's wouldn't fit in an Int.
 fn are_at_most(limit: Size, setup: Setup) -> Bool {
+  claim result == (ways(setup, setup.sorters.size) <= limit)
+
   materials = setup.saleable().size
   var count = 1
   for sorter in 0..setup.sorters.size {
-    count = min(count * (setup.belt.stations.size - sorter) * materials, limit + 1)
+    invariant count == min(ways(setup, sorter), limit + 1)
+
+    free_stations = Size(setup.belt.stations.size - sorter)
+    count = min(count * free_stations * materials, limit + 1)
   }
 
   count <= limit
@@ -61,23 +118,52 @@ fn placings(setup: Setup, count: Size) -> List<List<Post>> {
     posts.size == count and every sorter, post in posts { post.suits(sorter, setup) }
   }
 
+  claim every posts: List<Post> {
+    if posts.size == count and are_simple(posts, setup) { result.has(posts) }
+  }
+
   if count == 0 { return [[]] }
   choices = posts_for(count - 1, setup)
-  placings(setup, count - 1).flat_map(earlier => {
-    free = choices.filter(post => earlier.all(other => other.station != post.station))
-    free.map(post => earlier + [post])
-  })
+  shorter = placings(setup, count - 1)
+  longer = shorter.flat_map(earlier => extensions(earlier, choices))
+  prove every posts: List<Post> {
+    if posts.size == count and are_simple(posts, setup) { longer.has(posts) }
+  } by {
+    prove are_simple(posts[..count - 1], setup)
+    prove shorter.has(posts[..count - 1])
+    prove choices.has(posts[count - 1])
+    prove posts == posts[..count - 1] + [posts[count - 1]]
+  }
+
+  longer
+}
+
+// Returns `earlier` followed by each of the choices whose station is free.
+fn extensions(earlier: List<Post>, choices: [Post]) -> List<List<Post>> {
+  claim every post in choices {
+    if (every other in earlier { other.station != post.station }) { result.has(earlier + [post]) }
+  }
+
+  free = choices.filter(post => earlier.all(other => other.station != post.station))
+  free.map(post => earlier + [post])
 }
 
 // Whoever accepts a rhythm gets their own pace as one.
 fn posts_for(sorter: Size, setup: Setup) -> List<Post> {
   claim every post in result { post.suits(sorter, setup) }
-
-  rhythm = if setup.sorters[sorter].accepts_rhythm { some(setup.pace_of(sorter)) } else { none }
-  var posts = List<Post>()
-  for station in 0..setup.belt.stations.size {
-    for material in setup.saleable() { posts.push(Post { station, materials: [material], rhythm }) }
+  claim every post: Post {
+    if is_simple(post, sorter, setup) { result.has(post) }
   }
 
-  posts
+  rhythm = if setup.sorters[sorter].accepts_rhythm { some(setup.pace_of(sorter)) } else { none }
+  materials = setup.saleable()
+  by_station = List.filled_by(setup.belt.stations.size, station => {
+    materials.map(material => Post { station, materials: [material], rhythm })
+  })
+
+  prove every post: Post {
+    if is_simple(post, sorter, setup) { by_station[post.station].has(post) }
+  }
+
+  by_station.flat_map(posts => posts)
 }

@@ -55,6 +55,11 @@ pub spec fn is_comfortable(plan: Plan, setup: Setup, seed: Int) -> Bool {
   outcome.keeps_chosen_pace(shift.run(setup, feed.draw(setup, seed), plan).belt.pieces, setup)
 }
 
+// On one of the days, someone makes at least one pick too many.
+pub spec fn is_ever_over(plan: Plan, setup: Setup, days: Days) -> Bool {
+  any day in 0..days.count { is_excess_of(1, plan, setup, days.seed + day) }
+}
+
 // What the plan earns on an average one of the days, in centavos and rounded down.
 pub spec fn average_earned(plan: Plan, setup: Setup, days: Days) -> Int {
   total_earned(plan, setup, days.seed, days.count) / days.count
