@@ -180,7 +180,8 @@ on that check.
   agree with `show`.
 - That the example's recommended plan earns R$ 1,338.25 without rhythms. With them, slow/example.sh
   checks that it sorts the PET and earns at least R$ 2,400. That script is run by hand.
-- That a million tries finish quickly on a short shift, by slow/tries.sh, which is also run by hand.
+- That a try costs no more than the one before, up to 160,000 of them. slow/tries.sh, which is also run
+  by hand, checks that a million finish quickly on a short shift.
 - That your assignments are run with the stations, materials and rhythms that you wrote, and that
   `show` runs the assignment, speed and seed that you ask for.
 - Reading the file and the options, including rhythms, `--seed`, `--days` and `--keep`, and the exit codes.
