@@ -355,6 +355,7 @@ test "if the search keeps the pace nowhere, each speed's best-paid simple plan i
   compared = compare(world, days, 162)
   if all_tried(world, days, 81).any(tried => tried.is_within_pace()) {
     expect compared.recommended is not none
+    expect Progress.begin.calls.all(call => call.args.stage != :simple_plans)
     return
   }
 
