@@ -36,7 +36,7 @@ first day's, and so is the income that the search and the names of its finds go 
 **No number of days promises the next one.** More days make it likelier, and cost income. Only a
 rhythm holds on every day. For the example, with the 100 seeds after those that were checked:
 
-| Who accepts a rhythm | `--days` | The recommended plan's income | Unchecked days over the pace |
+| Who accepts a rhythm | `--days` | The recommended plan's first-day income | Unchecked days over the pace |
 |-|-|-|-|
 | Nobody | 1 | R$ 1,970.87 | 92 of 100 |
 | Nobody | 5 | R$ 1,507.74 | 13 of 100 |
@@ -89,9 +89,9 @@ assignments unless that costs too much, give its name, in upper or lower case:
 
 `compare` takes that assignment's best-paid row that keeps the pace, at whichever speed. A tie goes
 to the smaller gap, and then to the earlier row. That row is recommended if it gives up at most
-`income_for_habit_percent`, 5 by default, of the average income of the plan that would be recommended
-otherwise, and the report then names both. That plan may itself give up some income for even work.
-The table stays the same, apart from its star.
+`income_for_habit_percent`, 5 by default, of the average income of the plan that would be
+recommended otherwise, and the report then names both. That plan may itself give up some income for
+even work. The table stays the same, apart from its star.
 
 If staying costs more than that, or the assignment exceeds the pace at every speed, as the example's
 `usual` does, the report says so before its advice. If it's recommended anyway, nothing changes.
@@ -148,9 +148,10 @@ your file and its assignments, drawing the items, and printing the report.
   pace. So if everyone in a plan has one, nobody exceeds their pace on any day. If everyone accepts
   one, a plan is always recommended, even with `--tries 0`.
 
-Gaps are the first day's, and both percentages hold for the average of the days checked. On any one day the
-recommended plan may give up more, and someone without a rhythm may exceed their pace on a day that
-wasn't checked. A plan that isn't in the table may be better, or keep the pace when none in it does.
+Gaps are the first day's, and both percentages hold for the average of the days checked. On any one
+day the recommended plan may give up more, and someone without a rhythm may exceed their pace on a day
+that wasn't checked. A plan that isn't in the table may be better, even one that the search tried, or
+keep the pace when none in it does.
 
 That the items land in order and within the shift is checked as each is drawn, and the proofs rely
 on that check.
@@ -178,8 +179,8 @@ on that check.
   were. That without `--keep`, `income_for_habit_percent` changes nothing.
 - That the Pace column counts the days that were marked as over, and that it and the Average column
   agree with `show`.
-- That the example's recommended plan earns R$ 1,338.25 without rhythms. With them, slow/example.sh
-  checks that it sorts the PET and earns at least R$ 2,400. That script is run by hand.
+- That the example's recommended plan earns R$ 1,338.25 on the first day without rhythms. With them,
+  slow/example.sh checks that it sorts the PET and earns at least R$ 2,400. That script is run by hand.
 - That a try costs no more than the one before, up to 160,000 of them. slow/tries.sh, which is also run
   by hand, checks that a million finish quickly on a short shift.
 - That your assignments are run with the stations, materials and rhythms that you wrote, and that
