@@ -171,7 +171,7 @@ on that check.
 - That the simple plan which is found is the best paid at its speed, and that none is tried when a
   row keeps the pace or there are too many.
 - That a file in which nobody accepts a rhythm gets the finds that it did before there were any.
-- That each of those plans can be worked, with one sorter to a station and enough bins.
+- That each plan in the table can be worked, with one sorter to a station and enough bins.
 - That progress is shown on a terminal and nowhere else, and counts every plan.
 - Ties between equally even plans.
 - That `--keep` stays with the assignment that you named whenever it can, takes its best-paid row,
