@@ -651,3 +651,94 @@ test "however slow the machine, a terminal hears of each try and row, and nothin
     expect Log.lines.is_empty()
   }
 }
+
+const empty_station: Str = embed "../test/empty-station.out"
+const odd_materials: Str = embed "../test/odd-materials.out"
+const third_new: Str = embed "../test/third-new.out"
+const found_even: Str = embed "../test/found-even.out"
+const three_warnings: Str = embed "../test/three-warnings.out"
+const keep_twin: Str = embed "../test/keep-twin.out"
+
+test "show takes any speed and seed, skips an empty station, and marks who's over" with scenarios {
+  with_tool(() => {
+    var world = setup.parse(habit)
+    world.belt.stations.insert(0, setup.Station { at_cm: 50, side: :right })
+    world.sorters[1].picks_per_minute = 12
+    world.assignments.retain(roster => roster.name == "all")
+    for edit post in world.assignments[0].posts { post.station += 1 }
+    expect run_on(world, "show", "--assignment ALL --speed 7.5 --seed -3")
+      == CommandResult { stdout: empty_station }
+  })
+}
+
+test "a material can be listed at 0%, and an item can be wider than the belt" with scenarios {
+  with_tool(() => {
+    var world = setup.parse(habit)
+    world.materials[1].item_cm = 90
+    world.materials.insert(1, setup.Material {
+      name: "vidro",
+      percent: 0,
+      item_grams: 300,
+      item_cm: 10,
+      bale: setup.Terms { kg: 5, price: 0.3, limit_percent: 5, lower_price: 0.1 },
+    })
+
+    world.assignments[1].posts[0].picks = ["PET", "vidro", "lata"]
+    expect run_on(world, "show", "--assignment all --speed 12")
+      == CommandResult { stdout: odd_materials }
+  })
+}
+
+test "the printed assignment's name is new to the file, whatever the case" with scenarios {
+  with_tool(() => {
+    var world = setup.parse(habit)
+    world.assignments[0].name = "New"
+    world.assignments[1].name = "new2"
+    expect run_on(world, "compare", "--tries 0 --days 3") == CommandResult { stdout: third_new }
+  })
+}
+
+test "a more even find is recommended, if the members would give up enough" with scenarios {
+  with_tool(() => {
+    var world = Setup { ..setup.parse(habit), income_for_evenness_percent: 30, assignments: [] }
+    world.belt.speeds = [6]
+    for edit station in world.belt.stations { station.bins = 1 }
+    expect run_on(world, "compare", "--tries 2000 --seed 1 --days 3")
+      == CommandResult { stdout: found_even }
+  })
+}
+
+test "each material that a buyer may refuse has its own warning" with scenarios {
+  with_tool(() => {
+    var world = Setup { ..setup.parse(habit), mistake_percent: 30 }
+    world.belt.speeds = [12]
+    expect run_on(world, "compare", "--tries 0 --days 2")
+      == CommandResult { stdout: three_warnings }
+  })
+}
+
+test "an assignment that earns the same is kept even for 0%" with scenarios {
+  with_tool(() => {
+    var world = habit_worth(0)
+    world.assignments.push(Roster { ..world.assignments[1], name: "twin" })
+    expect run_on(world, "compare", "--tries 0 --keep twin") == CommandResult { stdout: keep_twin }
+  })
+}
+
+test "a mix that doesn't add up is refused, with its total" with scenarios {
+  with_tool(() => {
+    var world = setup.parse(habit)
+    world.materials[0].percent = 29.5
+    expect run_on(world, "compare", "")
+      == refusal("the materials add up to 99.50%, and not to 100%")
+  })
+}
+
+test "one assignment that needs too many bins stops the whole comparison" with scenarios {
+  with_tool(() => {
+    var world = setup.parse(habit)
+    world.belt.stations[1].bins = 2
+    expect run_on(world, "compare", "--tries 0")
+      == refusal("assignment all: Zé picks more materials than the station has bins")
+  })
+}
