@@ -2,13 +2,12 @@
 import cores
 import ./advice
 import ./assignment { Assignment }
-import ./feed { Drop }
 import ./progress { Progress, Stage }
 import ./search
 import ./setup { Percent, Setup, Speed }
 import ./shift { Plan }
 import ./simple
-import ./trial { Days, Trial, keeps_pace }
+import ./trial { Days, Simulator, Trial, keeps_pace }
 
 // `roster` is a position among the file's assignments, and is none for a find or for one with
 // rhythms added. The name can't tell, since the file may call an assignment "found: income".
@@ -88,7 +87,7 @@ pub fn compare(setup: Setup, days: Days, tries: Size) -> Comparison {
   }
 
   given = list_entries(setup)
-  rows = try_plans(setup, days, feed.draw(setup, days.seed), given, tries)
+  rows = try_plans(Simulator(setup, days), given, tries)
   recommended =
     advice.recommend(rows.map(row => row.trial), :average, setup.income_for_evenness_percent)
   Comparison { rows, recommended }
@@ -218,46 +217,39 @@ fn list_entries(setup: Setup) -> List<Entry> {
   entries
 }
 
-fn try_plans(setup: Setup, days: Days, drops: [Drop], given: [Entry], tries: Size) -> List<Row> {
-  proved require feed.is_drawn(drops, setup, days.seed)
-  proved require every entry in given { entry.assignment.is_agreed(setup) }
-  claim every row in result { is_fully_tried(row.trial, setup, days) }
-  claim every row in result { is_agreed(row.trial, setup) }
-  claim if setup.is_all_willing() and setup.belt.speeds.size > 0 {
+fn try_plans(simulator: Simulator, given: [Entry], tries: Size) -> List<Row> {
+  proved require every entry in given { entry.assignment.is_agreed(simulator.setup) }
+  claim every row in result { is_fully_tried(row.trial, simulator.setup, simulator.days) }
+  claim every row in result { is_agreed(row.trial, simulator.setup) }
+  claim if simulator.setup.is_all_willing() and simulator.setup.belt.speeds.size > 0 {
     any row in result { keeps_pace(row.trial) }
   }
 
-  claim (any row in result { keeps_pace(row.trial) }) or has_no_simple_way(setup, days, tries)
+  claim (any row in result { keeps_pace(row.trial) })
+    or has_no_simple_way(simulator.setup, simulator.days, tries)
 
-  var found = search_speeds(setup, days, drops, given.map(entry => entry.assignment), tries)
+  var found = search_speeds(simulator, given.map(entry => entry.assignment), tries)
 
   // The search starts from `given`, so if none of its finds keeps the pace, no row would.
-  if not found.any(tried => tried.is_within_pace()) {
-    found += try_simple_plans(setup, days, drops, tries)
-  }
+  if not found.any(tried => tried.is_within_pace()) { found += try_simple_plans(simulator, tries) }
 
   // Each speed's finds count as one.
-  Progress.begin(:rows, setup.belt.speeds.size * (given.size + 1))
-  by_speed = cores.map(setup.belt.speeds, speed => rows_at(speed, setup, days, drops, given, found))
+  Progress.begin(:rows, simulator.setup.belt.speeds.size * (given.size + 1))
+  by_speed =
+    cores.map(simulator.setup.belt.speeds, speed => rows_at(speed, simulator, given, found))
   by_speed.flat_map(at_speed => at_speed)
 }
 
-fn rows_at(
-  speed: Speed,
-  setup: Setup,
-  days: Days,
-  drops: [Drop],
-  given: [Entry],
-  found: [Trial],
-) -> List<Row> {
-  proved require feed.is_drawn(drops, setup, days.seed)
-  proved require every entry in given { entry.assignment.is_agreed(setup) }
+fn rows_at(speed: Speed, simulator: Simulator, given: [Entry], found: [Trial]) -> List<Row> {
+  proved require every entry in given { entry.assignment.is_agreed(simulator.setup) }
   proved require every tried in found {
-    trial.is_true_to_days(tried, setup, days) and is_agreed(tried, setup)
+    trial.is_true_to_days(tried, simulator.setup, simulator.days)
+      and is_agreed(tried, simulator.setup)
   }
 
   claim every row in result {
-    is_fully_tried(row.trial, setup, days) and is_agreed(row.trial, setup)
+    is_fully_tried(row.trial, simulator.setup, simulator.days)
+      and is_agreed(row.trial, simulator.setup)
   }
 
   claim if has_find_at(speed, found) {
@@ -265,85 +257,82 @@ fn rows_at(
   }
 
   own = given.map(entry => {
-    tried = trial.run(setup, days, drops, Plan { speed, assignment: entry.assignment })
+    tried = simulator.run(Plan { speed, assignment: entry.assignment })
     Progress.count_plan()
     Row { name: entry.name, trial: tried, roster: entry.roster }
   })
 
-  (best_paid, even) = finds_at(speed, setup, days, found)
+  (best_paid, even) = finds_at(speed, simulator.setup, simulator.days, found)
   Progress.count_plan()
   with_finds(own, best_paid, even)
 }
 
 // A good assignment for one speed is often good for the next. So each speed scouts alone, and
 // then goes on from the best that any of them found. That rescues a search that got stuck.
-fn search_speeds(
-  setup: Setup,
-  days: Days,
-  drops: [Drop],
-  given: List<Assignment>,
-  tries: Size,
-) -> List<Trial> {
-  proved require feed.is_drawn(drops, setup, days.seed)
-  proved require every start in given { start.is_agreed(setup) }
-  claim every found in result { trial.is_true_to_days(found, setup, days) }
-  claim every found in result { is_agreed(found, setup) }
-  claim every found in result { setup.belt.speeds.has(found.outcome.plan.speed) }
-  claim if setup.is_all_willing() {
-    every speed in setup.belt.speeds { has_find_at(speed, result) }
+fn search_speeds(simulator: Simulator, given: List<Assignment>, tries: Size) -> List<Trial> {
+  proved require every start in given { start.is_agreed(simulator.setup) }
+  claim every found in result {
+    trial.is_true_to_days(found, simulator.setup, simulator.days)
   }
 
-  scouted = search_round(:scouting, setup, days, drops, given, tries / 2)
+  claim every found in result { is_agreed(found, simulator.setup) }
+  claim every found in result { simulator.setup.belt.speeds.has(found.outcome.plan.speed) }
+  claim if simulator.setup.is_all_willing() {
+    every speed in simulator.setup.belt.speeds { has_find_at(speed, result) }
+  }
+
+  scouted = search_round(:scouting, simulator, given, tries / 2)
   starts = given + scouted.map(found => found[search.leader(found, 0)].outcome.plan.assignment)
-  refined = search_round(:refining, setup, days, drops, starts, tries - tries / 2)
+  refined = search_round(:refining, simulator, starts, tries - tries / 2)
   (refined + scouted).flat_map(found => found)
 }
 
 // Returns a shortlist for each speed.
 fn search_round(
   stage: Stage,
-  setup: Setup,
-  days: Days,
-  drops: [Drop],
+  simulator: Simulator,
   starts: [Assignment],
   tries: Size,
 ) -> List<List<Trial>> {
-  proved require feed.is_drawn(drops, setup, days.seed)
-  proved require every start in starts { start.is_agreed(setup) }
+  proved require every start in starts { start.is_agreed(simulator.setup) }
   claim every shortlist in result, found in shortlist {
-    trial.is_true_to_days(found, setup, days)
-      and is_agreed(found, setup)
-      and setup.belt.speeds.has(found.outcome.plan.speed)
+    trial.is_true_to_days(found, simulator.setup, simulator.days)
+      and is_agreed(found, simulator.setup)
+      and simulator.setup.belt.speeds.has(found.outcome.plan.speed)
   }
 
-  claim result.size == setup.belt.speeds.size
-  claim if setup.is_all_willing() {
-    every index, speed in setup.belt.speeds { has_find_at(speed, result[index]) }
+  claim result.size == simulator.setup.belt.speeds.size
+  claim if simulator.setup.is_all_willing() {
+    every index, speed in simulator.setup.belt.speeds { has_find_at(speed, result[index]) }
   }
 
   // Each speed tries the starts and a first guess, and then makes its changes.
-  Progress.begin(stage, setup.belt.speeds.size * (starts.size + 1 + tries))
-  cores.map(setup.belt.speeds, speed => {
-    tried = search.explore(setup, days, drops, speed, starts, tries)
-    search.shortlist(tried, setup.income_for_evenness_percent)
+  Progress.begin(stage, simulator.setup.belt.speeds.size * (starts.size + 1 + tries))
+  cores.map(simulator.setup.belt.speeds, speed => {
+    tried = search.explore(simulator, speed, starts, tries)
+    search.shortlist(tried, simulator.setup.income_for_evenness_percent)
   })
 }
 
 // Returns the best-paid simple plan at each speed where any keeps the pace.
-fn try_simple_plans(setup: Setup, days: Days, drops: [Drop], tries: Size) -> List<Trial> {
-  proved require feed.is_drawn(drops, setup, days.seed)
-  claim every found in result { trial.is_true_to_days(found, setup, days) }
-  claim every found in result { is_agreed(found, setup) }
-  claim every found in result { setup.belt.speeds.has(found.outcome.plan.speed) }
-  claim trial.any_keeps_pace(result) or has_no_simple_way(setup, days, tries)
+fn try_simple_plans(simulator: Simulator, tries: Size) -> List<Trial> {
+  claim every found in result {
+    trial.is_true_to_days(found, simulator.setup, simulator.days)
+  }
 
-  candidates = simple.assignments(setup, tries)
+  claim every found in result { is_agreed(found, simulator.setup) }
+  claim every found in result { simulator.setup.belt.speeds.has(found.outcome.plan.speed) }
+  claim trial.any_keeps_pace(result) or has_no_simple_way(simulator.setup, simulator.days, tries)
+
+  candidates = simple.assignments(simulator.setup, tries)
   if candidates.is_empty() { return [] }
-  Progress.begin(:simple_plans, setup.belt.speeds.size * candidates.size)
+  Progress.begin(:simple_plans, simulator.setup.belt.speeds.size * candidates.size)
   by_speed =
-    cores.map(setup.belt.speeds, speed => simple.best_paid(setup, days, drops, speed, candidates))
-  prove every index, speed in setup.belt.speeds {
-    if by_speed[index] is none { simple.are_all_over(candidates, speed, setup, days) }
+    cores.map(simulator.setup.belt.speeds, speed => simple.best_paid(simulator, speed, candidates))
+  prove every index, speed in simulator.setup.belt.speeds {
+    if by_speed[index] is none {
+      simple.are_all_over(candidates, speed, simulator.setup, simulator.days)
+    }
   }
 
   by_speed.filter_map(found => found)

@@ -1,3 +1,4 @@
+import ./feed
 import ./outcome
 import ./helpers { either_example, without_rhythms }
 import ./setup { example, parse }
@@ -119,14 +120,12 @@ test "a more even plan that the search tried isn't left out" {
 
 // Every plan that compare runs, in both rounds of its search.
 fn all_tried(world: Setup, days: Days, tries_a_round: Size) -> List<Trial> {
-  drops = feed.draw(world, days.seed)
+  simulator = Simulator(world, days)
   var starts = world.assignments.map(roster => assignment.from_roster(roster, world))
   starts += starts.map(start => start.with_rhythms(world))
   var all = List<Trial>()
   for _ in 0..2 {
-    round = world.belt.speeds.map(
-      speed => search.explore(world, days, drops, speed, starts, tries_a_round)
-    )
+    round = world.belt.speeds.map(speed => search.explore(simulator, speed, starts, tries_a_round))
     for tried in round {
       starts.push(tried[search.leader(tried, 0)].outcome.plan.assignment)
       all.extend(tried.map(plan => trial.finish(plan, world)))
@@ -359,10 +358,10 @@ test "if the search keeps the pace nowhere, each speed's best-paid simple plan i
     return
   }
 
-  drops = feed.draw(world, days.seed)
+  simulator = Simulator(world, days)
   for speed in world.belt.speeds {
     best = one_material_each(world)
-      .map(posts => trial.run(world, days, drops, Plan { speed, assignment: posts }))
+      .map(posts => simulator.run(Plan { speed, assignment: posts }))
       .filter(tried => tried.is_within_pace())
       .map(tried => tried.income())
       .max()

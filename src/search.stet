@@ -3,11 +3,10 @@
 import random
 import ./advice
 import ./assignment { Assignment, Post }
-import ./feed { Drop }
 import ./progress { Progress }
 import ./setup { Pace, Reais, Setup, Speed }
 import ./shift { Plan }
-import ./trial { Days, Trial, any_keeps_pace, keeps_pace }
+import ./trial { Simulator, Trial, any_keeps_pace, keeps_pace }
 
 // These steer the search, and were set by trial.
 const first_temperature = 0.7
@@ -27,18 +26,17 @@ type Change =
 data Criteria { saleable: F64, caution: F64, temperature: F64 }
 
 type Search {
-  setup: read Setup,
-  days: Days,
-  drops: [Drop],  // the first day's
+  simulator: read Simulator,
   speed: Speed,
   rng: random.Rng,
   tried: List<Trial> = [],
   positions: Map<Assignment, Size> = Map(),  // in `tried`
   best_income: Reais = 0,                    // of those that keep the pace
 }
-  claim feed.is_drawn(@drops, @setup, @days.seed)
-  claim every known in @tried { trial.is_true_to_days(known, @setup, @days) }
-  claim every known in @tried { known.outcome.plan.assignment.is_agreed(@setup) }
+  claim every known in @tried {
+    trial.is_true_to_days(known, @simulator.setup, @simulator.days)
+  }
+  claim every known in @tried { known.outcome.plan.assignment.is_agreed(@simulator.setup) }
   claim every known in @tried { known.outcome.plan.speed == @speed }
 
   // Until a plan keeps the pace, none is passed over, so none with everyone in rhythm has been
@@ -49,27 +47,27 @@ type Search {
 // Returns every plan that was tried, beginning with `starts`. None is run past its first day over
 // the pace, and one that earns too little to be a find may only be run on the first.
 pub fn explore(
-  setup: Setup,
-  days: Days,
-  drops: [Drop],
+  simulator: Simulator,
   speed: Speed,
   starts: [Assignment],
   tries: Size,
 ) -> List<Trial> {
-  proved require feed.is_drawn(drops, setup, days.seed)
-  proved require every start in starts { start.is_agreed(setup) }
-  claim every tried in result { trial.is_true_to_days(tried, setup, days) }
-  claim every tried in result { tried.outcome.plan.assignment.is_agreed(setup) }
-  claim every tried in result { tried.outcome.plan.speed == speed }
-  claim if setup.is_all_willing() { any_keeps_pace(result) }
+  proved require every start in starts { start.is_agreed(simulator.setup) }
+  claim every tried in result {
+    trial.is_true_to_days(tried, simulator.setup, simulator.days)
+  }
 
-  var search = Search { setup, days, drops, speed, rng: random.stream(days.seed, speed.units) }
+  claim every tried in result { tried.outcome.plan.assignment.is_agreed(simulator.setup) }
+  claim every tried in result { tried.outcome.plan.speed == speed }
+  claim if simulator.setup.is_all_willing() { any_keeps_pace(result) }
+
+  var search = Search { simulator, speed, rng: random.stream(simulator.days.seed, speed.units) }
   for start in starts {
     _ = search.evaluate(start)
     Progress.count_plan()
   }
 
-  _ = search.evaluate(first_guess(setup))
+  _ = search.evaluate(first_guess(simulator.setup))
   Progress.count_plan()
   search.raise_income(tries - tries / 4)
   search.even_out(tries / 4)
@@ -124,16 +122,16 @@ fn first_guess(setup: Setup) -> Assignment {
 // Returns the assignment's position in `tried`, and runs it if it's new. The later days take most
 // of the time, so they're left out if it earns too little to be a find.
 fn Search.evaluate(edit self, assignment: Assignment) -> Size {
-  proved require assignment.is_agreed(@setup)
+  proved require assignment.is_agreed(@simulator.setup)
   claim if assignment.is_steady() or any_keeps_pace(old @tried) { any_keeps_pace(@tried) }
 
   if @positions.get(assignment) is some(known) { return known }
   @positions[assignment] = @tried.size
-  var fresh = trial.run_first_day(@setup, @days, @drops, Plan { speed: @speed, assignment })
-  if advice.is_close(fresh.income(), @best_income, @setup.income_for_evenness_percent) {
-    fresh.run_until_over(@setup)
+  var fresh = @simulator.run_first_day(Plan { speed: @speed, assignment })
+  if advice.is_close(fresh.income(), @best_income, @simulator.setup.income_for_evenness_percent) {
+    fresh.run_until_over(@simulator.setup)
     prove if assignment.is_steady() { keeps_pace(fresh) } by {
-      trial.steady_is_never_over(fresh, @setup)
+      trial.steady_is_never_over(fresh, @simulator.setup)
     }
 
     if fresh.is_within_pace() { @best_income = max(@best_income, fresh.income()) }
@@ -162,7 +160,7 @@ fn Search.raise_income(edit self, tries: Size) {
     // by the same random number that will decide it.
     var rehearsal = copy @rng
     if criteria.allow_step(@tried[current], @tried[next], edit rehearsal) {
-      @tried[next].run_until_over(@setup)
+      @tried[next].run_until_over(@simulator.setup)
     }
 
     if criteria.allow_step(@tried[current], @tried[next], edit @rng) { current = next }
@@ -178,7 +176,7 @@ fn Criteria.allow_step(self, before: Trial, after: Trial, edit rng: random.Rng) 
 fn Search.even_out(edit self, tries: Size) {
   claim if any_keeps_pace(old @tried) { any_keeps_pace(@tried) }
 
-  margin = @setup.income_for_evenness_percent
+  margin = @simulator.setup.income_for_evenness_percent
   var current = leader(@tried, margin)
   for _ in 0..tries {
     known = @tried.size
@@ -194,8 +192,8 @@ fn Search.even_out(edit self, tries: Size) {
 // Tries a small change to a known plan. Returns none if the members couldn't work that way.
 fn Search.try_change(edit self, from: Size) -> Size? {
   Progress.count_plan()
-  candidate = changed(@tried[from].outcome.plan.assignment, @setup, edit @rng)
-  if candidate.is_workable(@setup) { @evaluate(candidate) } else { none }
+  candidate = changed(@tried[from].outcome.plan.assignment, @simulator.setup, edit @rng)
+  if candidate.is_workable(@simulator.setup) { @evaluate(candidate) } else { none }
 }
 
 fn changed(assignment: Assignment, setup: Setup, edit rng: random.Rng) -> Assignment {

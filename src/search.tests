@@ -1,5 +1,6 @@
 import ./helpers { either_example, without_rhythms }
 import ./setup { example, parse }
+import ./trial { Days }
 
 fn one_day(seed: Int) -> Days { Days { seed, count: 1 } }
 
@@ -8,8 +9,8 @@ test "every plan tried is workable and new" (seed: Int) {
   world.sorters.truncate(3)
   world.belt.feed_kg_per_hour = 50
   world.belt.stations[0].bins = 1
-  assignments = explore(world, one_day(seed), feed.draw(world, seed), 10, [], 12)
-    .map(tried => tried.outcome.plan.assignment)
+  assignments =
+    explore(Simulator(world, one_day(seed)), 10, [], 12).map(tried => tried.outcome.plan.assignment)
   expect Set.of(assignments).size == assignments.size
   for tried in assignments {
     expect Set.of(tried.posts.map(post => post.station)).size == 3
@@ -25,8 +26,7 @@ test "in a world small enough to try everything, it finds the best income within
   world.sorters.truncate(2)
   world.belt.stations.truncate(2)
   for edit station in world.belt.stations { station.bins = 1 }
-  days = Days { seed: 1, count: each(1, 10) }
-  drops = feed.draw(world, 1)
+  simulator = Simulator(world, Days { seed: 1, count: each(1, 10) })
   var everything = List<Trial>()
   for station in 0..2 {
     for pair in 0..36 {
@@ -34,16 +34,13 @@ test "in a world small enough to try everything, it finds the best income within
         Post { station, materials: [pair / 6] },
         Post { station: 1 - station, materials: [pair % 6] },
       ]
-      everything.push(trial.run(world, days, drops, Plan {
-        speed: 10,
-        assignment: Assignment { posts },
-      }))
+      everything.push(simulator.run(Plan { speed: 10, assignment: Assignment { posts } }))
     }
   }
 
   best = everything.filter(plan => plan.is_within_pace()).map(plan => plan.income()).max()
   expect best != everything.map(plan => plan.income()).max()  // The pace matters here.
-  tried = explore(world, days, drops, 10, [], 600)
+  tried = explore(simulator, 10, [], 600)
   expect tried[leader(tried, 0)].income() == best
 }
 
@@ -51,7 +48,7 @@ test "it tries the stations that nobody stands at" {
   var world = Setup { ..either_example(), shift_minutes: 1 }
   world.sorters.truncate(1)
   world.belt.stations.truncate(3)
-  tried = explore(world, one_day(1), feed.draw(world, 1), 10, [], 200)
+  tried = explore(Simulator(world, one_day(1)), 10, [], 200)
   expect Set.of(tried.map(plan => plan.outcome.plan.assignment.posts[0].station)).size == 3
 }
 
@@ -59,8 +56,8 @@ test "the more income the members would give up, the further it evens out the wo
   file = either_example()
   gaps = [setup.Percent(2), 50].map(margin => {
     world = Setup { ..file, shift_minutes: 1, income_for_evenness_percent: margin }
-    drops = feed.draw(world, 1)
-    var search = Search { setup: world, days: one_day(1), drops, speed: 10, rng: random.new(1) }
+    simulator = Simulator(world, one_day(1))
+    var search = Search { simulator, speed: 10, rng: random.new(1) }
     _ = search.evaluate(assignment.from_roster(world.assignments[0], world))
     search.even_out(200)
     search.tried[leader(search.tried, 50)].outcome.load_gap
@@ -82,8 +79,8 @@ test "evening out always goes on from the leader of all that was tried" (
     income_for_evenness_percent: margin,
   }
 
-  drops = feed.draw(world, seed)
-  var quick = Search { setup: world, days: one_day(seed), drops, speed: 18, rng: random.new(seed) }
+  simulator = Simulator(world, one_day(seed))
+  var quick = Search { simulator, speed: 18, rng: random.new(seed) }
   _ = quick.evaluate(first_guess(world))
   var plain = copy quick
   quick.even_out(40)
@@ -116,13 +113,12 @@ test "leaving out the later days of a poor plan doesn't change where the search 
 ) {
   var world = Setup { ..parse(example), shift_minutes: 1, picks_per_minute: 26 + Int(pace) % 8 }
   for sorter, edit member in world.sorters { member.accepts_rhythm = sorter < Int(seed) % 6 }
-  drops = feed.draw(world, seed)
 
   // At 100%, every plan earns enough to be recommended, and so no day is left out.
   paths = [setup.Percent(0), 100].map(margin => {
     file = Setup { ..world, income_for_evenness_percent: margin }
-    days = Days { seed, count: 3 }
-    var search = Search { setup: file, days, drops, speed: 18, rng: random.new(seed) }
+    simulator = Simulator(file, Days { seed, count: 3 })
+    var search = Search { simulator, speed: 18, rng: random.new(seed) }
     _ = search.evaluate(first_guess(file))
     search.raise_income(40)
     (search.tried.map(plan => plan.outcome.plan), leader(search.tried, 0))

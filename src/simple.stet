@@ -1,11 +1,10 @@
 // A simple plan gives each sorter a station and just one material. A small crew has few enough of
 // them to try them all, when the search finds nothing that keeps the pace.
 import ./assignment { Assignment, Post }
-import ./feed { Drop }
 import ./progress { Progress }
 import ./setup { Setup, Speed }
 import ./shift { Plan }
-import ./trial { Days, Trial, keeps_pace }
+import ./trial { Days, Simulator, Trial, keeps_pace }
 
 // Each of these posts is at a station of its own, and picks one saleable material.
 pub spec fn are_simple(posts: [Post], setup: Setup) -> Bool {
@@ -65,31 +64,28 @@ pub fn assignments(setup: Setup, limit: Size) -> List<Assignment> {
 
 // Of the assignments that keep the pace at this speed, returns the one that earns the most on the
 // first day. A tie goes to the earlier.
-pub fn best_paid(
-  setup: Setup,
-  days: Days,
-  drops: [Drop],
-  speed: Speed,
-  candidates: [Assignment],
-) -> Trial? {
-  proved require feed.is_drawn(drops, setup, days.seed)
+pub fn best_paid(simulator: Simulator, speed: Speed, candidates: [Assignment]) -> Trial? {
   claim if result is some(found) {
     keeps_pace(found)
-      and trial.is_true_to_days(found, setup, days)
+      and trial.is_true_to_days(found, simulator.setup, simulator.days)
       and found.outcome.plan.speed == speed
       and candidates.has(found.outcome.plan.assignment)
   }
 
-  claim if result is none { are_all_over(candidates, speed, setup, days) }
+  claim if result is none {
+    are_all_over(candidates, speed, simulator.setup, simulator.days)
+  }
 
   var best: Trial? = none
   for done, candidate in candidates {
-    invariant if best is none { are_all_over(candidates[..done], speed, setup, days) }
+    invariant if best is none {
+      are_all_over(candidates[..done], speed, simulator.setup, simulator.days)
+    }
 
     Progress.count_plan()
-    var tried = trial.run_first_day(setup, days, drops, Plan { speed, assignment: candidate })
+    var tried = simulator.run_first_day(Plan { speed, assignment: candidate })
     if best is some(leader) and leader.income() >= tried.income() { continue }
-    tried.run_until_over(setup)
+    tried.run_until_over(simulator.setup)
     if tried.is_within_pace() { best = tried }
   }
 

@@ -9,6 +9,18 @@ pub type DayCount = Int where 1 <= it <= 30
 // The days checked: the seed's, and those of the seeds after it.
 pub data Days { seed: Int, count: DayCount } where seed <= Int.max_value() - (count - 1)
 
+// What every plan of a comparison is run on. The first day's items are drawn once, for them all.
+pub type Simulator {
+  pub readonly setup: read Setup,
+  pub readonly days: Days,
+  first_drops: List<Drop>,
+}
+  claim feed.is_drawn(@first_drops, @setup, @days.seed)
+
+pub fn Simulator.new(setup: Setup, days: Days) -> Simulator {
+  Simulator { setup, days, first_drops: feed.draw(setup, days.seed) }
+}
+
 pub data Trial {
   days: Days,
   outcome: Outcome,      // the first day's
@@ -108,21 +120,19 @@ pub proof fn steady_is_never_over(trial: Trial, setup: Setup) {
   }
 }
 
-// Runs the plan on every day. `drops` are the first day's items.
-pub fn run(setup: Setup, days: Days, drops: [Drop], plan: Plan) -> Trial {
-  proved require feed.is_drawn(drops, setup, days.seed)
-  claim result.outcome.plan == plan and is_true_to_days(result, setup, days)
-  claim result.excesses.size == days.count
+// Runs the plan on every day.
+pub fn Simulator.run(self, plan: Plan) -> Trial {
+  claim result.outcome.plan == plan and is_true_to_days(result, @setup, @days)
+  claim result.excesses.size == @days.count
 
-  finish(run_first_day(setup, days, drops, plan), setup)
+  finish(@run_first_day(plan), @setup)
 }
 
-pub fn run_first_day(setup: Setup, days: Days, drops: [Drop], plan: Plan) -> Trial {
-  proved require feed.is_drawn(drops, setup, days.seed)
-  claim result.outcome.plan == plan and is_true_to_days(result, setup, days)
+pub fn Simulator.run_first_day(self, plan: Plan) -> Trial {
+  claim result.outcome.plan == plan and is_true_to_days(result, @setup, @days)
 
-  first = outcome.evaluate(setup, drops, plan)
-  Trial { days, outcome: first, excesses: [first.excess()], total_income: first.income() }
+  first = outcome.evaluate(@setup, @first_drops, plan)
+  Trial { days: @days, outcome: first, excesses: [first.excess()], total_income: first.income() }
 }
 
 // Runs the days that are left, but stops after the first on which anyone exceeds their pace.

@@ -8,7 +8,7 @@ fn full_plan(world: Setup) -> Plan {
 
 fn full_trial(days: Days) -> Trial {
   world = setup.parse(pair)
-  run(world, days, feed.draw(world, days.seed), full_plan(world))
+  Simulator(world, days).run(full_plan(world))
 }
 
 test "one day over the pace is enough, and the figures stay the first day's" {
@@ -27,8 +27,7 @@ test "the last day can be the largest seed's" {
 test "a trial can stop at the first day over the pace, and the sooner that is, the worse" {
   world = setup.parse(pair)
   (seed, days_run, strain) = each((2, 3, 3.2), (4, 1, 4.0))
-  var stopped =
-    run_first_day(world, Days { seed, count: 10 }, feed.draw(world, seed), full_plan(world))
+  var stopped = Simulator(world, Days { seed, count: 10 }).run_first_day(full_plan(world))
   stopped.run_until_over(world)
   expect stopped.excesses.size == days_run and stopped.strain() == strain
 }
@@ -36,7 +35,7 @@ test "a trial can stop at the first day over the pace, and the sooner that is, t
 test "stopping early never changes whether a plan keeps the pace" (days: Days) {
   world = setup.parse(pair)
   plan = full_plan(world)
-  var stopped = run_first_day(world, days, feed.draw(world, days.seed), plan)
+  var stopped = Simulator(world, days).run_first_day(plan)
   stopped.run_until_over(world)
   excesses = List.filled_by(days.count, day => {
     outcome.evaluate(world, feed.draw(world, days.seed + day), plan).excess()
