@@ -2,12 +2,12 @@
 import cores
 import ./advice
 import ./assignment { Assignment }
-import ./progress { Progress, Stage }
+import ./progress { Progress }
 import ./search
 import ./setup { Percent, Setup, Speed }
 import ./shift { Plan }
 import ./simple
-import ./trial { Days, Simulator, Trial, keeps_pace }
+import ./trial { Days, Simulator, Trial, is_agreed, is_fully_tried, keeps_pace }
 
 // `roster` is a position among the file's assignments, and is none for a find or for one with
 // rhythms added. The name can't tell, since the file may call an assignment "found: income".
@@ -55,7 +55,7 @@ pub fn compare(setup: Setup, days: Days, tries: Size) -> Comparison {
   }
 
   // A plan is also recommended if any simple one keeps the pace, and they number at most the tries.
-  claim if succeeds and result.recommended is none { has_no_simple_way(setup, days, tries) }
+  claim if succeeds and result.recommended is none { simple.none_will_do(setup, days, tries) }
 
   // No plan has a rhythm that its sorter doesn't accept, or that's above their pace.
   claim if succeeds {
@@ -155,30 +155,8 @@ spec fn can_stay(rows: [Row], roster: Size, advised: Trial, margin: Percent) -> 
   }
 }
 
-spec fn is_fully_tried(plan: Trial, setup: Setup, days: Days) -> Bool {
-  trial.is_true_to_days(plan, setup, days) and plan.excesses.size == days.count
-}
-
-spec fn is_agreed(plan: Trial, setup: Setup) -> Bool {
-  plan.outcome.plan.assignment.is_agreed(setup)
-}
-
-spec fn has_find_at(speed: Speed, found: [Trial]) -> Bool {
-  any tried in found { tried.outcome.plan.speed == speed and keeps_pace(tried) }
-}
-
 spec fn is_always_comfortable(plan: Plan, setup: Setup, days: Days) -> Bool {
   every day in 0..days.count { trial.is_comfortable(plan, setup, days.seed + day) }
-}
-
-// There are more simple plans than tries, or each exceeds the pace at every speed.
-spec fn has_no_simple_way(setup: Setup, days: Days, tries: Int) -> Bool {
-  simple.ways(setup, setup.sorters.size) > tries
-    or every speed in setup.belt.speeds, way: Assignment {
-      if way.posts.size == setup.sorters.size and simple.are_simple(way.posts, setup) {
-        simple.is_over(way, speed, setup, days)
-      }
-    }
 }
 
 spec fn earns_nearly_as_much(plan: Plan, other: Plan, setup: Setup, days: Days) -> Bool {
@@ -226,12 +204,12 @@ fn try_plans(simulator: Simulator, given: [Entry], tries: Size) -> List<Row> {
   }
 
   claim (any row in result { keeps_pace(row.trial) })
-    or has_no_simple_way(simulator.setup, simulator.days, tries)
+    or simple.none_will_do(simulator.setup, simulator.days, tries)
 
-  var found = search_speeds(simulator, given.map(entry => entry.assignment), tries)
+  var found = search.run(simulator, given.map(entry => entry.assignment), tries)
 
   // The search starts from `given`, so if none of its finds keeps the pace, no row would.
-  if not found.any(tried => tried.is_within_pace()) { found += try_simple_plans(simulator, tries) }
+  if not found.any(tried => tried.is_within_pace()) { found += simple.try_all(simulator, tries) }
 
   // Each speed's finds count as one.
   Progress.begin(:rows, simulator.setup.belt.speeds.size * (given.size + 1))
@@ -242,17 +220,13 @@ fn try_plans(simulator: Simulator, given: [Entry], tries: Size) -> List<Row> {
 
 fn rows_at(speed: Speed, simulator: Simulator, given: [Entry], found: [Trial]) -> List<Row> {
   proved require every entry in given { entry.assignment.is_agreed(simulator.setup) }
-  proved require every tried in found {
-    trial.is_true_to_days(tried, simulator.setup, simulator.days)
-      and is_agreed(tried, simulator.setup)
-  }
-
+  proved require trial.are_sound(found, simulator)
   claim every row in result {
     is_fully_tried(row.trial, simulator.setup, simulator.days)
       and is_agreed(row.trial, simulator.setup)
   }
 
-  claim if has_find_at(speed, found) {
+  claim if search.has_find_at(speed, found) {
     any row in result { keeps_pace(row.trial) }
   }
 
@@ -262,108 +236,9 @@ fn rows_at(speed: Speed, simulator: Simulator, given: [Entry], found: [Trial]) -
     Row { name: entry.name, trial: tried, roster: entry.roster }
   })
 
-  (best_paid, even) = finds_at(speed, simulator.setup, simulator.days, found)
+  (best_paid, even) = search.finds_at(speed, simulator, found)
   Progress.count_plan()
   with_finds(own, best_paid, even)
-}
-
-// A good assignment for one speed is often good for the next. So each speed scouts alone, and
-// then goes on from the best that any of them found. That rescues a search that got stuck.
-fn search_speeds(simulator: Simulator, given: List<Assignment>, tries: Size) -> List<Trial> {
-  proved require every start in given { start.is_agreed(simulator.setup) }
-  claim every found in result {
-    trial.is_true_to_days(found, simulator.setup, simulator.days)
-  }
-
-  claim every found in result { is_agreed(found, simulator.setup) }
-  claim every found in result { simulator.setup.belt.speeds.has(found.outcome.plan.speed) }
-  claim if simulator.setup.is_all_willing() {
-    every speed in simulator.setup.belt.speeds { has_find_at(speed, result) }
-  }
-
-  scouted = search_round(:scouting, simulator, given, tries / 2)
-  starts = given + scouted.map(found => found[search.leader(found, 0)].outcome.plan.assignment)
-  refined = search_round(:refining, simulator, starts, tries - tries / 2)
-  (refined + scouted).flat_map(found => found)
-}
-
-// Returns a shortlist for each speed.
-fn search_round(
-  stage: Stage,
-  simulator: Simulator,
-  starts: [Assignment],
-  tries: Size,
-) -> List<List<Trial>> {
-  proved require every start in starts { start.is_agreed(simulator.setup) }
-  claim every shortlist in result, found in shortlist {
-    trial.is_true_to_days(found, simulator.setup, simulator.days)
-      and is_agreed(found, simulator.setup)
-      and simulator.setup.belt.speeds.has(found.outcome.plan.speed)
-  }
-
-  claim result.size == simulator.setup.belt.speeds.size
-  claim if simulator.setup.is_all_willing() {
-    every index, speed in simulator.setup.belt.speeds { has_find_at(speed, result[index]) }
-  }
-
-  // Each speed tries the starts and a first guess, and then makes its changes.
-  Progress.begin(stage, simulator.setup.belt.speeds.size * (starts.size + 1 + tries))
-  cores.map(simulator.setup.belt.speeds, speed => {
-    tried = search.explore(simulator, speed, starts, tries)
-    search.shortlist(tried, simulator.setup.income_for_evenness_percent)
-  })
-}
-
-// Returns the best-paid simple plan at each speed where any keeps the pace.
-fn try_simple_plans(simulator: Simulator, tries: Size) -> List<Trial> {
-  claim every found in result {
-    trial.is_true_to_days(found, simulator.setup, simulator.days)
-  }
-
-  claim every found in result { is_agreed(found, simulator.setup) }
-  claim every found in result { simulator.setup.belt.speeds.has(found.outcome.plan.speed) }
-  claim trial.any_keeps_pace(result) or has_no_simple_way(simulator.setup, simulator.days, tries)
-
-  candidates = simple.assignments(simulator.setup, tries)
-  if candidates.is_empty() { return [] }
-  Progress.begin(:simple_plans, simulator.setup.belt.speeds.size * candidates.size)
-  by_speed =
-    cores.map(simulator.setup.belt.speeds, speed => simple.best_paid(simulator, speed, candidates))
-  prove every index, speed in simulator.setup.belt.speeds {
-    if by_speed[index] is none {
-      simple.are_all_over(candidates, speed, simulator.setup, simulator.days)
-    }
-  }
-
-  by_speed.filter_map(found => found)
-}
-
-// Returns the best-paid plan that was found at this speed, and the most even one. The table counts
-// every day over the pace, so they're run on any days that the search left out.
-fn finds_at(speed: Speed, setup: Setup, days: Days, found: [Trial]) -> (Trial, Trial) {
-  claim if (every tried in found { trial.is_true_to_days(tried, setup, days) }) {
-    is_fully_tried(result.0, setup, days) and is_fully_tried(result.1, setup, days)
-  }
-
-  claim if (every tried in found { is_agreed(tried, setup) }) {
-    is_agreed(result.0, setup) and is_agreed(result.1, setup)
-  }
-
-  claim result.0.outcome.plan.speed == speed
-  claim if has_find_at(speed, found) { keeps_pace(result.0) }
-
-  margin = setup.income_for_evenness_percent
-  overall = found[search.leader(found, margin)]
-  here = found.filter(tried => tried.outcome.plan.speed == speed)
-
-  // A speed's own most even plan may earn too little beside another speed's best.
-  even = if overall.outcome.plan.speed == speed {
-    overall
-  } else {
-    here[search.leader(here, margin)]
-  }
-
-  (trial.finish(here[search.leader(here, 0)], setup), trial.finish(even, setup))
 }
 
 // Adds the search's best-paid plan and its most even one, unless they're there already.

@@ -1,12 +1,13 @@
-// Looks for good assignments at one speed. There are far too many to try them all, so it makes
+// Looks for good assignments at each speed. There are far too many to try them all, so it makes
 // small changes at random. It only proposes: the advice module decides what may be recommended.
+import cores
 import random
 import ./advice
 import ./assignment { Assignment, Post }
-import ./progress { Progress }
+import ./progress { Progress, Stage }
 import ./setup { Pace, Reais, Setup, Speed }
 import ./shift { Plan }
-import ./trial { Simulator, Trial, any_keeps_pace, keeps_pace }
+import ./trial { Simulator, Trial, any_keeps_pace, are_sound, keeps_pace }
 
 // These steer the search, and were set by trial.
 const first_temperature = 0.7
@@ -36,13 +37,82 @@ type Search {
   claim every known in @tried {
     trial.is_true_to_days(known, @simulator.setup, @simulator.days)
   }
-  claim every known in @tried { known.outcome.plan.assignment.is_agreed(@simulator.setup) }
+  claim every known in @tried { trial.is_agreed(known, @simulator.setup) }
   claim every known in @tried { known.outcome.plan.speed == @speed }
 
   // Until a plan keeps the pace, none is passed over, so none with everyone in rhythm has been
   // tried.
   claim any_keeps_pace(@tried)
     or (@best_income == 0 and every known, _ in @positions { not known.is_steady() })
+
+// Returns the plans that `finds_at` chooses from. `tries` is for each speed.
+//
+// A good assignment for one speed is often good for the next. So each speed scouts alone, and
+// then goes on from the best that any of them found. That rescues a search that got stuck.
+pub fn run(simulator: Simulator, given: List<Assignment>, tries: Size) -> List<Trial> {
+  proved require every start in given { start.is_agreed(simulator.setup) }
+  claim are_sound(result, simulator)
+  claim if simulator.setup.is_all_willing() {
+    every speed in simulator.setup.belt.speeds { has_find_at(speed, result) }
+  }
+
+  scouted = run_round(:scouting, simulator, given, tries / 2)
+  starts = given + scouted.map(found => found[leader(found, 0)].outcome.plan.assignment)
+  refined = run_round(:refining, simulator, starts, tries - tries / 2)
+  (refined + scouted).flat_map(found => found)
+}
+
+// Returns the best-paid plan that was found at this speed, and the most even one. The table counts
+// every day over the pace, so they're run on any days that the search left out.
+pub fn finds_at(speed: Speed, simulator: Simulator, found: [Trial]) -> (Trial, Trial) {
+  spec setup = simulator.setup
+  spec days = simulator.days
+  claim if (every tried in found { trial.is_true_to_days(tried, setup, days) }) {
+    trial.is_fully_tried(result.0, setup, days) and trial.is_fully_tried(result.1, setup, days)
+  }
+
+  claim if (every tried in found { trial.is_agreed(tried, setup) }) {
+    trial.is_agreed(result.0, setup) and trial.is_agreed(result.1, setup)
+  }
+
+  claim result.0.outcome.plan.speed == speed
+  claim if has_find_at(speed, found) { keeps_pace(result.0) }
+
+  margin = simulator.setup.income_for_evenness_percent
+  overall = found[leader(found, margin)]
+  here = found.filter(tried => tried.outcome.plan.speed == speed)
+
+  // A speed's own most even plan may earn too little beside another speed's best.
+  even = if overall.outcome.plan.speed == speed { overall } else { here[leader(here, margin)] }
+  best_paid = here[leader(here, 0)]
+  (trial.finish(best_paid, simulator.setup), trial.finish(even, simulator.setup))
+}
+
+pub spec fn has_find_at(speed: Speed, found: [Trial]) -> Bool {
+  any tried in found { tried.outcome.plan.speed == speed and keeps_pace(tried) }
+}
+
+// Returns a shortlist for each speed.
+fn run_round(
+  stage: Stage,
+  simulator: Simulator,
+  starts: [Assignment],
+  tries: Size,
+) -> List<List<Trial>> {
+  proved require every start in starts { start.is_agreed(simulator.setup) }
+  claim every found in result { are_sound(found, simulator) }
+  claim result.size == simulator.setup.belt.speeds.size
+  claim if simulator.setup.is_all_willing() {
+    every index, speed in simulator.setup.belt.speeds { has_find_at(speed, result[index]) }
+  }
+
+  // Each speed tries the starts and a first guess, and then makes its changes.
+  speeds = simulator.setup.belt.speeds
+  Progress.begin(stage, speeds.size * (starts.size + 1 + tries))
+  cores.map(speeds, speed => {
+    shortlist(explore(simulator, speed, starts, tries), simulator.setup.income_for_evenness_percent)
+  })
+}
 
 // Returns every plan that was tried, beginning with `starts`. None is run past its first day over
 // the pace, and one that earns too little to be a find may only be run on the first.
@@ -57,7 +127,7 @@ pub fn explore(
     trial.is_true_to_days(tried, simulator.setup, simulator.days)
   }
 
-  claim every tried in result { tried.outcome.plan.assignment.is_agreed(simulator.setup) }
+  claim every tried in result { trial.is_agreed(tried, simulator.setup) }
   claim every tried in result { tried.outcome.plan.speed == speed }
   claim if simulator.setup.is_all_willing() { any_keeps_pace(result) }
 
@@ -85,7 +155,7 @@ pub fn leader(tried: [Trial], margin: setup.Percent) -> Size {
 }
 
 // Returns the plans that could still be the leader, whatever others they're later set beside.
-pub fn shortlist(tried: [Trial], margin: setup.Percent) -> List<Trial> {
+fn shortlist(tried: [Trial], margin: setup.Percent) -> List<Trial> {
   claim every kept in result { tried.has(kept) }
   claim if any_keeps_pace(tried) { any_keeps_pace(result) }
 

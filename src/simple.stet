@@ -1,13 +1,43 @@
 // A simple plan gives each sorter a station and just one material. A small crew has few enough of
 // them to try them all, when the search finds nothing that keeps the pace.
+import cores
 import ./assignment { Assignment, Post }
 import ./progress { Progress }
 import ./setup { Setup, Speed }
 import ./shift { Plan }
 import ./trial { Days, Simulator, Trial, keeps_pace }
 
+// Returns the best-paid simple plan at each speed where any keeps the pace. If there are more than
+// `limit` simple plans, it tries none.
+pub fn try_all(simulator: Simulator, limit: Size) -> List<Trial> {
+  claim trial.are_sound(result, simulator)
+  claim trial.any_keeps_pace(result) or none_will_do(simulator.setup, simulator.days, limit)
+
+  candidates = assignments(simulator.setup, limit)
+  if candidates.is_empty() { return [] }
+  speeds = simulator.setup.belt.speeds
+  Progress.begin(:simple_plans, speeds.size * candidates.size)
+  by_speed = cores.map(speeds, speed => best_paid(simulator, speed, candidates))
+  prove every index, speed in speeds {
+    if by_speed[index] is none {
+      are_all_over(candidates, speed, simulator.setup, simulator.days)
+    }
+  }
+
+  by_speed.filter_map(found => found)
+}
+
+// There are more simple plans than `limit`, or each exceeds the pace at every speed.
+pub spec fn none_will_do(setup: Setup, days: Days, limit: Int) -> Bool {
+  ways(setup, setup.sorters.size) > limit or every speed in setup.belt.speeds, way: Assignment {
+    if way.posts.size == setup.sorters.size and are_simple(way.posts, setup) {
+      is_over(way, speed, setup, days)
+    }
+  }
+}
+
 // Each of these posts is at a station of its own, and picks one saleable material.
-pub spec fn are_simple(posts: [Post], setup: Setup) -> Bool {
+spec fn are_simple(posts: [Post], setup: Setup) -> Bool {
   (every sorter, post in posts { is_simple(post, sorter, setup) })
     and every later in 0..posts.size, earlier in 0..later {
       posts[earlier].station != posts[later].station
@@ -28,7 +58,7 @@ spec fn is_simple(post: Post, index: Int, setup: Setup) -> Bool {
 }
 
 // The number of ways to give that many sorters a simple post each.
-pub spec fn ways(setup: Setup, sorters: Int) -> Int {
+spec fn ways(setup: Setup, sorters: Int) -> Int {
   claim result >= 0
 
   if sorters <= 0 { return 1 }
@@ -38,17 +68,17 @@ pub spec fn ways(setup: Setup, sorters: Int) -> Int {
 }
 
 // With each of the assignments, someone exceeds their pace on one of the days.
-pub spec fn are_all_over(candidates: [Assignment], speed: Speed, setup: Setup, days: Days) -> Bool {
+spec fn are_all_over(candidates: [Assignment], speed: Speed, setup: Setup, days: Days) -> Bool {
   every candidate in candidates { is_over(candidate, speed, setup, days) }
 }
 
-pub spec fn is_over(candidate: Assignment, speed: Speed, setup: Setup, days: Days) -> Bool {
+spec fn is_over(candidate: Assignment, speed: Speed, setup: Setup, days: Days) -> Bool {
   opaque
   trial.is_ever_over(Plan { speed, assignment: candidate }, setup, days)
 }
 
 // Returns every simple assignment, or an empty list if there are more than `limit`.
-pub fn assignments(setup: Setup, limit: Size) -> List<Assignment> {
+fn assignments(setup: Setup, limit: Size) -> List<Assignment> {
   claim every listed in result { listed.is_agreed(setup) }
   claim if ways(setup, setup.sorters.size) <= limit {
     every wanted: Assignment {
@@ -64,7 +94,7 @@ pub fn assignments(setup: Setup, limit: Size) -> List<Assignment> {
 
 // Of the assignments that keep the pace at this speed, returns the one that earns the most on the
 // first day. A tie goes to the earlier.
-pub fn best_paid(simulator: Simulator, speed: Speed, candidates: [Assignment]) -> Trial? {
+fn best_paid(simulator: Simulator, speed: Speed, candidates: [Assignment]) -> Trial? {
   claim if result is some(found) {
     keeps_pace(found)
       and trial.is_true_to_days(found, simulator.setup, simulator.days)

@@ -102,6 +102,24 @@ pub spec fn is_true_to_days(trial: Trial, setup: Setup, days: Days) -> Bool {
     }
 }
 
+pub spec fn is_fully_tried(trial: Trial, setup: Setup, days: Days) -> Bool {
+  is_true_to_days(trial, setup, days) and trial.excesses.size == days.count
+}
+
+pub spec fn is_agreed(trial: Trial, setup: Setup) -> Bool {
+  trial.outcome.plan.assignment.is_agreed(setup)
+}
+
+// Each could go in the table: it's true to the days, its rhythms are agreed, and its speed is one
+// of the file's.
+pub spec fn are_sound(trials: [Trial], simulator: Simulator) -> Bool {
+  every trial in trials {
+    is_true_to_days(trial, simulator.setup, simulator.days)
+      and is_agreed(trial, simulator.setup)
+      and simulator.setup.belt.speeds.has(trial.outcome.plan.speed)
+  }
+}
+
 spec fn is_excess_of(excess: Int, plan: Plan, setup: Setup, seed: Int) -> Bool {
   opaque
   Int.min_value() <= seed <= Int.max_value()
