@@ -1,20 +1,12 @@
-// Tries the members' assignments and searches for others, at each speed and all on the same days.
-import cores
+// Tries the members' assignments and searches for others, all on the same days, and recommends one.
 import ./advice
 import ./assignment { Assignment }
-import ./progress { Progress }
+import ./rows { Row }
 import ./search
-import ./setup { Percent, Setup, Speed }
+import ./setup { Percent, Setup }
 import ./shift { Plan }
 import ./simple
 import ./trial { Days, Simulator, Trial, is_agreed, is_fully_tried, keeps_pace }
-
-// `roster` is a position among the file's assignments, and is none for a find or for one with
-// rhythms added. The name can't tell, since the file may call an assignment "found: income".
-pub data Row { name: Text, trial: Trial, roster: Size? = none }
-
-// An assignment that's tried at every speed.
-data Entry { name: Text, assignment: Assignment, roster: Size? = none }
 
 // What came of asking to keep an assignment that wasn't recommended anyway.
 pub type Staying =
@@ -86,11 +78,29 @@ pub fn compare(setup: Setup, days: Days, tries: Size) -> Comparison {
     }
   }
 
-  given = list_entries(setup)
-  rows = try_plans(Simulator(setup, days), given, tries)
+  entries = rows.list_entries(setup)
+  simulator = Simulator(setup, days)
+  found = find_plans(simulator, entries.map(entry => entry.assignment), tries)
+  listed = rows.fill(simulator, entries, found)
   recommended =
-    advice.recommend(rows.map(row => row.trial), :average, setup.income_for_evenness_percent)
-  Comparison { rows, recommended }
+    advice.recommend(listed.map(row => row.trial), :average, setup.income_for_evenness_percent)
+  Comparison { rows: listed, recommended }
+}
+
+// Searches from the `given` assignments, and falls back on the simple plans.
+fn find_plans(simulator: Simulator, given: List<Assignment>, tries: Size) -> List<Trial> {
+  proved require every start in given { start.is_agreed(simulator.setup) }
+  claim trial.are_sound(result, simulator)
+  claim trial.any_keeps_pace(result) or simple.none_will_do(simulator.setup, simulator.days, tries)
+  claim if simulator.setup.is_all_willing() and simulator.setup.belt.speeds.size > 0 {
+    trial.any_keeps_pace(result)
+  }
+
+  var found = search.run(simulator, given, tries)
+
+  // The search has tried `given`, so if none of its finds keeps the pace, no row would.
+  if not found.any(tried => tried.is_within_pace()) { found += simple.try_all(simulator, tries) }
+  found
 }
 
 // Recommends the file's assignment at position `roster` instead, if that gives up at most `margin`.
@@ -170,92 +180,4 @@ spec fn is_best(chosen: Trial, plans: [Trial], margin: Percent) -> Bool {
       chosen.outcome.load_gap <= other.outcome.load_gap
     }
   }
-}
-
-// Returns the file's assignments, and then each with rhythms added, unless that one is there
-// already.
-fn list_entries(setup: Setup) -> List<Entry> {
-  claim if succeeds {
-    every entry in result { entry.assignment.is_agreed(setup) }
-  }
-
-  own = List.filled_by(setup.assignments.size, roster => Entry {
-    name: setup.assignments[roster].name,
-    assignment: assignment.from_roster(setup.assignments[roster], setup),
-    roster,
-  })
-
-  var entries = own
-  for entry in own {
-    steady = entry.assignment.with_rhythms(setup)
-    if entries.any(earlier => earlier.assignment == steady) { continue }
-    entries.push(Entry { name: "{entry.name} + rhythm", assignment: steady })
-  }
-
-  entries
-}
-
-fn try_plans(simulator: Simulator, given: [Entry], tries: Size) -> List<Row> {
-  proved require every entry in given { entry.assignment.is_agreed(simulator.setup) }
-  claim every row in result { is_fully_tried(row.trial, simulator.setup, simulator.days) }
-  claim every row in result { is_agreed(row.trial, simulator.setup) }
-  claim if simulator.setup.is_all_willing() and simulator.setup.belt.speeds.size > 0 {
-    any row in result { keeps_pace(row.trial) }
-  }
-
-  claim (any row in result { keeps_pace(row.trial) })
-    or simple.none_will_do(simulator.setup, simulator.days, tries)
-
-  var found = search.run(simulator, given.map(entry => entry.assignment), tries)
-
-  // The search starts from `given`, so if none of its finds keeps the pace, no row would.
-  if not found.any(tried => tried.is_within_pace()) { found += simple.try_all(simulator, tries) }
-
-  // Each speed's finds count as one.
-  Progress.begin(:rows, simulator.setup.belt.speeds.size * (given.size + 1))
-  by_speed =
-    cores.map(simulator.setup.belt.speeds, speed => rows_at(speed, simulator, given, found))
-  by_speed.flat_map(at_speed => at_speed)
-}
-
-fn rows_at(speed: Speed, simulator: Simulator, given: [Entry], found: [Trial]) -> List<Row> {
-  proved require every entry in given { entry.assignment.is_agreed(simulator.setup) }
-  proved require trial.are_sound(found, simulator)
-  claim every row in result {
-    is_fully_tried(row.trial, simulator.setup, simulator.days)
-      and is_agreed(row.trial, simulator.setup)
-  }
-
-  claim if search.has_find_at(speed, found) {
-    any row in result { keeps_pace(row.trial) }
-  }
-
-  own = given.map(entry => {
-    tried = simulator.run(Plan { speed, assignment: entry.assignment })
-    Progress.count_plan()
-    Row { name: entry.name, trial: tried, roster: entry.roster }
-  })
-
-  (best_paid, even) = search.finds_at(speed, simulator, found)
-  Progress.count_plan()
-  with_finds(own, best_paid, even)
-}
-
-// Adds the search's best-paid plan and its most even one, unless they're there already.
-fn with_finds(take rows: List<Row>, best_paid: Trial, even: Trial) -> List<Row> {
-  claim (old rows).is_prefix_of(result)
-  claim any row in result { row.trial.outcome.plan == best_paid.outcome.plan }
-  claim every row in result {
-    (old rows).has(row) or row.trial == best_paid or row.trial == even
-  }
-
-  for (aim, found) in [("income", best_paid), ("even", even)] {
-    if rows.any(row => row.trial.outcome.plan == found.outcome.plan) { continue }
-    rows.push(Row {
-      name: "found: {if found.is_within_pace() { aim } else { "nearest" }}",
-      trial: found,
-    })
-  }
-
-  rows
 }

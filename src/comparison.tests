@@ -1,5 +1,6 @@
 import ./feed
 import ./outcome
+import ./progress { Progress }
 import ./helpers { either_example, without_rhythms }
 import ./setup { example, parse }
 
@@ -255,7 +256,7 @@ test "two assignments that come to the same plan with rhythms get one row for it
   var gentle = setup.Roster { ..partly, name: "gentle" }
   gentle.posts[0].rhythm = 19
   world.assignments += [partly, gentle]
-  entries = list_entries(world)
+  entries = rows.list_entries(world)
   expect entries.map(entry => entry.name)
     == ["usual", "partly", "gentle", "usual + rhythm", "gentle + rhythm"]
   expect entries[4].assignment.posts.map(post => post.rhythm) == [19, 20, 20, 20, 20, 20]
