@@ -47,33 +47,6 @@ pub fn recommend(plans: [Trial], basis: Basis, margin: Percent) -> Size? {
   chosen
 }
 
-// Returns the position of the plan to stay with, or none if `advised` stands. `familiar` has the
-// positions of the assignment that the members would rather keep. Habit never excuses exceeding the
-// pace, so it's the best paid on average of those that keep it. A tie goes to the smaller gap, and
-// then to the earlier plan.
-pub fn stay(plans: [Trial], familiar: [Size], advised: Size, margin: Percent) -> Size? {
-  require advised < plans.size
-  claim (result is none)
-    == (familiar.has(advised)
-      or every index in familiar { not can_replace(plans[index], plans[advised], margin) })
-
-  claim if result is some(kept) {
-    familiar.has(kept) and can_replace(plans[kept], plans[advised], margin)
-  }
-
-  if familiar.has(advised) { return none }
-  allowed = familiar.filter(index => plans[index].is_within_pace())
-  best = try allowed.min_by(index => {
-    (-plans[index].average_income().units, plans[index].outcome.load_gap, index)
-  })
-
-  if is_close(plans[best].average_income(), plans[advised].average_income(), margin) {
-    best
-  } else {
-    none
-  }
-}
-
 // The plan keeps everyone's pace, and gives up at most `margin` of the income of any that does.
 pub spec fn qualifies(plan: Trial, plans: [Trial], basis: Basis, margin: Percent) -> Bool {
   keeps_pace(plan) and every other in plans {

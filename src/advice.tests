@@ -4,7 +4,7 @@ import ./shift { Plan }
 import ./trial { Days }
 
 // It earns `income` on each of three days, and `excess` is on the second.
-fn plan(income: Earned, load_gap: Int, excess: Size = 0, missed: Reais = 0) -> Trial {
+pub fn plan(income: Earned, load_gap: Int, excess: Size = 0, missed: Reais = 0) -> Trial {
   outcome = Outcome {
     plan: Plan { speed: 10, assignment: Assignment { posts: [] } },
     flows: [],
@@ -24,7 +24,7 @@ fn plan(income: Earned, load_gap: Int, excess: Size = 0, missed: Reais = 0) -> T
   }
 }
 
-fn uneven_days(first_day: Earned, total: Earned, load_gap: Int) -> Trial {
+pub fn uneven_days(first_day: Earned, total: Earned, load_gap: Int) -> Trial {
   Trial { ..plan(first_day, load_gap), total_income: total }
 }
 
@@ -53,33 +53,6 @@ test "a started bale counts as much as a finished one" {
   expect recommend([plan(99, 5), started], :first_day, each(0, 2)) == 1
 }
 
-test "staying may cost exactly the members' share, and not a centavo more" {
-  plans = [plan(200, 0), plan(190, 50), plan(189.99, 0), plan(0, 0), plan(201, 90)]
-  expect stay(plans, [1], 0, 5) == 1
-  expect stay(plans, [1], 0, 4.99) is none
-  expect stay(plans, [2], 0, 5) is none
-  expect stay(plans, [3], 0, 100) == 3
-  expect stay(plans, [4], 0, 0) == 4
-  expect stay([plan(0, 0), plan(0, 0)], [1], 0, 0) == 1
-}
-
-test "the plan to stay with is the best paid, then the most even, then the earliest" {
-  expect stay([plan(100, 0), plan(98, 1), plan(99, 50)], [1, 2], 0, 5) == 2
-  expect stay([plan(100, 0), plan(99, 6), plan(99, 5)], [1, 2], 0, 5) == 2
-  expect stay([plan(100, 0), plan(99, 5, missed: 2), plan(99, 5, missed: 1)], [1, 2], 0, 5) == 1
-}
-
-test "a familiar plan that's recommended anyway stands, even beside a better-paid one" {
-  expect stay([plan(99, 0), plan(100, 50)], [0, 1], 0, 5) is none
-}
-
-test "nobody stays with a plan that's over the pace" {
-  plans = [plan(100, 0), plan(500, 0, excess: 1), plan(96, 0)]
-  expect stay(plans, [1], 0, each(0, 100)) is none
-  expect stay(plans, [1, 2], 0, 5) == 2
-  expect stay(plans, [1, 2], 0, 3) is none
-}
-
 test "the best paid, the margin and ties all go by the income that's asked for" {
   (lucky, steady) =
     (uneven_days(200, total: 294, load_gap: 5), uneven_days(100, total: 300, load_gap: 5))
@@ -94,15 +67,4 @@ test "the best paid, the margin and ties all go by the income that's asked for" 
 test "averages are compared as they're printed, rounded down to the centavo" {
   plans = [plan(100, 5), uneven_days(100, total: 300.02, load_gap: 5)]
   expect recommend(plans, :average, 0) == 0
-  expect stay(plans, [0], 1, 0) == 0
-}
-
-test "staying goes by the average" {
-  plans = [
-    uneven_days(10, total: 300, load_gap: 0),
-    uneven_days(200, total: 284.99, load_gap: 0),
-    uneven_days(1, total: 285, load_gap: 0),
-  ]
-  expect stay(plans, [1], 0, 5) is none
-  expect stay(plans, [1, 2], 0, 5) == 2
 }

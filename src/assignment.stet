@@ -63,7 +63,7 @@ pub fn Assignment.with_rhythms(self, setup: Setup) -> Assignment {
 }
 
 // Returns its position among the file's assignments.
-pub fn find_roster(setup: Setup, name: Str) -> Size {
+pub fn find_roster_index(setup: Setup, name: Str) -> Size {
   find_name("assignment", setup.assignments.map(roster => roster.name), name)
 }
 

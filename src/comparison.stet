@@ -1,6 +1,7 @@
 // Tries the members' assignments and searches for others, all on the same days, and recommends one.
 import ./advice
 import ./assignment { Assignment }
+import ./keep
 import ./rows { Row }
 import ./search
 import ./setup { Percent, Setup }
@@ -8,16 +9,10 @@ import ./shift { Plan }
 import ./simple
 import ./trial { Days, Simulator, Trial, is_agreed, is_fully_tried, keeps_pace }
 
-// What came of asking to keep an assignment that wasn't recommended anyway.
-pub type Staying =
-  | kept(displaced: Size)     // in place of the row at that position
-  | over_pace(roster: Size)   // none of its rows keeps the pace
-  | too_costly(roster: Size)  // those that do give up too much
-
 pub type Comparison {
   pub readonly rows: List<Row>,
   pub readonly recommended: Size?,
-  pub readonly staying: Staying? = none,
+  pub readonly keep_verdict: keep.Verdict? = none,  // none without --keep
 }
   claim if @recommended is some(index) { index < @rows.size and keeps_pace(@rows[index].trial) }
 
@@ -103,66 +98,43 @@ fn find_plans(simulator: Simulator, given: List<Assignment>, tries: Size) -> Lis
   found
 }
 
-// Recommends the file's assignment at position `roster` instead, if that gives up at most `margin`.
-pub fn Comparison.keep(edit self, roster: Size, margin: Percent) {
+// Recommends the file's assignment at `roster_index` instead, if that gives up at most `margin`.
+pub fn Comparison.keep(edit self, roster_index: Size, margin: Percent) {
   // Only the star moves, and it never comes or goes.
   claim identical(@rows, old @rows)
   claim (@recommended is none) == (old @recommended is none)
 
-  // Staying never has anyone exceed their pace, or costs more than the members agreed to.
+  // Keeping it never has anyone exceed their pace, or costs more than the members agreed to.
   claim if old @recommended is some(before) and @recommended is some(after) {
     advice.can_replace(@rows[after].trial, @rows[before].trial, margin)
   }
 
   // The star only moves to that assignment from another, and does whenever one of its rows allows.
   claim if old @recommended is some(before) and @recommended is some(after) {
-    if @rows[before].roster != roster and can_stay(@rows, roster, @rows[before].trial, margin) {
-      @rows[after].roster == roster and @staying == :kept(before)
+    if @rows[before].roster_index != roster_index
+        and keep.is_allowed(@rows, roster_index, @rows[before], margin) {
+      @rows[after].roster_index == roster_index and @keep_verdict == :kept(after, before)
     } else {
       after == before
     }
   }
 
   // Unless that assignment was recommended anyway or is now, the true reason is given.
-  claim if old @recommended is some(before) and @rows[before].roster == roster {
-    @staying == old @staying
+  claim if old @recommended is some(before) and @rows[before].roster_index == roster_index {
+    @keep_verdict == :recommended_anyway
   }
 
-  claim if not (@recommended is some(after) and @rows[after].roster == roster) {
-    if (every row in @rows { row.roster != roster or not keeps_pace(row.trial) }) {
-      @staying == :over_pace(roster)
+  claim if not (@recommended is some(after) and @rows[after].roster_index == roster_index) {
+    if keep.is_always_over(@rows, roster_index) {
+      @keep_verdict == :over_pace(roster_index)
     } else {
-      @staying == :too_costly(roster)
+      @keep_verdict == :too_costly(roster_index)
     }
   }
 
-  var familiar = List<Size>()
-  for index, row in @rows {
-    invariant every known in familiar { known < index and @rows[known].roster == roster }
-    invariant every earlier in 0..index {
-      if @rows[earlier].roster == roster { familiar.has(earlier) }
-    }
-
-    if row.roster == roster { familiar.push(index) }
-  }
-
-  if @recommended is some(advised) {
-    if familiar.has(advised) { return }
-    if advice.stay(@rows.map(row => row.trial), familiar, advised, margin) is some(kept) {
-      @staying = :kept(advised)
-      @recommended = kept
-      return
-    }
-  }
-
-  is_ever_within_pace = familiar.any(index => @rows[index].trial.is_within_pace())
-  @staying = if is_ever_within_pace { :too_costly(roster) } else { :over_pace(roster) }
-}
-
-spec fn can_stay(rows: [Row], roster: Size, advised: Trial, margin: Percent) -> Bool {
-  any row in rows {
-    row.roster == roster and advice.can_replace(row.trial, advised, margin)
-  }
+  verdict = keep.decide(@rows, @recommended, roster_index, margin)
+  if verdict is :kept(row, _) { @recommended = row }
+  @keep_verdict = verdict
 }
 
 spec fn is_always_comfortable(plan: Plan, setup: Setup, days: Days) -> Bool {

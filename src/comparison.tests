@@ -319,7 +319,7 @@ test "keeping an assignment only moves the star, as the plain model does" (
     kept.keep(index, margin)
     expect kept.rows == plain.rows
     expect kept.recommended == star_when_keeping(roster.name, plain, margin)
-    displaced = if kept.staying is some(:kept(row)) { some(row) } else { none }
+    displaced = if kept.keep_verdict is some(:kept(_, row)) { some(row) } else { none }
     expect displaced == if kept.recommended == plain.recommended { none } else { plain.recommended }
   }
 }
@@ -383,7 +383,7 @@ test "a simple plan never takes the place of one of the file's, whatever that's 
   nearest = compare(world, days, 161).rows[0].trial.outcome.plan.assignment
   world.assignments = [setup.Roster { name: "found: nearest", posts: nearest.roster_lines(world) }]
   expect compare(world, days, 161).recommended is none
-  expect compare(world, days, 162).rows.map(row => (row.name, row.roster)) == [
+  expect compare(world, days, 162).rows.map(row => (row.name, row.roster_index)) == [
     ("found: nearest", 0),
     ("found: income", none),
     ("found: nearest", 0),

@@ -47,7 +47,7 @@ fn compare(cooperative: Setup, options: Compare) -> Answer {
     checked.seed == options.seed and checked.count == options.days and tries == options.tries
   }
 
-  // The star is only moved if that was asked for, once, and by the file's share for habit.
+  // The star is only moved if that was asked for, once, and by the file's share for --keep.
   claim comparison.Comparison.keep.calls.size <= if options.keep is none { 0 } else { 1 }
   claim before comparison.Comparison.keep(_, _, margin) {
     margin == cooperative.income_for_habit_percent
@@ -55,16 +55,19 @@ fn compare(cooperative: Setup, options: Compare) -> Answer {
 
   // A wrong name is refused before any plan is tried.
   claim before comparison.compare(_, _, _) {
-    options.keep is none or assignment.find_roster returned _
+    options.keep is none or assignment.find_roster_index returned _
   }
 
-  kept = options.keep.map(name => assignment.find_roster(cooperative, name))
+  to_keep = options.keep.map(name => assignment.find_roster_index(cooperative, name))
   days = Days { seed: options.seed, count: options.days }
   var compared = with Progress = Meter(is_shown: Terminal.is_terminal(:error)) {
     comparison.compare(cooperative, days, options.tries)
   }
 
-  if kept is some(roster) { compared.keep(roster, cooperative.income_for_habit_percent) }
+  if to_keep is some(roster_index) {
+    compared.keep(roster_index, cooperative.income_for_habit_percent)
+  }
+
   Answer {
     text: report.overview(cooperative, compared),
     exit_code: if compared.recommended is none { 1 } else { 0 },
@@ -72,7 +75,7 @@ fn compare(cooperative: Setup, options: Compare) -> Answer {
 }
 
 fn show(cooperative: Setup, options: Show) -> Text {
-  roster = cooperative.assignments[assignment.find_roster(cooperative, options.assignment)]
+  roster = cooperative.assignments[assignment.find_roster_index(cooperative, options.assignment)]
   plan = Plan { speed: options.speed, assignment: assignment.from_roster(roster, cooperative) }
   shown = outcome.evaluate(cooperative, feed.draw(cooperative, options.seed), plan)
   "{report.title(roster.name, plan.speed)}\n\n{report.details(cooperative, shown)}"

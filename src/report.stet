@@ -47,18 +47,19 @@ pub fn overview(setup: Setup, comparison: Comparison) -> Text {
 
 fn why_not_kept(setup: Setup, comparison: Comparison) -> Text {
   margin = percent_text(setup.income_for_habit_percent)
-  (roster, why) = match comparison.staying {
-    some(:over_pace(roster)) => (roster, "someone exceeds their pace at every speed")
-    some(:too_costly(roster)) => (roster, "within the pace, it gives up more than {margin}")
-    some(:kept(_)) | none => return ""
+  (roster_index, why) = match comparison.keep_verdict {
+    some(:over_pace(roster_index)) => (roster_index, "someone exceeds their pace at every speed")
+    some(:too_costly(roster_index)) =>
+      (roster_index, "within the pace, it gives up more than {margin}")
+    some(:recommended_anyway) | some(:kept(_, _)) | none => return ""
   }
 
-  "\"{setup.assignments[roster].name}\" isn't kept: {why}.\n\n"
+  "\"{setup.assignments[roster_index].name}\" isn't kept: {why}.\n\n"
 }
 
 fn reason(setup: Setup, comparison: Comparison) -> Text {
-  if comparison.staying is some(:kept(index)) {
-    other = comparison.rows[index]
+  if comparison.keep_verdict is some(:kept(_, displaced)) {
+    other = comparison.rows[displaced]
     margin = percent_text(setup.income_for_habit_percent)
     return "You asked to keep this assignment. It gives up at most {margin} of the average income of\n"
       + "{title(other.name, other.trial.outcome.plan.speed)}, which would be recommended otherwise.\n"

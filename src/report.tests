@@ -71,7 +71,7 @@ test "the printed assignment reads back, whatever the file's own are called" (pi
   evening = world.assignments[1]
   for pick in picks {
     name = names[Int(pick) % names.size]
-    _ = assignment.find_roster(world, name) catch _ {
+    _ = assignment.find_roster_index(world, name) catch _ {
       world.assignments.push(setup.Roster { ..world.assignments[0], name })
     }
   }

@@ -7,12 +7,12 @@ import ./setup { Setup, Speed }
 import ./shift { Plan }
 import ./trial { Simulator, Trial, keeps_pace }
 
-// `roster` is a position among the file's assignments, and is none for a find or for one with
+// `roster_index` is a position among the file's assignments, and is none for a find or for one with
 // rhythms added. The name can't tell, since the file may call an assignment "found: income".
-pub data Row { name: Text, trial: Trial, roster: Size? = none }
+pub data Row { name: Text, trial: Trial, roster_index: Size? = none }
 
 // An assignment that's tried at every speed.
-pub data Entry { name: Text, assignment: Assignment, roster: Size? = none }
+pub data Entry { name: Text, assignment: Assignment, roster_index: Size? = none }
 
 // Returns the file's assignments, and then each with rhythms added, unless that one is there
 // already.
@@ -21,10 +21,10 @@ pub fn list_entries(setup: Setup) -> List<Entry> {
     every entry in result { entry.assignment.is_agreed(setup) }
   }
 
-  own = List.filled_by(setup.assignments.size, roster => Entry {
-    name: setup.assignments[roster].name,
-    assignment: assignment.from_roster(setup.assignments[roster], setup),
-    roster,
+  own = List.filled_by(setup.assignments.size, roster_index => Entry {
+    name: setup.assignments[roster_index].name,
+    assignment: assignment.from_roster(setup.assignments[roster_index], setup),
+    roster_index,
   })
 
   var entries = own
@@ -72,7 +72,7 @@ fn rows_at(speed: Speed, simulator: Simulator, entries: [Entry], found: [Trial])
   own = entries.map(entry => {
     tried = simulator.run(Plan { speed, assignment: entry.assignment })
     Progress.count_plan()
-    Row { name: entry.name, trial: tried, roster: entry.roster }
+    Row { name: entry.name, trial: tried, roster_index: entry.roster_index }
   })
 
   (best_paid, even) = search.finds_at(speed, simulator, found)
