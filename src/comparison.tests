@@ -1,10 +1,12 @@
 import ./feed
 import ./outcome
 import ./progress { Progress }
-import ./helpers { either_example, without_rhythms }
+import ./helpers { either_example, one_day, trio, without_rhythms }
 import ./setup { example, parse }
 
-fn one_day(seed: Int) -> Days { Days { seed, count: 1 } }
+fn recommended_trial(compared: Comparison) -> Trial {
+  compared.rows[compared.recommended else panic("a plan should be found")].trial
+}
 
 test "when a recommended plan is run again, nobody is over their pace in any minute" {
   pace = each(18, 24, 30)
@@ -12,10 +14,9 @@ test "when a recommended plan is run again, nobody is over their pace in any min
   var world = Setup { ..either_example(), shift_minutes: 3, picks_per_minute: pace }
   world.sorters[2].picks_per_minute = 15
   world.belt.speeds = [5, 12]
-  compared = compare(world, days, 150)
-  chosen = compared.rows[compared.recommended else panic("a plan should be found")]
+  chosen = recommended_trial(compare(world, days, 150))
   for day in 0..days.count {
-    ended = shift.run(world, feed.draw(world, 4 + day), chosen.trial.outcome.plan)
+    ended = shift.run(world, feed.draw(world, 4 + day), chosen.outcome.plan)
     picks = ended.belt.pieces.filter_map(piece => if piece.place is :binned(pick) {
       some(pick)
     } else {
@@ -54,12 +55,7 @@ test "one sorter, no assignment and an empty belt" {
 }
 
 test "if the search can't keep the pace, its nearest plan is shown but not recommended" {
-  var world = Setup {
-    ..parse(without_rhythms()),
-    shift_minutes: 2,
-    picks_per_minute: 1,
-    assignments: [],
-  }
+  var world = Setup { ..without_rhythms(), shift_minutes: 2, picks_per_minute: 1, assignments: [] }
 
   world.sorters.truncate(2)
   compared = compare(world, one_day(1), 40)
@@ -71,17 +67,13 @@ test "if the search can't keep the pace, its nearest plan is shown but not recom
 test "the recommendation gives up as much income for evenness as the file says" {
   var chosen = List<Trial>()
   for margin in [Percent(0), 2, 30] {
-    world = Setup {
-      ..parse(without_rhythms()),
-      shift_minutes: 2,
-      income_for_evenness_percent: margin,
-    }
+    world = Setup { ..without_rhythms(), shift_minutes: 2, income_for_evenness_percent: margin }
 
     compared = compare(world, one_day(4), 30)
     within = compared.rows.map(row => row.trial).filter(plan => plan.is_within_pace())
     best = within.map(plan => plan.income().units).max() else panic("a plan should be found")
     close = within.filter(plan => (best - plan.income().units) * 10_000 <= best * margin.units)
-    advised = compared.rows[compared.recommended else panic("a plan should be found")].trial
+    advised = recommended_trial(compared)
     expect close.has(advised)
       and close.all(plan => plan.outcome.load_gap >= advised.outcome.load_gap)
     chosen.push(advised)
@@ -96,7 +88,7 @@ test "the recommendation gives up as much income for evenness as the file says" 
 
 test "the search's even plan gives up as much as the file allows, and no more" {
   var world = Setup {
-    ..parse(without_rhythms()),
+    ..without_rhythms(),
     shift_minutes: 2,
     assignments: [],
     income_for_evenness_percent: 30,
@@ -110,12 +102,11 @@ test "the search's even plan gives up as much as the file allows, and no more" {
 }
 
 test "a more even plan that the search tried isn't left out" {
-  world = Setup { ..parse(without_rhythms()), shift_minutes: 2, income_for_evenness_percent: 10 }
+  world = Setup { ..without_rhythms(), shift_minutes: 2, income_for_evenness_percent: 10 }
 
   // On day 1 it isn't the choice at its own speed, and on day 2 it's found while scouting.
   (seed, gap) = each((1, 56), (2, 39))
-  compared = compare(world, one_day(seed), 60)
-  advised = compared.rows[compared.recommended else panic("a plan should be found")].trial
+  advised = recommended_trial(compare(world, one_day(seed), 60))
   expect advised.outcome.load_gap <= gap
 }
 
@@ -163,12 +154,7 @@ fn absent_glass() -> setup.Material {
 }
 
 test "waiting for a material that never comes isn't recommended" {
-  var world = Setup {
-    ..parse(without_rhythms()),
-    shift_minutes: 2,
-    picks_per_minute: 1,
-    assignments: [],
-  }
+  var world = Setup { ..without_rhythms(), shift_minutes: 2, picks_per_minute: 1, assignments: [] }
 
   world.sorters.truncate(2)
   world.materials.push(absent_glass())
@@ -193,12 +179,7 @@ test "listing a material at 0% changes no plan" (seed: Int, position: u8, is_sol
 }
 
 test "the search's finds are run on every day too, and are named by them all" (seed: u8) {
-  var world = Setup {
-    ..parse(without_rhythms()),
-    shift_minutes: 1,
-    picks_per_minute: 14,
-    assignments: [],
-  }
+  var world = Setup { ..without_rhythms(), shift_minutes: 1, picks_per_minute: 14, assignments: [] }
 
   world.sorters.truncate(2)
   for row in compare(world, Days { seed, count: 6 }, 4).rows {
@@ -275,8 +256,7 @@ test "a rhythm below someone's pace is found when it shares the work more evenly
 
   expect compare(world, one_day(1), 0).rows[0].trial.outcome.load_gap > 40
 
-  compared = compare(world, one_day(1), 1000)
-  advised = compared.rows[compared.recommended else panic("a plan should be found")].trial.outcome
+  advised = recommended_trial(compare(world, one_day(1), 1000)).outcome
   expect advised.load_gap < 10
   expect advised.plan.assignment.posts.any(post => post.rhythm is some(rhythm) and rhythm < 60)
 }
@@ -323,8 +303,6 @@ test "keeping an assignment only moves the star, as the plain model does" (
     expect displaced == if kept.recommended == plain.recommended { none } else { plain.recommended }
   }
 }
-
-const trio: Str = embed "../test/trio.json"
 
 // Every way to give each of three sorters a station and one material, worked out the plain way.
 fn one_material_each(world: Setup) -> List<Assignment> {

@@ -4,12 +4,13 @@ import json
 import system { FakeLog }
 import unix { FakeTerminal }
 import server/scenarios { CommandResult, run_command, write_file }
-import ./helpers { without_rhythms }
+import ./helpers { alone, brisk, pair, small, trio }
 import ./setup { Roster, RosterLine }
 
 // The example with no rhythms, a short shift, and bales small enough to be finished in it.
 fn short_example() -> Text {
-  without_rhythms()
+  setup.example
+    .replace(`, "accepts_rhythm": true`, "")
     .replace(`"shift_minutes": 240`, `"shift_minutes": 5`)
     .replace(`"kg": 80`, `"kg": 1`)
 }
@@ -19,6 +20,14 @@ fn with_tool(scene: fn()) {
     write_file("coop.json", short_example())
     scene()
   })
+}
+
+const expected_reports = embed "../test/expected/"
+
+fn expected(name: Str) -> Text {
+  (_, report) = expected_reports.first_where(((file, _)) => file == "{name}.out")
+    else panic("there's no {name}.out")
+  report.utf8_lossy()
 }
 
 fn refusal(message: Str) -> CommandResult {
@@ -31,13 +40,12 @@ test "example prints a setup" with scenarios {
   })
 }
 
-const shown: Str = embed "../test/show.out"
-
 test "show describes a plan" with scenarios {
   with_tool(() => {
     expect run_command("show coop.json --assignment usual --speed 12.5")
-      == CommandResult { stdout: shown }
-    expect run_command("show coop.json --assignment usual --speed 12.5 --seed 2").stdout != shown
+      == CommandResult { stdout: expected("show") }
+    expect run_command("show coop.json --assignment usual --speed 12.5 --seed 2").stdout
+      != expected("show")
   })
 }
 
@@ -51,12 +59,10 @@ test "mistakes are explained" with scenarios {
   })
 }
 
-const compared: Str = embed "../test/compare.out"
-
 test "compare sets its finds beside the members' assignment" with scenarios {
   with_tool(() => {
     expect run_command("compare coop.json --tries 60 --days 1")
-      == CommandResult { stdout: compared }
+      == CommandResult { stdout: expected("compare") }
   })
 }
 
@@ -75,7 +81,7 @@ test "if every plan exceeds one member's pace, none is recommended" with scenari
 
 test "the recommended plan, pasted into the file, gives the same figures" with scenarios {
   with_tool(() => {
-    paragraphs = compared.split_text("\n\n").list()
+    paragraphs = expected("compare").split_text("\n\n").list()
     roster = paragraphs[paragraphs.size - 1]
     write_file(
       "new.json",
@@ -135,8 +141,6 @@ test "the income is shared among the sorters, and an empty station gets none" wi
   })
 }
 
-const small: Str = embed "../test/small.json"
-
 test "each row of the table has the figures that show gives for its name and speed" with scenarios {
   with_tool(() => {
     write_file("small.json", small)
@@ -190,8 +194,6 @@ test "a second recommended plan can be pasted beside the first" with scenarios {
   })
 }
 
-const pair: Str = embed "../test/pair.json"
-
 test "the recommended plan keeps the pace on the days after the seed's too" with scenarios {
   with_tool(() => {
     write_file("pair.json", pair)
@@ -236,31 +238,23 @@ test "the days can reach either end of the seeds" with scenarios {
   })
 }
 
-const pair_10_days: Str = embed "../test/pair-10-days.out"
-const pair_2_days: Str = embed "../test/pair-2-days.out"
-const pair_3_days: Str = embed "../test/pair-3-days.out"
-
 test "the days checked decide which plan is recommended, and change no figure" with scenarios {
   with_tool(() => {
     write_file("pair.json", pair)
     command = "compare pair.json --tries 0 --seed 2"
-    expect run_command(command) == CommandResult { stdout: pair_10_days }
-    expect run_command("{command} --days 2") == CommandResult { stdout: pair_2_days }
-    expect run_command("{command} --days 3") == CommandResult { stdout: pair_3_days }
+    expect run_command(command) == CommandResult { stdout: expected("pair-10-days") }
+    expect run_command("{command} --days 2") == CommandResult { stdout: expected("pair-2-days") }
+    expect run_command("{command} --days 3") == CommandResult { stdout: expected("pair-3-days") }
   })
 }
-
-const alone: Str = embed "../test/alone.json"
-const alone_over: Str = embed "../test/alone-over.out"
-const alone_found: Str = embed "../test/alone-found.out"
 
 test "a plan that's over on later days isn't recommended, and the search finds one that isn't"
     with scenarios {
   with_tool(() => {
     write_file("alone.json", alone)
     expect run_command("compare alone.json --tries 0")
-      == CommandResult { exit_code: 1, stdout: alone_over }
-    expect run_command("compare alone.json") == CommandResult { stdout: alone_found }
+      == CommandResult { exit_code: 1, stdout: expected("alone-over") }
+    expect run_command("compare alone.json") == CommandResult { stdout: expected("alone-found") }
   })
 }
 
@@ -288,15 +282,15 @@ test "for every number of days, Average and Pace agree with show on those seeds"
   })
 }
 
-const tried_5000: Str = embed "../test/5000-tries.out"
-
 test "5,000 tries find more than 1,000 do" with scenarios {
   set_time_limit(120s)
   with_tool(() => {
-    short = without_rhythms().replace(`"shift_minutes": 240`, `"shift_minutes": 5`)
+    short = setup.example
+      .replace(`, "accepts_rhythm": true`, "")
+      .replace(`"shift_minutes": 240`, `"shift_minutes": 5`)
     write_file("one.json", short.replace("[6, 10, 14, 18, 24]", "[10]"))
     command = "compare one.json --days 1 --seed 2"
-    expect run_command("{command} --tries 5000") == CommandResult { stdout: tried_5000 }
+    expect run_command("{command} --tries 5000") == CommandResult { stdout: expected("5000-tries") }
     expect words_after(run_command(command).stdout, "  found: income")[4] == "56.76"
   })
 }
@@ -314,8 +308,6 @@ fn run_on(world: Setup, command: Str, options: Str) -> CommandResult {
   run_command("{command} world.json {options}")
 }
 
-const rhythm_shared: Str = embed "../test/rhythm-shared.out"
-
 test "what one sorter lets pass goes on to the next, who needn't accept a rhythm" with scenarios {
   with_tool(() => {
     var world = willing_pair(240, ["Rita"])
@@ -329,15 +321,13 @@ test "what one sorter lets pass goes on to the next, who needn't accept a rhythm
       },
     ]
     expect run_on(world, "show", "--assignment shared --speed 6")
-      == CommandResult { stdout: rhythm_shared }
+      == CommandResult { stdout: expected("rhythm-shared") }
 
     world.assignments[0].posts[1].rhythm = 10
     expect run_on(world, "compare", "--tries 0")
       == refusal("assignment shared: Zé has a rhythm, but their accepts_rhythm isn't true")
   })
 }
-
-const rhythm_facing: Str = embed "../test/rhythm-facing.out"
 
 test "rhythms are shown by station, and can't be above one's own pace" with scenarios {
   with_tool(() => {
@@ -358,7 +348,7 @@ test "rhythms are shown by station, and can't be above one's own pace" with scen
       },
     ]
     expect run_on(world, "show", "--assignment facing --speed 12 --seed 4")
-      == CommandResult { stdout: rhythm_facing }
+      == CommandResult { stdout: expected("rhythm-facing") }
 
     world.assignments[0].posts[1].rhythm = 18
     expect run_on(world, "show", "--assignment facing --speed 12")
@@ -366,15 +356,10 @@ test "rhythms are shown by station, and can't be above one's own pace" with scen
   })
 }
 
-const rhythm_everyone: Str = embed "../test/rhythm-everyone.out"
-const rhythm_repeated: Str = embed "../test/rhythm-repeated.out"
-const rhythm_alone: Str = embed "../test/rhythm-alone.out"
-const rhythm_over: Str = embed "../test/rhythm-over.out"
-
 test "each assignment is tried again with rhythms, which keep the pace on any day" with scenarios {
   with_tool(() => {
     expect run_on(willing_pair(200, ["Rita", "Zé"]), "compare", "--tries 0 --seed 2")
-      == CommandResult { stdout: rhythm_everyone }
+      == CommandResult { stdout: expected("rhythm-everyone") }
   })
 }
 
@@ -389,7 +374,7 @@ test "a row with rhythms is left out if an earlier one has the same plan" with s
     }
 
     expect run_on(world, "compare", "--tries 0 --seed 2")
-      == CommandResult { stdout: rhythm_repeated }
+      == CommandResult { stdout: expected("rhythm-repeated") }
   })
 }
 
@@ -397,7 +382,8 @@ test "the first guess has rhythms" with scenarios {
   with_tool(() => {
     var world = Setup { ..setup.parse(alone), assignments: [] }
     world.sorters[0].accepts_rhythm = true
-    expect run_on(world, "compare", "--tries 0 --days 30") == CommandResult { stdout: rhythm_alone }
+    expect run_on(world, "compare", "--tries 0 --days 30")
+      == CommandResult { stdout: expected("rhythm-alone") }
   })
 }
 
@@ -406,7 +392,7 @@ test "someone who doesn't accept a rhythm can still rule out every plan" with sc
     var world = willing_pair(240, ["Zé"])
     world.belt.speeds = [6]
     expect run_on(world, "compare", "--tries 0 --days 3")
-      == CommandResult { exit_code: 1, stdout: rhythm_over }
+      == CommandResult { exit_code: 1, stdout: expected("rhythm-over") }
   })
 }
 
@@ -426,23 +412,18 @@ test "a plan that the search gave rhythms, pasted into the file, gives the same 
   })
 }
 
-const habit: Str = embed "../test/habit.json"
-const keep_usual: Str = embed "../test/keep-usual.out"
-const keep_faster: Str = embed "../test/keep-faster.out"
-const keep_tied: Str = embed "../test/keep-tied.out"
-
-fn habit_worth(share: setup.Percent) -> Setup {
-  Setup { ..setup.parse(habit), income_for_habit_percent: share }
+fn brisk_keeping_for(share: setup.Percent) -> Setup {
+  Setup { ..setup.parse(brisk), income_for_habit_percent: share }
 }
 
 test "a kept assignment's best-paid row is recommended, if it's close enough" with scenarios {
   with_tool(() => {
-    expect run_on(habit_worth(9.85), "compare", "--tries 0 --seed 3 --keep USUAL")
-      == CommandResult { stdout: keep_usual }
-    expect run_on(habit_worth(10.16), "compare", "--tries 0 --seed 5 --keep USUAL")
-      == CommandResult { stdout: keep_faster }
-    expect run_on(habit_worth(25), "compare", "--tries 0 --seed 3 --days 1 --keep light")
-      == CommandResult { stdout: keep_tied }
+    expect run_on(brisk_keeping_for(9.85), "compare", "--tries 0 --seed 3 --keep USUAL")
+      == CommandResult { stdout: expected("keep-usual") }
+    expect run_on(brisk_keeping_for(10.16), "compare", "--tries 0 --seed 5 --keep USUAL")
+      == CommandResult { stdout: expected("keep-faster") }
+    expect run_on(brisk_keeping_for(25), "compare", "--tries 0 --seed 3 --days 1 --keep light")
+      == CommandResult { stdout: expected("keep-tied") }
   })
 }
 
@@ -458,12 +439,12 @@ fn not_kept(plain: CommandResult, name: Str, why: Str) -> CommandResult {
 test "--keep only adds its reason if staying costs too much" with scenarios {
   with_tool(() => {
     for (world, seed, name, share) in [
-      (habit_worth(5), 1, "usual", "5%"),
-      (habit_worth(5), 3, "usual", "5%"),
-      (habit_worth(9.84), 3, "usual", "9.84%"),
-      (habit_worth(25), 3, "light", "25%"),
-      (habit_worth(8.48), 2, "usual", "8.48%"),
-      (habit_worth(8.5), 2, "usual", "8.5%"),
+      (brisk_keeping_for(5), 1, "usual", "5%"),
+      (brisk_keeping_for(5), 3, "usual", "5%"),
+      (brisk_keeping_for(9.84), 3, "usual", "9.84%"),
+      (brisk_keeping_for(25), 3, "light", "25%"),
+      (brisk_keeping_for(8.48), 2, "usual", "8.48%"),
+      (brisk_keeping_for(8.5), 2, "usual", "8.5%"),
     ] {
       plain = run_on(world, "compare", "--tries 0 --seed {seed}")
       expect plain.stdout.contains(`Recommended: "all" at 6 m/min`)
@@ -475,20 +456,20 @@ test "--keep only adds its reason if staying costs too much" with scenarios {
 
 test "--keep changes nothing if the assignment is recommended anyway" with scenarios {
   with_tool(() => {
-    plain = run_on(habit_worth(5), "compare", "--tries 0 --seed 2")
+    plain = run_on(brisk_keeping_for(5), "compare", "--tries 0 --seed 2")
     expect plain.stdout.contains(`Recommended: "all" at 6 m/min`)
-    expect run_on(habit_worth(5), "compare", "--tries 0 --seed 2 --keep all") == plain
+    expect run_on(brisk_keeping_for(5), "compare", "--tries 0 --seed 2 --keep all") == plain
   })
 }
 
 test "only one of the file's assignments can be kept, and for at most 100%" with scenarios {
   with_tool(() => {
-    write_file("habit.json", habit)
-    expect run_command("compare habit.json --keep sunday")
+    write_file("brisk.json", brisk)
+    expect run_command("compare brisk.json --keep sunday")
       == refusal("there's no assignment named sunday")
 
-    write_file("habit.json", habit.replace(`"belt"`, `"income_for_habit_percent": 101, "belt"`))
-    result = run_command("compare habit.json --keep usual")
+    write_file("brisk.json", brisk.replace(`"belt"`, `"income_for_habit_percent": 101, "belt"`))
+    result = run_command("compare brisk.json --keep usual")
     expect result.exit_code == 2 and result.stdout == ""
     expect result.stderr.contains("income_for_habit_percent")
   })
@@ -533,33 +514,28 @@ test "only the kept assignment's own rows count, whatever others are called" wit
 
 test "an assignment can be kept in place of another with the same posts" with scenarios {
   with_tool(() => {
-    var world = habit_worth(2)
+    var world = brisk_keeping_for(2)
     world.assignments.push(Roster { ..world.assignments[1], name: "twin" })
     expect run_on(world, "compare", "--tries 0 --keep twin").stdout
       .contains("Recommended: \"twin\" at 6 m/min\nYou asked to keep")
   })
 }
 
-const lucky_day: Str = embed "../test/lucky-day.out"
-
 test "one lucky day doesn't choose the speed" with scenarios {
   with_tool(() => {
     // "all" earns more at 6 m/min on seed 5, but more at 12 over seeds 5 to 14.
-    write_file("habit.json", habit)
-    advice = run_command("compare habit.json --tries 0 --seed 5").stdout
+    write_file("brisk.json", brisk)
+    advice = run_command("compare brisk.json --tries 0 --seed 5").stdout
     expect words_after(advice, "Recommended:") == [`"all"`, "at", "12", "m/min"]
-    expect advice == lucky_day
+    expect advice == expected("lucky-day")
   })
 }
-
-const trio: Str = embed "../test/trio.json"
-const trio_found: Str = embed "../test/trio-found.out"
-const trio_over: Str = embed "../test/trio-over.out"
 
 test "a simple plan that the search misses is recommended" with scenarios {
   with_tool(() => {
     write_file("trio.json", trio)
-    expect run_command("compare trio.json --tries 162") == CommandResult { stdout: trio_found }
+    expect run_command("compare trio.json --tries 162")
+      == CommandResult { stdout: expected("trio-found") }
   })
 }
 
@@ -568,15 +544,13 @@ test "simple plans aren't tried if they outnumber the tries, and the advice says
   with_tool(() => {
     write_file("trio.json", trio)
     expect run_command("compare trio.json --tries 161")
-      == CommandResult { exit_code: 1, stdout: trio_over }
+      == CommandResult { exit_code: 1, stdout: expected("trio-over") }
   })
 }
 
-const rubbish: Str = embed "../test/rubbish.out"
-
 test "income from bales that are mostly rubbish comes with a warning" with scenarios {
   with_tool(() => {
-    var world = Setup { ..setup.parse(habit), shift_minutes: 60 }
+    var world = Setup { ..setup.parse(brisk), shift_minutes: 60 }
     world.materials = [
       setup.Material { ..world.materials[2], percent: 1 },
       setup.Material { ..world.materials[3], percent: 99 },
@@ -584,27 +558,23 @@ test "income from bales that are mostly rubbish comes with a warning" with scena
     world.assignments = [Roster { ..world.assignments[0], name: "cans" }]
     for edit post in world.assignments[0].posts { post.picks = ["lata"] }
     expect run_on(world, "show", "--assignment cans --speed 12")
-      == CommandResult { stdout: rubbish }
+      == CommandResult { stdout: expected("rubbish") }
     expect run_on(world, "compare", "--tries 0").stdout
-      .contains(rubbish.trim_prefix("\"cans\" at 12 m/min"))
+      .contains(expected("rubbish").trim_prefix("\"cans\" at 12 m/min"))
   })
 }
 
-const keep_costly: Str = embed "../test/keep-costly.out"
-const keep_over: Str = embed "../test/keep-over.out"
-const keep_no_plan: Str = embed "../test/keep-no-plan.out"
-
 test "the report says why an assignment isn't kept" with scenarios {
   with_tool(() => {
-    expect run_on(habit_worth(9.84), "compare", "--tries 0 --seed 3 --keep USUAL")
-      == CommandResult { stdout: keep_costly }
+    expect run_on(brisk_keeping_for(9.84), "compare", "--tries 0 --seed 3 --keep USUAL")
+      == CommandResult { stdout: expected("keep-costly") }
 
-    var gentle = Setup { ..habit_worth(100), picks_per_minute: 20 }
+    var gentle = Setup { ..brisk_keeping_for(100), picks_per_minute: 20 }
     gentle.sorters[1].picks_per_minute = none
     expect run_on(gentle, "compare", "--tries 0 --keep usual")
-      == CommandResult { stdout: keep_over }
+      == CommandResult { stdout: expected("keep-over") }
     expect run_on(setup.parse(alone), "compare", "--tries 0 --keep usual")
-      == CommandResult { exit_code: 1, stdout: keep_no_plan }
+      == CommandResult { exit_code: 1, stdout: expected("keep-no-plan") }
   })
 }
 
@@ -614,7 +584,7 @@ test "--keep either recommends the assignment, or gives the reason that the tabl
   share: u8,
 ) with scenarios {
   with_tool(() => {
-    var world = habit_worth(setup.Percent.units(Int(share) % 32 * 100))
+    var world = brisk_keeping_for(setup.Percent.units(Int(share) % 32 * 100))
     world.picks_per_minute = 28 - Int(pace) % 16
     world.sorters[1].picks_per_minute = none
     for roster in world.assignments {
@@ -652,28 +622,21 @@ test "however slow the machine, a terminal hears of each try and row, and nothin
   }
 }
 
-const empty_station: Str = embed "../test/empty-station.out"
-const odd_materials: Str = embed "../test/odd-materials.out"
-const third_new: Str = embed "../test/third-new.out"
-const found_even: Str = embed "../test/found-even.out"
-const three_warnings: Str = embed "../test/three-warnings.out"
-const keep_twin: Str = embed "../test/keep-twin.out"
-
 test "show takes any speed and seed, skips an empty station, and marks who's over" with scenarios {
   with_tool(() => {
-    var world = setup.parse(habit)
+    var world = setup.parse(brisk)
     world.belt.stations.insert(0, setup.Station { at_cm: 50, side: :right })
     world.sorters[1].picks_per_minute = 12
     world.assignments.retain(roster => roster.name == "all")
     for edit post in world.assignments[0].posts { post.station += 1 }
     expect run_on(world, "show", "--assignment ALL --speed 7.5 --seed -3")
-      == CommandResult { stdout: empty_station }
+      == CommandResult { stdout: expected("empty-station") }
   })
 }
 
 test "a material can be listed at 0%, and an item can be wider than the belt" with scenarios {
   with_tool(() => {
-    var world = setup.parse(habit)
+    var world = setup.parse(brisk)
     world.materials[1].item_cm = 90
     world.materials.insert(1, setup.Material {
       name: "vidro",
@@ -685,49 +648,51 @@ test "a material can be listed at 0%, and an item can be wider than the belt" wi
 
     world.assignments[1].posts[0].picks = ["PET", "vidro", "lata"]
     expect run_on(world, "show", "--assignment all --speed 12")
-      == CommandResult { stdout: odd_materials }
+      == CommandResult { stdout: expected("odd-materials") }
   })
 }
 
 test "the printed assignment's name is new to the file, whatever the case" with scenarios {
   with_tool(() => {
-    var world = setup.parse(habit)
+    var world = setup.parse(brisk)
     world.assignments[0].name = "New"
     world.assignments[1].name = "new2"
-    expect run_on(world, "compare", "--tries 0 --days 3") == CommandResult { stdout: third_new }
+    expect run_on(world, "compare", "--tries 0 --days 3")
+      == CommandResult { stdout: expected("third-new") }
   })
 }
 
 test "a more even find is recommended, if the members would give up enough" with scenarios {
   with_tool(() => {
-    var world = Setup { ..setup.parse(habit), income_for_evenness_percent: 30, assignments: [] }
+    var world = Setup { ..setup.parse(brisk), income_for_evenness_percent: 30, assignments: [] }
     world.belt.speeds = [6]
     for edit station in world.belt.stations { station.bins = 1 }
     expect run_on(world, "compare", "--tries 2000 --seed 1 --days 3")
-      == CommandResult { stdout: found_even }
+      == CommandResult { stdout: expected("found-even") }
   })
 }
 
 test "each material that a buyer may refuse has its own warning" with scenarios {
   with_tool(() => {
-    var world = Setup { ..setup.parse(habit), mistake_percent: 30 }
+    var world = Setup { ..setup.parse(brisk), mistake_percent: 30 }
     world.belt.speeds = [12]
     expect run_on(world, "compare", "--tries 0 --days 2")
-      == CommandResult { stdout: three_warnings }
+      == CommandResult { stdout: expected("three-warnings") }
   })
 }
 
 test "an assignment that earns the same is kept even for 0%" with scenarios {
   with_tool(() => {
-    var world = habit_worth(0)
+    var world = brisk_keeping_for(0)
     world.assignments.push(Roster { ..world.assignments[1], name: "twin" })
-    expect run_on(world, "compare", "--tries 0 --keep twin") == CommandResult { stdout: keep_twin }
+    expect run_on(world, "compare", "--tries 0 --keep twin")
+      == CommandResult { stdout: expected("keep-twin") }
   })
 }
 
 test "a mix that doesn't add up is refused, with its total" with scenarios {
   with_tool(() => {
-    var world = setup.parse(habit)
+    var world = setup.parse(brisk)
     world.materials[0].percent = 29.5
     expect run_on(world, "compare", "")
       == refusal("the materials add up to 99.50%, and not to 100%")
@@ -736,7 +701,7 @@ test "a mix that doesn't add up is refused, with its total" with scenarios {
 
 test "one assignment that needs too many bins stops the whole comparison" with scenarios {
   with_tool(() => {
-    var world = setup.parse(habit)
+    var world = setup.parse(brisk)
     world.belt.stations[1].bins = 2
     expect run_on(world, "compare", "--tries 0")
       == refusal("assignment all: Zé picks more materials than the station has bins")

@@ -1,9 +1,7 @@
 import ./belt { Item }
 import ./feed { Drop }
+import ./helpers { small, with_pasted }
 import ./shift { Plan }
-
-// This cooperative shares no figure with the example, so none can be taken for granted.
-const small: Str = embed "../test/small.json"
 
 const organic = 0
 const glass = 1
@@ -78,7 +76,7 @@ test "the printed assignment reads back, whatever the file's own are called" (pi
 
   advised = assignment.from_roster(evening, world)
   printed = roster_json(world, advised)
-  pasted = setup.parse(json.encode(world).replace(`"assignments":[`, "\"assignments\":[{printed},"))
+  pasted = with_pasted(world, printed)
   expect assignment.from_roster(pasted.assignments[0], pasted) == advised
 }
 

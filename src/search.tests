@@ -1,8 +1,6 @@
-import ./helpers { either_example, without_rhythms }
+import ./helpers { either_example, one_day, without_rhythms }
 import ./setup { example, parse }
 import ./trial { Days }
-
-fn one_day(seed: Int) -> Days { Days { seed, count: 1 } }
 
 test "every plan tried is workable and new" (seed: Int) {
   var world = Setup { ..either_example(), shift_minutes: 1 }
@@ -22,7 +20,7 @@ test "every plan tried is workable and new" (seed: Int) {
 }
 
 test "in a world small enough to try everything, it finds the best income within the pace" {
-  var world = Setup { ..parse(without_rhythms()), shift_minutes: 2, picks_per_minute: 22 }
+  var world = Setup { ..without_rhythms(), shift_minutes: 2, picks_per_minute: 22 }
   world.sorters.truncate(2)
   world.belt.stations.truncate(2)
   for edit station in world.belt.stations { station.bins = 1 }

@@ -1,6 +1,5 @@
 import ./assignment
-
-const pair: Str = embed "../test/pair.json"
+import ./helpers { pair }
 
 fn full_plan(world: Setup) -> Plan {
   Plan { speed: 6, assignment: assignment.from_roster(world.assignments[0], world) }
