@@ -4,22 +4,25 @@ import json
 import system { FakeLog }
 import unix { FakeTerminal }
 import server/scenarios { CommandResult, run_command, write_file }
-import ./helpers { alone, brisk, pair, small, trio }
+import ./end_to_end/printed
+import ./helpers { alone, brisk, pair, small, trio, with_pasted, without_rhythms }
 import ./setup { Roster, RosterLine }
 
 // The example with no rhythms, a short shift, and bales small enough to be finished in it.
-fn short_example() -> Text {
-  setup.example
-    .replace(`, "accepts_rhythm": true`, "")
-    .replace(`"shift_minutes": 240`, `"shift_minutes": 5`)
-    .replace(`"kg": 80`, `"kg": 1`)
+fn short_example() -> Setup {
+  var world = Setup { ..without_rhythms(), shift_minutes: 5 }
+  for edit material in world.materials {
+    if edit material.bale is some(terms) and terms.kg == 80 { terms.kg = 1 }
+  }
+
+  world
 }
 
-fn with_tool(scene: fn()) {
-  scenarios.run(main, autostart: false, () => {
-    write_file("coop.json", short_example())
-    scene()
-  })
+fn with_tool(scene: fn()) { scenarios.run(main, autostart: false, scene) }
+
+fn run_on(world: Setup, command: Str, options: Str) -> CommandResult {
+  write_file("world.json", json.encode(world))
+  run_command("{command} world.json {options}")
 }
 
 const expected_reports = embed "../test/expected/"
@@ -42,9 +45,9 @@ test "example prints a setup" with scenarios {
 
 test "show describes a plan" with scenarios {
   with_tool(() => {
-    expect run_command("show coop.json --assignment usual --speed 12.5")
+    expect run_on(short_example(), "show", "--assignment usual --speed 12.5")
       == CommandResult { stdout: expected("show") }
-    expect run_command("show coop.json --assignment usual --speed 12.5 --seed 2").stdout
+    expect run_on(short_example(), "show", "--assignment usual --speed 12.5 --seed 2").stdout
       != expected("show")
   })
 }
@@ -53,64 +56,52 @@ test "mistakes are explained" with scenarios {
   with_tool(() => {
     expect run_command("show x --assignment usual --speed 9")
       == refusal(`"x": no such file or folder`)
-    expect run_command("show coop.json --assignment new --speed 9")
+    expect run_on(short_example(), "show", "--assignment new --speed 9")
       == refusal("there's no assignment named new")
-    expect run_command("show coop.json --assignment usual --speed 0").exit_code == 2
+    expect run_on(short_example(), "show", "--assignment usual --speed 0").exit_code == 2
   })
 }
 
 test "compare sets its finds beside the members' assignment" with scenarios {
   with_tool(() => {
-    expect run_command("compare coop.json --tries 60 --days 1")
+    expect run_on(short_example(), "compare", "--tries 60 --days 1")
       == CommandResult { stdout: expected("compare") }
   })
 }
 
 test "if every plan exceeds one member's pace, none is recommended" with scenarios {
   with_tool(() => {
-    write_file(
-      "gentle.json",
-      short_example().replace(`"picks_per_minute": 26`, `"picks_per_minute": 1`),
-    )
-    result = run_command("compare gentle.json --tries 0")
+    var world = short_example()
+    world.sorters[2].picks_per_minute = 1
+    result = run_on(world, "compare", "--tries 0")
     expect result.exit_code == 1 and result.stdout.contains("No plan is recommended")
     expect not result.stdout.contains("Recommended:") and not result.stdout.contains("*")
     expect result.stdout.contains("face each other") and not result.stdout.contains("more sorters")
   })
 }
 
+fn expect_same_when_pasted(world: Setup, report: Str, speed: Int) {
+  pasted = with_pasted(world, printed.roster(report))
+  expect run_on(pasted, "show", "--assignment new --speed {speed}").stdout
+    == "\"new\" at {speed} m/min\n\n{printed.details(report)}"
+}
+
 test "the recommended plan, pasted into the file, gives the same figures" with scenarios {
   with_tool(() => {
-    paragraphs = expected("compare").split_text("\n\n").list()
-    roster = paragraphs[paragraphs.size - 1]
-    write_file(
-      "new.json",
-      short_example().replace(`"assignments": [`, "\"assignments\": [{roster},"),
-    )
-    expect paragraphs[2].starts_with(`Recommended: "found: income" at 18 m/min`)
-    expect run_command("show new.json --assignment new --speed 18").stdout
-      == "\"new\" at 18 m/min\n\n{paragraphs[3..7].join("\n\n")}\n"
+    report = expected("compare")
+    expect printed.after_legend(report).starts_with(`Recommended: "found: income" at 18 m/min`)
+    expect_same_when_pasted(short_example(), report, speed: 18)
   })
-}
-
-// Returns the words after `start`, in the first line that begins with it.
-fn words_after(text: Str, start: Str) -> List<Text> {
-  line = text.lines().first_where(line => line.starts_with(start)) else panic("no line {start}")
-  line.trim_prefix(start).words().map(word => "{word}")
-}
-
-fn centavos_in(amount: Str) -> Int {
-  amount.replace(".", "").replace(",", "").to_int() else panic("it's an amount")
 }
 
 test "compare and show draw the same day's items for a seed, and 1 is the default" with scenarios {
   with_tool(() => {
     var incomes = List<Text>()
     for seed in ["", "--seed 1", "--seed 2", "--seed -7"] {
-      table = run_command("compare coop.json --tries 0 {seed}").stdout.replace("* ", "  ")
-      plan = run_command("show coop.json --assignment usual --speed 6 {seed}").stdout
-      income = words_after(table, "  usual")[4]
-      expect words_after(plan, "Income: R$")[0] == "{income},"
+      report = run_on(short_example(), "compare", "--tries 0 {seed}").stdout
+      plan = run_on(short_example(), "show", "--assignment usual --speed 6 {seed}").stdout
+      income = printed.plan_row(report, "usual", "6").cell("Income R$")
+      expect printed.income(plan) == income
       incomes.push(income)
     }
 
@@ -120,43 +111,39 @@ test "compare and show draw the same day's items for a seed, and 1 is the defaul
 
 test "the report names the file's share for evenness" with scenarios {
   with_tool(() => {
-    write_file(
-      "even.json",
-      short_example().replace(`evenness_percent": 2`, `evenness_percent": 12.5`),
-    )
-    expect run_command("compare even.json --tries 0").stdout.contains("at most 12.5% of the best")
+    world = Setup { ..short_example(), income_for_evenness_percent: 12.5 }
+    expect run_on(world, "compare", "--tries 0").stdout.contains("at most 12.5% of the best")
   })
 }
 
 test "the income is shared among the sorters, and an empty station gets none" with scenarios {
   with_tool(() => {
-    spare = `"stations": [{ "at_cm": 50, "side": "left" },`
-    moved = short_example().replace(`"stations": [`, spare).replace(`"station": 1`, `"station": 7`)
-    write_file("spare.json", moved)
-    plan = run_command("show spare.json --assignment usual --speed 12.5").stdout
-    share = centavos_in(words_after(plan, "Income: R$")[0]) / 6
+    var world = short_example()
+    world.belt.stations.insert(0, setup.Station { at_cm: 50, side: :left })
+    world.assignments[0].posts[0].station = 7
+    plan = run_on(world, "show", "--assignment usual --speed 12.5").stdout
+    share = printed.centavos(printed.income(plan)) / 6
     expect share > 100
     expect plan.contains("equal share: R$ {share / 100}.{(share % 100).zero_pad(2)}.\n")
-    expect words_after(plan, "7 ")[0] == "Ana" and not plan.contains("\n1 ")
+    expect plan.contains("\n7        Ana ") and not plan.contains("\n1 ")
   })
 }
 
 test "each row of the table has the figures that show gives for its name and speed" with scenarios {
   with_tool(() => {
-    write_file("small.json", small)
-    table = run_command("compare small.json --tries 0 --seed 5 --days 1").stdout
-    rows = table.lines().map(line => line.trim_prefix("*").words().list())
+    world = setup.parse(small)
+    report = run_on(world, "compare", "--tries 0 --seed 5 --days 1").stdout
     var incomes = Set<Text>()
     for name in ["morning", "evening"] {
       for speed in ["6", "7.5"] {
-        row = rows.first_where(row => row.get(0) == name and row.get(1) == speed)
-          else panic("every assignment is tried at every speed")
-        plan = run_command("show small.json --assignment {name} --speed {speed} --seed 5").stdout
+        row = printed.plan_row(report, name, speed)
+        plan = run_on(world, "show", "--assignment {name} --speed {speed} --seed 5").stdout
         expect plan.starts_with("\"{name}\" at {speed} m/min\n")
-        expect plan.contains("Income: R$ {row[5]}, of which R$ {row[4]} is in finished bales.")
-        expect plan.contains("Missed in the rejects: R$ {row[6]}.")
-        expect row[9] == if plan.contains("OVER") { "OVER" } else { "ok" }
-        _ = incomes.add(row[5])
+        (income, finished) = (row.cell("Income R$"), row.cell("Bales R$"))
+        expect plan.contains("Income: R$ {income}, of which R$ {finished} is in finished bales.")
+        expect plan.contains("Missed in the rejects: R$ {row.cell("Missed R$")}.")
+        expect row.cell("Pace") == if plan.contains("OVER") { "OVER 1/1" } else { "ok" }
+        _ = incomes.add(income)
       }
     }
 
@@ -167,8 +154,9 @@ test "each row of the table has the figures that show gives for its name and spe
 test "the first plan in the table can be the recommended one" with scenarios {
   with_tool(() => {
     // So little is fed that nothing lands, and all the plans tie.
-    write_file("idle.json", small.replace(`"feed_kg_per_hour": 150`, `"feed_kg_per_hour": 1`))
-    result = run_command("compare idle.json")
+    var world = setup.parse(small)
+    world.belt.feed_kg_per_hour = 1
+    result = run_on(world, "compare", "")
     expect result.exit_code == 0 and result.stdout.contains(`Recommended: "morning" at 6 m/min`)
   })
 }
@@ -177,31 +165,24 @@ test "compare makes 1,000 tries and checks 10 days unless it's told otherwise" {
   expect Compare {} == Compare { seed: 1, days: 10, tries: 1000 }
 }
 
-// Runs compare on `source`, and returns it with the recommended assignment pasted in.
-fn with_advice(source: Str) -> Text {
-  write_file("pasted.json", source)
-  (_, roster) = run_command("compare pasted.json --tries 20").stdout.cut_text("other seeds.\n\n")
-  source.replace(
-    `"assignments": [`,
-    "\"assignments\": [{roster else panic("a plan should be found")},",
-  )
-}
-
 test "a second recommended plan can be pasted beside the first" with scenarios {
   with_tool(() => {
-    write_file("twice.json", with_advice(with_advice(short_example())))
-    expect run_command("show twice.json --assignment usual --speed 6").stderr == ""
+    var world = short_example()
+    for _ in 0..2 {
+      world = with_pasted(world, printed.roster(run_on(world, "compare", "--tries 20").stdout))
+    }
+
+    expect run_on(world, "show", "--assignment usual --speed 6").stderr == ""
   })
 }
 
 test "the recommended plan keeps the pace on the days after the seed's too" with scenarios {
   with_tool(() => {
-    write_file("pair.json", pair)
-    table = run_command("compare pair.json --tries 0 --seed 2").stdout
-    [name, _, speed, ..] =
-      words_after(table.replace(`"`, ""), "Recommended:") else panic("a plan should be found")
+    world = setup.parse(pair)
+    report = run_on(world, "compare", "--tries 0 --seed 2").stdout
+    (name, speed) = printed.recommended(report)
     for seed in 2..=11 {
-      plan = run_command("show pair.json --assignment {name} --speed {speed} --seed {seed}")
+      plan = run_on(world, "show", "--assignment {name} --speed {speed} --seed {seed}")
       expect plan.exit_code == 0 and not plan.stdout.contains("OVER")
     }
   })
@@ -209,7 +190,7 @@ test "the recommended plan keeps the pace on the days after the seed's too" with
 
 test "days that are out of range, or that run past the largest seed, are refused" with scenarios {
   with_tool(() => {
-    write_file("pair.json", pair)
+    world = setup.parse(pair)
     for options in [
       "--days 0",
       "--days 31",
@@ -218,7 +199,7 @@ test "days that are out of range, or that run past the largest seed, are refused
       "--days 2 --seed {Int.max_value()}",
       "--seed {Int.max_value() - 8}",
     ] {
-      result = run_command("compare pair.json --tries 0 {options}")
+      result = run_on(world, "compare", "--tries 0 {options}")
       expect result.exit_code == 2 and result.stdout == "" and result.stderr.contains("--days")
     }
   })
@@ -226,54 +207,55 @@ test "days that are out of range, or that run past the largest seed, are refused
 
 test "the days can reach either end of the seeds" with scenarios {
   with_tool(() => {
-    write_file("easy.json", pair.replace(`"feed_kg_per_hour": 120`, `"feed_kg_per_hour": 12`))
+    var world = setup.parse(pair)
+    world.belt.feed_kg_per_hour = 12
     (least, most) = (Int.min_value(), Int.max_value())
     for (options, seeds) in [
       ("--seed {most} --days 1", "(seed {most})"),
       ("--seed {most - 9}", "(seeds {most - 9} to {most})"),
       ("--seed {least} --days 30", "(seeds {least} to {least + 29})"),
     ] {
-      expect run_command("compare easy.json --tries 0 {options}").stdout.contains(seeds)
+      expect run_on(world, "compare", "--tries 0 {options}").stdout.contains(seeds)
     }
   })
 }
 
 test "the days checked decide which plan is recommended, and change no figure" with scenarios {
   with_tool(() => {
-    write_file("pair.json", pair)
-    command = "compare pair.json --tries 0 --seed 2"
-    expect run_command(command) == CommandResult { stdout: expected("pair-10-days") }
-    expect run_command("{command} --days 2") == CommandResult { stdout: expected("pair-2-days") }
-    expect run_command("{command} --days 3") == CommandResult { stdout: expected("pair-3-days") }
+    world = setup.parse(pair)
+    options = "--tries 0 --seed 2"
+    expect run_on(world, "compare", options) == CommandResult { stdout: expected("pair-10-days") }
+    expect run_on(world, "compare", "{options} --days 2")
+      == CommandResult { stdout: expected("pair-2-days") }
+    expect run_on(world, "compare", "{options} --days 3")
+      == CommandResult { stdout: expected("pair-3-days") }
   })
 }
 
 test "a plan that's over on later days isn't recommended, and the search finds one that isn't"
     with scenarios {
   with_tool(() => {
-    write_file("alone.json", alone)
-    expect run_command("compare alone.json --tries 0")
+    world = setup.parse(alone)
+    expect run_on(world, "compare", "--tries 0")
       == CommandResult { exit_code: 1, stdout: expected("alone-over") }
-    expect run_command("compare alone.json") == CommandResult { stdout: expected("alone-found") }
+    expect run_on(world, "compare", "") == CommandResult { stdout: expected("alone-found") }
   })
 }
 
 test "for every number of days, Average and Pace agree with show on those seeds" with scenarios {
   with_tool(() => {
-    write_file("pair.json", pair)
+    world = setup.parse(pair)
     plans = [("full", "6"), ("light", "6"), ("full", "12"), ("light", "12")]
     var days_over = [0; 4], centavos = [0; 4]
     for days in 1..=30 {
-      table = run_command("compare pair.json --tries 0 --seed -3 --days {days}").stdout
-      rows = table.lines().map(line => line.trim_prefix("*").words().list())
+      report = run_on(world, "compare", "--tries 0 --seed -3 --days {days}").stdout
       for index, (name, speed) in plans {
-        plan = run_command("show pair.json --assignment {name} --speed {speed} --seed {days - 4}")
+        plan = run_on(world, "show", "--assignment {name} --speed {speed} --seed {days - 4}")
         if plan.stdout.contains("OVER") { days_over[index] += 1 }
-        centavos[index] += centavos_in(words_after(plan.stdout, "Income: R$")[0])
-        row = rows.first_where(row => row.get(0) == name and row.get(1) == speed)
-          else panic("every assignment is tried at every speed")
-        expect centavos_in(row[8]) == centavos[index] / days
-        expect row[9..].join(" ")
+        centavos[index] += printed.centavos(printed.income(plan.stdout))
+        row = printed.plan_row(report, name, speed)
+        expect printed.centavos(row.cell("Average R$")) == centavos[index] / days
+        expect row.cell("Pace")
           == if days_over[index] == 0 { "ok" } else { "OVER {days_over[index]}/{days}" }
       }
     }
@@ -285,13 +267,13 @@ test "for every number of days, Average and Pace agree with show on those seeds"
 test "5,000 tries find more than 1,000 do" with scenarios {
   set_time_limit(120s)
   with_tool(() => {
-    short = setup.example
-      .replace(`, "accepts_rhythm": true`, "")
-      .replace(`"shift_minutes": 240`, `"shift_minutes": 5`)
-    write_file("one.json", short.replace("[6, 10, 14, 18, 24]", "[10]"))
-    command = "compare one.json --days 1 --seed 2"
-    expect run_command("{command} --tries 5000") == CommandResult { stdout: expected("5000-tries") }
-    expect words_after(run_command(command).stdout, "  found: income")[4] == "56.76"
+    var world = Setup { ..without_rhythms(), shift_minutes: 5 }
+    world.belt.speeds = [10]
+    options = "--days 1 --seed 2"
+    expect run_on(world, "compare", "{options} --tries 5000")
+      == CommandResult { stdout: expected("5000-tries") }
+    report = run_on(world, "compare", options).stdout
+    expect printed.plan_row(report, "found: income", "10").cell("Income R$") == "56.76"
   })
 }
 
@@ -301,11 +283,6 @@ fn willing_pair(feed_kg_per_hour: setup.Weight, names: [Str]) -> Setup {
   world.belt.feed_kg_per_hour = feed_kg_per_hour
   for edit sorter in world.sorters { sorter.accepts_rhythm = names.has(sorter.name) }
   world
-}
-
-fn run_on(world: Setup, command: Str, options: Str) -> CommandResult {
-  write_file("world.json", json.encode(world))
-  run_command("{command} world.json {options}")
 }
 
 test "what one sorter lets pass goes on to the next, who needn't accept a rhythm" with scenarios {
@@ -399,16 +376,11 @@ test "someone who doesn't accept a rhythm can still rule out every plan" with sc
 test "a plan that the search gave rhythms, pasted into the file, gives the same figures"
     with scenarios {
   with_tool(() => {
-    short = setup.example
-      .replace(`"shift_minutes": 240`, `"shift_minutes": 5`)
-      .replace("[6, 10, 14, 18, 24]", "[10]")
-    write_file("short.json", short)
-    paragraphs = run_command("compare short.json --tries 60").stdout.split_text("\n\n").list()
-    roster = paragraphs[paragraphs.size - 1]
-    expect roster.contains(`"rhythm":`)
-    write_file("new.json", short.replace(`"assignments": [`, "\"assignments\": [{roster},"))
-    expect run_command("show new.json --assignment new --speed 10").stdout
-      == "\"new\" at 10 m/min\n\n{paragraphs[3..8].join("\n\n")}\n"
+    var world = Setup { ..setup.parse(setup.example), shift_minutes: 5 }
+    world.belt.speeds = [10]
+    report = run_on(world, "compare", "--tries 60").stdout
+    expect printed.roster(report).contains(`"rhythm":`)
+    expect_same_when_pasted(world, report, speed: 10)
   })
 }
 
@@ -464,12 +436,13 @@ test "--keep changes nothing if the assignment is recommended anyway" with scena
 
 test "only one of the file's assignments can be kept, and for at most 100%" with scenarios {
   with_tool(() => {
-    write_file("brisk.json", brisk)
-    expect run_command("compare brisk.json --keep sunday")
+    world = setup.parse(brisk)
+    expect run_on(world, "compare", "--keep sunday")
       == refusal("there's no assignment named sunday")
 
-    write_file("brisk.json", brisk.replace(`"belt"`, `"income_for_habit_percent": 101, "belt"`))
-    result = run_command("compare brisk.json --keep usual")
+    // A Setup can't hold this share, so it goes into the text.
+    write_file("too-much.json", brisk.replace(`"belt"`, `"income_for_habit_percent": 101, "belt"`))
+    result = run_command("compare too-much.json --keep usual")
     expect result.exit_code == 2 and result.stdout == ""
     expect result.stderr.contains("income_for_habit_percent")
   })
@@ -524,17 +497,17 @@ test "an assignment can be kept in place of another with the same posts" with sc
 test "one lucky day doesn't choose the speed" with scenarios {
   with_tool(() => {
     // "all" earns more at 6 m/min on seed 5, but more at 12 over seeds 5 to 14.
-    write_file("brisk.json", brisk)
-    advice = run_command("compare brisk.json --tries 0 --seed 5").stdout
-    expect words_after(advice, "Recommended:") == [`"all"`, "at", "12", "m/min"]
+    world = setup.parse(brisk)
+    advice = run_on(world, "compare", "--tries 0 --seed 5").stdout
+    expect printed.recommended(advice) == ("all", "12")
     expect advice == expected("lucky-day")
   })
 }
 
 test "a simple plan that the search misses is recommended" with scenarios {
   with_tool(() => {
-    write_file("trio.json", trio)
-    expect run_command("compare trio.json --tries 162")
+    world = setup.parse(trio)
+    expect run_on(world, "compare", "--tries 162")
       == CommandResult { stdout: expected("trio-found") }
   })
 }
@@ -542,8 +515,8 @@ test "a simple plan that the search misses is recommended" with scenarios {
 test "simple plans aren't tried if they outnumber the tries, and the advice says to try more"
     with scenarios {
   with_tool(() => {
-    write_file("trio.json", trio)
-    expect run_command("compare trio.json --tries 161")
+    world = setup.parse(trio)
+    expect run_on(world, "compare", "--tries 161")
       == CommandResult { exit_code: 1, stdout: expected("trio-over") }
   })
 }
@@ -590,15 +563,15 @@ test "--keep either recommends the assignment, or gives the reason that the tabl
     for roster in world.assignments {
       name = roster.name
       report = run_on(world, "compare", "--tries 0 --days 2 --seed {seed} --keep {name}").stdout
-      paragraphs = report.split_text("\n\n").list()
-      own = paragraphs[0].lines().filter(row => row.contains(" {name} "))
-      if own.any(row => row.starts_with("*")) {
-        expect paragraphs[2].starts_with("Recommended: \"{name}\"")
-      } else if own.any(row => row.ends_with(" ok")) {
-        expect paragraphs[2]
+      answer = printed.after_legend(report)
+      own = printed.plan_rows(report).filter(row => row.cell("Assignment") == name)
+      if own.any(row => row.has_star) {
+        expect answer.starts_with("Recommended: \"{name}\"")
+      } else if own.any(row => row.cell("Pace") == "ok") {
+        expect answer
           == "\"{name}\" isn't kept: within the pace, it gives up more than {share % 32}%."
       } else {
-        expect paragraphs[2] == "\"{name}\" isn't kept: someone exceeds their pace at every speed."
+        expect answer == "\"{name}\" isn't kept: someone exceeds their pace at every speed."
       }
     }
   })
