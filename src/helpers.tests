@@ -30,6 +30,24 @@ pub fn either_example() -> Setup {
   if each(true, false) { setup.parse(setup.example) } else { without_rhythms() }
 }
 
+// The example with no rhythms, a short shift, and bales small enough to be finished in it.
+pub fn short_example() -> Setup {
+  var world = Setup { ..without_rhythms(), shift_minutes: 5 }
+  for edit material in world.materials {
+    if edit material.bale is some(terms) and terms.kg == 80 { terms.kg = 1 }
+  }
+
+  world
+}
+
+// The pair, with another feed, when those who are named accept a rhythm.
+pub fn willing_pair(feed_kg_per_hour: setup.Weight, names: [Str]) -> Setup {
+  var world = setup.parse(pair)
+  world.belt.feed_kg_per_hour = feed_kg_per_hour
+  for edit sorter in world.sorters { sorter.accepts_rhythm = names.has(sorter.name) }
+  world
+}
+
 pub fn one_day(seed: Int) -> Days { Days { seed, count: 1 } }
 
 // Pastes a printed assignment's text at the top of the file's own, and reads the file again.
