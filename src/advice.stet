@@ -40,7 +40,10 @@ pub fn recommend(plans: [Trial], basis: Basis, margin: Percent) -> Size? {
   var chosen = try best_paid(plans, basis)
   best = income_of(plans[chosen], basis)
   for index, plan in plans {
-    if not plan.is_within_pace() or not is_close(income_of(plan, basis), best, margin) { continue }
+    if not plan.is_known_to_keep_pace() or not is_close(income_of(plan, basis), best, margin) {
+      continue
+    }
+
     if preference(plan, basis) < preference(plans[chosen], basis) { chosen = index }
   }
 
@@ -75,7 +78,7 @@ fn income_of(plan: Trial, basis: Basis) -> Reais {
   claim result.units == earned(plan, basis)
 
   match basis {
-    :first_day => plan.income()
+    :first_day => plan.first_day_income()
     :average => plan.average_income()
   }
 }
@@ -90,7 +93,7 @@ fn best_paid(plans: [Trial], basis: Basis) -> Size? {
 
   var best: Size? = none
   for index, plan in plans {
-    if not plan.is_within_pace() { continue }
+    if not plan.is_known_to_keep_pace() { continue }
     if best is some(leader) and income_of(plans[leader], basis) >= income_of(plan, basis) {
       continue
     }

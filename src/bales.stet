@@ -64,11 +64,11 @@ pub fn Stock.add(edit self, grams: Size, is_foreign: Bool) {
 }
 
 // A stock's bales as a proof sees them, with no limit on their numbers.
-pub spec data Load { grams: Int = 0, foreign_grams: Int = 0 }
-pub spec data Pressing { finished: List<Load> = [], started: Load = Load {} }
+pub spec data ModelBale { grams: Int = 0, foreign_grams: Int = 0 }
+pub spec data Pressing { finished: List<ModelBale> = [], started: ModelBale = ModelBale {} }
 
 pub spec fn Pressing.plus(self, grams: Int, is_foreign: Bool, terms: Terms) -> Pressing {
-  filled = Load {
+  filled = ModelBale {
     grams: @started.grams + grams,
     foreign_grams: @started.foreign_grams + (if is_foreign { grams } else { 0 }),
   }
@@ -81,10 +81,10 @@ pub spec fn Pressing.plus(self, grams: Int, is_foreign: Bool, terms: Terms) -> P
 }
 
 pub spec fn Stock.pressing(self) -> Pressing {
-  Pressing { finished: @finished.map(bale => bale.load()), started: @started.load() }
+  Pressing { finished: @finished.map(bale => bale.model()), started: @started.model() }
 }
 
-spec fn Bale.load(self) -> Load { Load { grams: @grams, foreign_grams: @foreign_grams } }
+spec fn Bale.model(self) -> ModelBale { ModelBale { grams: @grams, foreign_grams: @foreign_grams } }
 
 pub spec fn Stock.total_grams(self) -> Int { @finished.sum(bale => bale.grams) + @started.grams }
 

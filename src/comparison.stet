@@ -94,7 +94,10 @@ fn find_plans(simulator: Simulator, given: List<Assignment>, tries: Size) -> Lis
   var found = search.run(simulator, given, tries)
 
   // The search has tried `given`, so if none of its finds keeps the pace, no row would.
-  if not found.any(tried => tried.is_within_pace()) { found += simple.try_all(simulator, tries) }
+  if not found.any(tried => tried.is_known_to_keep_pace()) {
+    found += simple.try_all(simulator, tries)
+  }
+
   found
 }
 

@@ -51,7 +51,7 @@ test "one sorter, no assignment and an empty belt" {
   for edit material in world.materials { material.item_grams = 1_000_000 }
   compared = compare(world, one_day(1), each(0, 20))
   expect compared.recommended == 0
-  expect compared.rows.all(row => row.trial.income() == 0)
+  expect compared.rows.all(row => row.trial.first_day_income() == 0)
 }
 
 test "if the search can't keep the pace, its nearest plan is shown but not recommended" {
@@ -70,9 +70,11 @@ test "the recommendation gives up as much income for evenness as the file says" 
     world = Setup { ..without_rhythms(), shift_minutes: 2, income_for_evenness_percent: margin }
 
     compared = compare(world, one_day(4), 30)
-    within = compared.rows.map(row => row.trial).filter(plan => plan.is_within_pace())
-    best = within.map(plan => plan.income().units).max() else panic("a plan should be found")
-    close = within.filter(plan => (best - plan.income().units) * 10_000 <= best * margin.units)
+    within = compared.rows.map(row => row.trial).filter(plan => plan.is_known_to_keep_pace())
+    best =
+      within.map(plan => plan.first_day_income().units).max() else panic("a plan should be found")
+    close =
+      within.filter(plan => (best - plan.first_day_income().units) * 10_000 <= best * margin.units)
     advised = recommended_trial(compared)
     expect close.has(advised)
       and close.all(plan => plan.outcome.load_gap >= advised.outcome.load_gap)
@@ -82,7 +84,7 @@ test "the recommendation gives up as much income for evenness as the file says" 
   // The share matters on this day: each larger one buys more even work with some income.
   for step in 1..chosen.size {
     expect chosen[step].outcome.load_gap < chosen[step - 1].outcome.load_gap
-    expect chosen[step].income() < chosen[step - 1].income()
+    expect chosen[step].first_day_income() < chosen[step - 1].first_day_income()
   }
 }
 
@@ -97,7 +99,7 @@ test "the search's even plan gives up as much as the file allows, and no more" {
   world.belt.speeds = [10]
   [rich, even] = compare(world, one_day(4), 60).rows else panic("both plans should be found")
   expect rich.name == "found: income" and even.name == "found: even"
-  expect 70 <= even.trial.income().units * 100 / rich.trial.income().units < 98
+  expect 70 <= even.trial.first_day_income().units * 100 / rich.trial.first_day_income().units < 98
   expect even.trial.outcome.load_gap < rich.trial.outcome.load_gap
 }
 
@@ -119,7 +121,7 @@ fn all_tried(world: Setup, days: Days, tries_a_round: Size) -> List<Trial> {
   for _ in 0..2 {
     round = world.belt.speeds.map(speed => search.explore(simulator, speed, starts, tries_a_round))
     for tried in round {
-      starts.push(tried[search.leader(tried, 0)].outcome.plan.assignment)
+      starts.push(tried[search.income_leader(tried)].outcome.plan.assignment)
       all.extend(tried.map(plan => trial.finish(plan, world)))
     }
   }
@@ -146,7 +148,8 @@ test "on the first day, no plan that was tried is better than the table's best" 
     expect advised == compared.recommended.map(index => listed[index])
   }
 
-  expect advised?.outcome.load_gap == best?.outcome.load_gap and advised?.income() == best?.income()
+  expect advised?.outcome.load_gap == best?.outcome.load_gap
+    and advised?.first_day_income() == best?.first_day_income()
 }
 
 fn absent_glass() -> setup.Material {
@@ -331,7 +334,7 @@ test "if the search keeps the pace nowhere, each speed's best-paid simple plan i
   var world = Setup { ..parse(trio), shift_minutes: 2, picks_per_minute: 24 - Int(pace) % 18 }
   world.sorters[0].accepts_rhythm = is_rita_willing
   compared = compare(world, days, 162)
-  if all_tried(world, days, 81).any(tried => tried.is_within_pace()) {
+  if all_tried(world, days, 81).any(tried => tried.is_known_to_keep_pace()) {
     expect compared.recommended is not none
     expect Progress.begin.calls.all(call => call.args.stage != :simple_plans)
     return
@@ -341,13 +344,13 @@ test "if the search keeps the pace nowhere, each speed's best-paid simple plan i
   for speed in world.belt.speeds {
     best = one_material_each(world)
       .map(posts => simulator.run(Plan { speed, assignment: posts }))
-      .filter(tried => tried.is_within_pace())
-      .map(tried => tried.income())
+      .filter(tried => tried.is_known_to_keep_pace())
+      .map(tried => tried.first_day_income())
       .max()
     [row] = compared.rows.filter(row => row.trial.outcome.plan.speed == speed)
       else panic("each speed has one find")
     if best is some(income) {
-      expect row.name == "found: income" and row.trial.income() == income
+      expect row.name == "found: income" and row.trial.first_day_income() == income
       expect compared.recommended is not none
     } else {
       expect row.name == "found: nearest"

@@ -36,7 +36,7 @@ pub fn decide(listed: [Row], recommended: Size?, roster_index: Size, margin: Per
   }
 
   within_pace = List.filled_by(listed.size, index => Size(index)).filter(index => {
-    listed[index].roster_index == roster_index and listed[index].trial.is_within_pace()
+    listed[index].roster_index == roster_index and listed[index].trial.is_known_to_keep_pace()
   })
 
   best = within_pace.min_by(index => {

@@ -231,7 +231,7 @@ fn tabulate(words: List<Text>, numbers: List<Text>, rows: [List<Text>]) -> Text 
 }
 
 fn pace_text(plan: Trial) -> Text {
-  if plan.is_within_pace() { "ok" } else { "OVER {plan.days_over()}/{plan.days.count}" }
+  if plan.is_known_to_keep_pace() { "ok" } else { "OVER {plan.days_over()}/{plan.days.count}" }
 }
 
 fn seeds_text(days: Days) -> Text {

@@ -91,7 +91,7 @@ fn with_finds(take rows: List<Row>, best_paid: Trial, even: Trial) -> List<Row> 
   for (aim, found) in [("income", best_paid), ("even", even)] {
     if rows.any(row => row.trial.outcome.plan == found.outcome.plan) { continue }
     rows.push(Row {
-      name: "found: {if found.is_within_pace() { aim } else { "nearest" }}",
+      name: "found: {if found.is_known_to_keep_pace() { aim } else { "nearest" }}",
       trial: found,
     })
   }

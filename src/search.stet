@@ -57,7 +57,7 @@ pub fn run(simulator: Simulator, given: List<Assignment>, tries: Size) -> List<T
   }
 
   scouted = run_round(:scouting, simulator, given, tries / 2)
-  starts = given + scouted.map(found => found[leader(found, 0)].outcome.plan.assignment)
+  starts = given + scouted.map(found => found[income_leader(found)].outcome.plan.assignment)
   refined = run_round(:refining, simulator, starts, tries - tries / 2)
   (refined + scouted).flat_map(found => found)
 }
@@ -84,7 +84,7 @@ pub fn finds_at(speed: Speed, simulator: Simulator, found: [Trial]) -> (Trial, T
 
   // A speed's own most even plan may earn too little beside another speed's best.
   even = if overall.outcome.plan.speed == speed { overall } else { here[leader(here, margin)] }
-  best_paid = here[leader(here, 0)]
+  best_paid = here[income_leader(here)]
   (trial.finish(best_paid, simulator.setup), trial.finish(even, simulator.setup))
 }
 
@@ -154,15 +154,20 @@ pub fn leader(tried: [Trial], margin: setup.Percent) -> Size {
     else panic("the first guess is always tried")
 }
 
+// Returns the leader when no income is given up for even work. That's the best paid of those that
+// keep the pace, or else the nearest.
+pub fn income_leader(tried: [Trial]) -> Size { leader(tried, margin: 0) }
+
 // Returns the plans that could still be the leader, whatever others they're later set beside.
 fn shortlist(tried: [Trial], margin: setup.Percent) -> List<Trial> {
   claim every kept in result { tried.has(kept) }
   claim if any_keeps_pace(tried) { any_keeps_pace(result) }
 
-  best = tried[leader(tried, 0)]
-  if not best.is_within_pace() { return [best] }
+  best = tried[income_leader(tried)]
+  if not best.is_known_to_keep_pace() { return [best] }
   tried.filter(
-    plan => plan.is_within_pace() and advice.is_close(plan.income(), best.income(), margin)
+    plan => plan.is_known_to_keep_pace()
+      and advice.is_close(plan.first_day_income(), best.first_day_income(), margin)
   )
 }
 
@@ -198,13 +203,17 @@ fn Search.evaluate(edit self, assignment: Assignment) -> Size {
   if @positions.get(assignment) is some(known) { return known }
   @positions[assignment] = @tried.size
   var fresh = @simulator.run_first_day(Plan { speed: @speed, assignment })
-  if advice.is_close(fresh.income(), @best_income, @simulator.setup.income_for_evenness_percent) {
+  if advice.is_close(
+    fresh.first_day_income(),
+    @best_income,
+    @simulator.setup.income_for_evenness_percent,
+  ) {
     fresh.run_until_over(@simulator.setup)
     prove if assignment.is_steady() { keeps_pace(fresh) } by {
       trial.steady_is_never_over(fresh, @simulator.setup)
     }
 
-    if fresh.is_within_pace() { @best_income = max(@best_income, fresh.income()) }
+    if fresh.is_known_to_keep_pace() { @best_income = max(@best_income, fresh.first_day_income()) }
   }
 
   @tried.push(fresh)
@@ -218,10 +227,14 @@ fn Search.raise_income(edit self, tries: Size) {
   claim if any_keeps_pace(old @tried) { any_keeps_pace(@tried) }
 
   var current = leader(@tried, 0), caution = 0.5
-  saleable = F64(max((@tried[current].income() + @tried[current].outcome.missed).units, 1))
+  saleable =
+    F64(max((@tried[current].first_day_income() + @tried[current].outcome.missed).units, 1))
   for step in 0..tries {
     next = @try_change(current) else continue
-    is_within_pace = @tried[current].is_within_pace()
+
+    // No day of the current plan was left out for earning too little, so false means that it's
+    // over.
+    is_within_pace = @tried[current].is_known_to_keep_pace()
     caution += caution_step * (if is_within_pace { -caution } else { 1.0 - caution })
     temperature = first_temperature * (1.0 - F64(step) / F64(tries))
     criteria = Criteria { saleable, caution, temperature }
@@ -238,7 +251,8 @@ fn Search.raise_income(edit self, tries: Size) {
 }
 
 fn Criteria.allow_step(self, before: Trial, after: Trial, edit rng: random.Rng) -> Bool {
-  percent_gained = 100.0 * F64((after.income() - before.income()).units) / @saleable
+  percent_gained =
+    100.0 * F64((after.first_day_income() - before.first_day_income()).units) / @saleable
   gain = (1.0 - @caution) * percent_gained - @caution * (after.strain() - before.strain())
   gain >= 0.0 or rng.chance((gain / @temperature).exp())
 }
@@ -275,7 +289,7 @@ fn changed(assignment: Assignment, setup: Setup, edit rng: random.Rng) -> Assign
   slot = rng.below(mine.materials.size)
   mix = setup.mix()
   material = mix[rng.below(mix.size)]
-  willing = setup.rhythm_takers()
+  willing = setup.willing_sorters()
   changes = Change.all.filter(change => change is not :change_rhythm or not willing.is_empty())
   match changes[rng.below(changes.size)] {
     :add => posts[sorter].materials.push(material)
@@ -303,8 +317,8 @@ fn changed(assignment: Assignment, setup: Setup, edit rng: random.Rng) -> Assign
       posts[sorter].station = station
     }
     :change_rhythm => {
-      taker = willing[rng.below(willing.size)]
-      posts[taker].rhythm = next_rhythm(posts[taker].rhythm, setup.pace_of(taker), edit rng)
+      chosen = willing[rng.below(willing.size)]
+      posts[chosen].rhythm = next_rhythm(posts[chosen].rhythm, setup.pace_of(chosen), edit rng)
     }
   }
 

@@ -36,10 +36,13 @@ test "in a world small enough to try everything, it finds the best income within
     }
   }
 
-  best = everything.filter(plan => plan.is_within_pace()).map(plan => plan.income()).max()
-  expect best != everything.map(plan => plan.income()).max()  // The pace matters here.
+  best = everything
+    .filter(plan => plan.is_known_to_keep_pace())
+    .map(plan => plan.first_day_income())
+    .max()
+  expect best != everything.map(plan => plan.first_day_income()).max()  // The pace matters here.
   tried = explore(simulator, 10, [], 600)
-  expect tried[leader(tried, 0)].income() == best
+  expect tried[income_leader(tried)].first_day_income() == best
 }
 
 test "it tries the stations that nobody stands at" {
@@ -119,7 +122,7 @@ test "leaving out the later days of a poor plan doesn't change where the search 
     var search = Search { simulator, speed: 18, rng: random.new(seed) }
     _ = search.evaluate(first_guess(file))
     search.raise_income(40)
-    (search.tried.map(plan => plan.outcome.plan), leader(search.tried, 0))
+    (search.tried.map(plan => plan.outcome.plan), income_leader(search.tried))
   })
 
   expect paths[0] == paths[1]

@@ -31,7 +31,7 @@ pub data Setup {
   seconds_per_pick: HandTime = 1,  // how quick a hand can be, comfortable or not
   mistake_percent: Percent = 2,    // of the items, at 10 meters a minute
   income_for_evenness_percent: Percent = 2,
-  income_for_habit_percent: Percent = 5,
+  income_for_habit_percent: Percent = 5,  // the most that --keep may cost
   belt: Layout,
   materials: List<Material>,
   sorters: List<Sorter>,
@@ -104,8 +104,8 @@ pub fn Setup.pace_of(self, sorter: Size) -> Pace {
   @sorters[sorter].picks_per_minute else @picks_per_minute
 }
 
-// Returns the positions of the sorters who accept a rhythm.
-pub fn Setup.rhythm_takers(self) -> List<Size> {
+// A willing sorter is one who accepts a rhythm. Returns their positions.
+pub fn Setup.willing_sorters(self) -> List<Size> {
   List
     .filled_by(@sorters.size, index => Size(index))
     .filter(index => @sorters[index].accepts_rhythm)

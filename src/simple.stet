@@ -114,9 +114,9 @@ fn best_paid(simulator: Simulator, speed: Speed, candidates: [Assignment]) -> Tr
 
     Progress.count_plan()
     var tried = simulator.run_first_day(Plan { speed, assignment: candidate })
-    if best is some(leader) and leader.income() >= tried.income() { continue }
+    if best is some(leader) and leader.first_day_income() >= tried.first_day_income() { continue }
     tried.run_until_over(simulator.setup)
-    if tried.is_within_pace() { best = tried }
+    if tried.is_known_to_keep_pace() { best = tried }
   }
 
   best

@@ -28,8 +28,7 @@ pub data Trial {
   total_income: Earned,  // of those days
 }
 
-// Returns the first day's income.
-pub fn Trial.income(self) -> Reais { @outcome.income() }
+pub fn Trial.first_day_income(self) -> Reais { @outcome.income() }
 
 // Returns the income per day checked, rounded down to the centavo.
 pub fn Trial.average_income(self) -> Reais {
@@ -47,7 +46,8 @@ pub fn Trial.strain(self) -> F64 {
   F64(@excesses.sum() + @excesses[@excesses.size - 1] * @days_left()) / F64(@days.count)
 }
 
-pub fn Trial.is_within_pace(self) -> Bool {
+// Returns false if a day was over the pace, and also if a day hasn't been run.
+pub fn Trial.is_known_to_keep_pace(self) -> Bool {
   claim result == keeps_pace(self)
 
   @days_left() == 0 and @days_over() == 0

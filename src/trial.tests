@@ -14,8 +14,10 @@ test "one day over the pace is enough, and the figures stay the first day's" {
   // On seed 4, Zé makes 21 picks in a minute against his 17.
   two = full_trial(Days { seed: 2, count: 2 })
   three = full_trial(Days { seed: 2, count: 3 })
-  expect two.is_within_pace() and two.days_over() == 0
-  expect three.excesses == [0, 0, 4] and not three.is_within_pace() and three.days_over() == 1
+  expect two.is_known_to_keep_pace() and two.days_over() == 0
+  expect three.excesses == [0, 0, 4]
+    and not three.is_known_to_keep_pace()
+    and three.days_over() == 1
   expect three.outcome == two.outcome and three.outcome.income() == 10.46
 }
 
@@ -40,6 +42,6 @@ test "stopping early never changes whether a plan keeps the pace" (days: Days) {
     outcome.evaluate(world, feed.draw(world, days.seed + day), plan).excess()
   })
 
-  expect stopped.is_within_pace() == excesses.all(excess => excess == 0)
+  expect stopped.is_known_to_keep_pace() == excesses.all(excess => excess == 0)
   expect finish(stopped, world).excesses == excesses
 }
