@@ -49,8 +49,8 @@ pub fn compare(setup: Setup, days: Days, tries: Size) -> Comparison {
     every row in result.rows { is_agreed(row.trial, setup) }
   }
 
-  // It gives up no more average income than the file allows, and is the most even plan that does
-  // so.
+  // By the table's own figures, it gives up no more average income than the file allows, and is the
+  // most even plan that does so.
   claim if succeeds and result.recommended is some(index) {
     is_best(
       result.rows[index].trial,
@@ -59,7 +59,8 @@ pub fn compare(setup: Setup, days: Days, tries: Size) -> Comparison {
     )
   }
 
-  // Over all the days, no plan that keeps the pace earns much more than the recommended one.
+  // That trusts the totals that the rows carry. This doesn't: the same limit holds for what the
+  // plans earn when each is run afresh on every day.
   claim if succeeds and result.recommended is some(index) {
     every row in result.rows {
       if keeps_pace(row.trial) {

@@ -69,7 +69,7 @@ pub spec fn is_comfortable(plan: Plan, setup: Setup, seed: Int) -> Bool {
 
 // On one of the days, someone makes at least one pick too many.
 pub spec fn is_ever_over(plan: Plan, setup: Setup, days: Days) -> Bool {
-  any day in 0..days.count { is_excess_of(1, plan, setup, days.seed + day) }
+  any day in 0..days.count { is_over_on(plan, setup, days.seed + day) }
 }
 
 // What the plan earns on an average one of the days, in centavos and rounded down.
@@ -120,12 +120,24 @@ pub spec fn are_sound(trials: [Trial], simulator: Simulator) -> Bool {
   }
 }
 
+// The excess is 0 exactly if everyone keeps their pace. Its size isn't claimed.
 spec fn is_excess_of(excess: Int, plan: Plan, setup: Setup, seed: Int) -> Bool {
   opaque
+
+  claim if result and excess > 0 { is_over_on(plan, setup, seed) }
+
+  can_run(plan, setup, seed) and (excess == 0) == is_comfortable(plan, setup, seed)
+}
+
+spec fn is_over_on(plan: Plan, setup: Setup, seed: Int) -> Bool {
+  opaque
+  can_run(plan, setup, seed) and not is_comfortable(plan, setup, seed)
+}
+
+spec fn can_run(plan: Plan, setup: Setup, seed: Int) -> Bool {
   Int.min_value() <= seed <= Int.max_value()
     and feed.draw(setup, seed) returns _
     and shift.run(setup, feed.draw(setup, seed), plan) returns _
-    and (excess == 0) == is_comfortable(plan, setup, seed)
 }
 
 // A plan in which everyone has a rhythm has no day over the pace.
