@@ -3,6 +3,7 @@
 # show finds nobody over their pace on any of its ten days. This takes nearly two minutes, so the
 # gate leaves it out. Run it in an empty folder, with $PROGRAM set to the built tool.
 set -eu
+. "$(dirname "$0")/../test/helpers.sh"
 
 "$PROGRAM" example > coop.json
 "$PROGRAM" compare coop.json > out
@@ -11,10 +12,4 @@ awk '/^Income: R\$/ { income = $3 + 0 } END { exit !(income >= 2400) }' out ||
 awk '/^Items/ { in_table = 1 } in_table && $1 == "PET" { is_sorted = $3 > $2 / 2 } END { exit !is_sorted }' out ||
   { echo "most of the PET isn't sorted: $(cat out)"; exit 1; }
 
-speed=$(sed -n 's/^Recommended: .* at \(.*\) m\/min$/\1/p' out)
-sed -n '/^{"name"/,$p' out | sed '$s/$/,/' > roster
-sed '/"assignments": \[/r roster' coop.json > pasted.json
-for seed in $(seq 1 10); do
-  "$PROGRAM" show pasted.json --assignment new --speed "$speed" --seed "$seed" > day
-  if grep OVER day; then echo "seed $seed is over the pace"; exit 1; fi
-done
+expect_pasted_plan_keeps_pace coop.json out
