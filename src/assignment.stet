@@ -54,9 +54,7 @@ pub fn Assignment.with_rhythms(self, setup: Setup) -> Assignment {
 
   var posts = @posts
   for sorter, edit post in posts {
-    if setup.sorters[sorter].accepts_rhythm and post.rhythm is none {
-      post.rhythm = setup.pace_of(sorter)
-    }
+    if post.rhythm is none { post.rhythm = setup.default_rhythm(sorter) }
   }
 
   Assignment { posts }
@@ -88,16 +86,19 @@ pub fn from_roster(roster: Roster, setup: Setup) -> Assignment {
   }
 }
 
+// Returns the sorters' positions, in the order of their stations.
+pub fn Assignment.sorters_by_station(self) -> List<Size> {
+  List.filled_by(@posts.size, sorter => Size(sorter)).sorted_by(sorter => @posts[sorter].station)
+}
+
 // Returns the assignment by names, in the order of the stations.
 pub fn Assignment.roster_lines(self, setup: Setup) -> List<RosterLine> {
-  lines = List.filled_by(@posts.size, sorter => RosterLine {
+  @sorters_by_station().map(sorter => RosterLine {
     station: @posts[sorter].station + 1,
     sorter: setup.sorters[sorter].name,
     picks: @posts[sorter].materials.map(material => setup.materials[material].name),
     rhythm: @posts[sorter].rhythm,
   })
-
-  lines.sorted_by(line => line.station)
 }
 
 fn resolve(roster: Roster, setup: Setup) -> Assignment {

@@ -129,11 +129,10 @@ pub fn title(name: Str, speed: Speed) -> Text { "\"{name}\" at {speed_text(speed
 fn work_table(setup: Setup, outcome: Outcome) -> Text {
   var rows = List<List<Text>>()
   posts = outcome.plan.assignment.posts
-  for station in 0..setup.belt.stations.size {
-    sorter = posts.find_where(post => post.station == station) else continue
+  for sorter in outcome.plan.assignment.sorters_by_station() {
     work = outcome.workloads[sorter]
     rows.push([
-      "{station + 1}",
+      "{posts[sorter].station + 1}",
       setup.sorters[sorter].name,
       posts[sorter].materials.map(material => setup.materials[material].name).join(", "),
       "{work.picks}",
@@ -149,8 +148,7 @@ fn work_table(setup: Setup, outcome: Outcome) -> Text {
 fn rhythm_table(setup: Setup, outcome: Outcome) -> Text? {
   var rows = List<List<Text>>()
   posts = outcome.plan.assignment.posts
-  for station in 0..setup.belt.stations.size {
-    sorter = posts.find_where(post => post.station == station) else continue
+  for sorter in outcome.plan.assignment.sorters_by_station() {
     rhythm = posts[sorter].rhythm else continue
     rows.push([
       setup.sorters[sorter].name,

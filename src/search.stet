@@ -177,21 +177,19 @@ fn first_guess(setup: Setup) -> Assignment {
   claim result.is_agreed(setup)
   claim if setup.is_all_willing() { result.is_steady() }
 
-  var sold = List<(Int, Size)>()
-  for index in setup.mix() {
-    material = setup.materials[index]
-    if material.bale is some(terms) {
-      sold.push((-terms.price.units * material.percent.units, index))
-    }
-  }
-
-  sold.sort()
+  sold = setup.saleable().sorted_by(index => -money_in(setup.materials[index]))
   Assignment {
     posts: List.filled_by(setup.sorters.size, station => Post {
       station,
-      materials: [sold[station % sold.size].1],
+      materials: [sold[station % sold.size]],
     }),
   }.with_rhythms(setup)
+}
+
+// This is in proportion to what a saleable material's part of the mix could earn.
+fn money_in(material: setup.Material) -> Int {
+  terms = material.bale else panic("what's saleable has a bale")
+  terms.price.units * material.percent.units
 }
 
 // Returns the assignment's position in `tried`, and runs it if it's new. The later days take most

@@ -104,6 +104,12 @@ pub fn Setup.pace_of(self, sorter: Size) -> Pace {
   @sorters[sorter].picks_per_minute else @picks_per_minute
 }
 
+// The rhythm that compare gives a sorter at first is their own pace, or none if they don't accept
+// one.
+pub fn Setup.default_rhythm(self, sorter: Size) -> Pace? {
+  if @sorters[sorter].accepts_rhythm { @pace_of(sorter) } else { none }
+}
+
 // A willing sorter is one who accepts a rhythm. Returns their positions.
 pub fn Setup.willing_sorters(self) -> List<Size> {
   List

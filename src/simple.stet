@@ -174,14 +174,14 @@ fn extensions(earlier: List<Post>, choices: [Post]) -> List<List<Post>> {
   free.map(post => earlier + [post])
 }
 
-// Whoever accepts a rhythm gets their own pace as one.
+// Returns every simple post that the sorter could have.
 fn posts_for(sorter: Size, setup: Setup) -> List<Post> {
   claim every post in result { post.suits(sorter, setup) }
   claim every post: Post {
     if is_simple(post, sorter, setup) { result.has(post) }
   }
 
-  rhythm = if setup.sorters[sorter].accepts_rhythm { some(setup.pace_of(sorter)) } else { none }
+  rhythm = setup.default_rhythm(sorter)
   materials = setup.saleable()
   by_station = List.filled_by(setup.belt.stations.size, station => {
     materials.map(material => Post { station, materials: [material], rhythm })
