@@ -18,6 +18,9 @@ pub const trio: Str = embed "../test/trio.json"
 // This cooperative shares no figure with the example, so none can be taken for granted.
 pub const small: Str = embed "../test/small.json"
 
+// README.md cites this one, on which more tries find a poorer plan.
+pub const more_tries: Str = embed "../test/more-tries.json"
+
 // The example when nobody accepts a rhythm.
 pub fn without_rhythms() -> Setup {
   var world = setup.parse(setup.example)

@@ -1,6 +1,6 @@
 // The table of plans, the search's finds and the advice.
 import server/scenarios { CommandResult }
-import ../helpers { brisk, short_example, small, trio, without_rhythms }
+import ../helpers { brisk, more_tries, short_example, small, trio, without_rhythms }
 import ../main { expected, run_on, with_tool }
 import ../setup { Setup }
 import ./printed
@@ -86,6 +86,17 @@ test "5,000 tries find more than 1,000 do" with scenarios {
       == CommandResult { stdout: expected("5000-tries") }
     report = run_on(world, "compare", options).stdout
     expect printed.plan_row(report, "found: income", "10").cell("Income R$") == "56.76"
+  })
+}
+
+test "more tries can also find a poorer plan, as README.md warns" with scenarios {
+  set_time_limit(120s)
+  with_tool(() => {
+    for (tries, average) in [(1000, "13.01"), (5000, "12.59")] {
+      report = run_on(setup.parse(more_tries), "compare", "--tries {tries}").stdout
+      (name, speed) = printed.recommended(report)
+      expect printed.plan_row(report, name, speed).cell("Average R$") == average
+    }
   })
 }
 
