@@ -38,7 +38,7 @@ These are the ones that neither SPEC.md nor README.md gives.
 - If two go for one item at once, it falls to the one whose last pick was earlier, then to the lower
   station. The other isn't counted as letting it pass at that moment.
 - A mistaken item looks the same to everyone, most often like a common material of similar weight.
-- Nobody waits for their rhythm before their first pick.
+- Nobody waits for their rhythm before their first pick. What they let pass still covers what's beneath it.
 
 ### The money
 - A material's bins are baled together, in the order that the items were fed. The item that brings a
@@ -60,6 +60,7 @@ These are the ones that neither SPEC.md nor README.md gives.
 - Rows are chosen by their average as it's printed. Between equally even ones, the higher average wins,
   then less missed, then the earlier in the table.
 - A plan may leave someone nearly idle, however little it earns, since the report shows each load.
+- A plan isn't preferred for having rhythms.
 - For `--keep NAME`, a find or another of the file's assignments never counts as NAME, even if it has
   the same posts or is printed with the same name.
 - With no plan, the advice always says that the search may have missed one, even if every simple one was tried.
