@@ -18,12 +18,6 @@ pub fn try_all(simulator: Simulator, limit: Size) -> List<Trial> {
   speeds = simulator.setup.belt.speeds
   Progress.begin(:simple_plans, speeds.size * candidates.size)
   by_speed = cores.map(speeds, speed => best_paid(simulator, speed, candidates))
-  prove every index, speed in speeds {
-    if by_speed[index] is none {
-      are_all_over(candidates, speed, simulator.setup, simulator.days)
-    }
-  }
-
   by_speed.filter_map(found => found)
 }
 
@@ -108,6 +102,7 @@ fn best_paid(simulator: Simulator, speed: Speed, candidates: [Assignment]) -> Tr
 
   var best: Trial? = none
   for done, candidate in candidates {
+    // Until one keeps the pace, none is skipped, so each has been seen to exceed it.
     invariant if best is none {
       are_all_over(candidates[..done], speed, simulator.setup, simulator.days)
     }
